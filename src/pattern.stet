@@ -19,6 +19,10 @@ pub fn Kind.allows(self, byte: u8) -> Bool {
   }
 }
 
+pub fn Kind.describes(self, value: [u8]) -> Bool {
+  (@can_be_empty or not value.is_empty()) and value.all(byte => @allows(byte))
+}
+
 // A literal is never empty.
 pub type Piece = literal(List<u8>) | wildcard(Kind) | named(Text, Kind)
 

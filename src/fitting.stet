@@ -1,0 +1,129 @@
+// Finds every way in which a line fits a pattern. Each is a choice of values for the pattern's new
+// names, and a later line may be what settles the choice.
+import ./bindings { Bindings }
+import ./budget { Budget }
+import ./pattern { Kind, Piece }
+
+// With these values for the new names, the pieces so far can end at each of these offsets, which
+// ascend. Keeping the offsets together stops several wildcards from multiplying the work.
+type Partial { fresh: Bindings, offsets: List<Int> }
+
+// Returns the values of the names that aren't in `known`, once for each way to fit.
+pub fn fit(pieces: [Piece], line: [u8], known: Bindings, edit budget: Budget) -> List<Bindings> {
+  // Most lines that don't fit are turned away here, before anything is allocated.
+  if pieces is [:literal(prefix), ..] {
+    budget.spend_bytes(min(prefix.size, line.size))
+    if not line.starts_with(prefix) { return [] }
+  }
+
+  var partials: List<Partial> = [Partial { fresh: Bindings(), offsets: [0] }]
+  for at, piece in pieces {
+    place = Place { line, following: pieces[at + 1..] }
+    var next = List<Partial>()
+    for partial in take partials { place.extend(partial, piece, known, edit next, edit budget) }
+    if next.is_empty() { return [] }
+    partials = next
+  }
+
+  partials.filter_map(partial => if partial.offsets.last() == line.size {
+    partial.fresh
+  } else {
+    none
+  })
+}
+
+// Where a piece is being tried: on this line, with these pieces still to come.
+type Place { line: [u8], following: [Piece] }
+
+// Adds to `out` all that `partial` can become by taking one more piece.
+fn Place.extend(
+  self,
+  take partial: Partial,
+  piece: Piece,
+  known: Bindings,
+  edit out: List<Partial>,
+  edit budget: Budget,
+) {
+  offsets = match piece {
+    :literal(text) => @text_ends(partial.offsets, text, edit budget)
+    :wildcard(kind) => @hole_ends(partial.offsets, kind, edit budget)
+    :named(name, kind) => {
+      value = known.get(name)
+        else partial.fresh.get(name)
+        else return @bind(partial, name, kind, edit out, edit budget)
+      budget.spend_bytes(value.size)
+      if not kind.describes(value) { return }
+      @text_ends(partial.offsets, value, edit budget)
+    }
+  }
+
+  if not offsets.is_empty() { out.push(Partial { fresh: take partial.fresh, offsets }) }
+}
+
+// Adds a Partial to `out` for each value that a new name could have.
+fn Place.bind(
+  self,
+  partial: Partial,
+  name: Str,
+  kind: Kind,
+  edit out: List<Partial>,
+  edit budget: Budget,
+) {
+  var ends_by_value = Map<List<u8>, List<Int>>()
+  for start in partial.offsets {
+    for end in @hole_ends([start], kind, edit budget) {
+      budget.spend_bytes(end - start)
+      ends_by_value.get_or_insert(@line[start..end], []).push(end)
+    }
+  }
+
+  for value, offsets in ends_by_value {
+    var fresh = partial.fresh
+    fresh.bind(name, value)
+    budget.spend_bytes(fresh.size_in_bytes())
+    out.push(Partial { fresh, offsets })
+  }
+}
+
+// Returns the offsets where `text` ends, if it begins at one of `starts`.
+fn Place.text_ends(self, starts: [Int], text: [u8], edit budget: Budget) -> List<Int> {
+  var ends = List<Int>()
+  for start in starts {
+    if text.size > @line.size - start { break }
+    budget.spend_bytes(text.size)
+    if @line[start..].starts_with(text) { ends.push(start + text.size) }
+  }
+
+  ends
+}
+
+// Returns the useful offsets where a hole can end, if it begins at one of `starts`.
+fn Place.hole_ends(self, starts: [Int], kind: Kind, edit budget: Budget) -> List<Int> {
+  var ends = List<Int>(), untried = 0
+  for start in starts {
+    // A start inside the last run of allowed bytes can only reach ends that were already tried.
+    if start < untried { continue }
+    limit =
+      start + (@line[start..].find_where(byte => not kind.allows(byte)) else @line.size - start)
+    budget.spend_bytes(limit - start)
+    for end in start + Int(not kind.can_be_empty)..=limit {
+      if @can_continue_at(end) {
+        budget.spend(1)
+        ends.push(end)
+      }
+    }
+
+    untried = limit + 1
+  }
+
+  ends
+}
+
+// A quick look at the next piece, which rules out most of a hole's ends.
+fn Place.can_continue_at(self, offset: Int) -> Bool {
+  match @following {
+    [] => offset == @line.size
+    [:literal(text), ..] => @line.get(offset) == text[0]
+    else => true
+  }
+}

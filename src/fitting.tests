@@ -1,0 +1,49 @@
+import scan
+import ./budget { OutOfBudget }
+import ./pattern
+
+// Returns each way to fit as text such as "a=1 b=2".
+fn ways(source: Str, line: [u8], known: Bindings = Bindings(), steps: Int = 100_000) -> List<Text> {
+  var input = scan.new(source), allowance = Budget.new(steps)
+  pieces = pattern.parse(edit input, 1).pieces
+  fit(pieces, line, known, edit allowance).map(fresh => {
+    fresh.entries.map(entry => "{entry.name}={entry.value.utf8_lossy()}").join(" ")
+  })
+}
+
+test "a pattern has to cover the whole line" {
+  expect ways(`"ok"`, "ok") == [""]
+  expect ways(`""`, "") == [""]
+  expect ways(`"ok"`, each("ok ", " ok", "o", "")).is_empty()
+  expect ways(`""`, "x").is_empty()
+}
+
+test "each kind of hole takes only its own text" {
+  expect ways(`"<{_}>"`, each("<>", "<a b>", "<>>")) == [""]
+  expect ways(`"{w:word} {n:digits} {h:hex}"`, "é! 09 aF0") == ["h=aF0 n=09 w=é!"]
+  expect ways(`"<{_:word}>"`, each("<>", "<a b>", "<a\tb>", "<a\r>")).is_empty()
+  expect ways(`"{_:digits}"`, each("", "1a", "-1")).is_empty()
+  expect ways(`"{_:hex}"`, each("", "g", "0x1")).is_empty()
+}
+
+test "every split of an ambiguous line is found, once" {
+  expect ways(`"{a}-{b}"`, "1-2-3") == ["a=1 b=2-3", "a=1-2 b=3"]
+  expect ways(`"{_}{a:digits}{_}"`, "1x1") == ["a=1"]
+}
+
+test "a name that has a value keeps it, and still has to be of the hole's kind" {
+  expect ways(`"{a}{a}"`, "xyxy") == ["a=xy"]
+  expect ways(`"{a}{a}"`, "xyx").is_empty()
+
+  var known = Bindings()
+  known.bind("a", "x")
+  expect ways(`"{a}{b}"`, "xy", known) == ["b=y"]
+  expect ways(`"{a}"`, "y", known).is_empty()
+  expect ways(`"{a:digits}"`, "x", known).is_empty()
+}
+
+test "many wildcards are cheap, and many names run out of budget" {
+  line = "a".repeat(2000)
+  expect ways(`"{_}a{_}a{_}a{_}a{_}a{_}b"`, line).is_empty()
+  expect ways(`"{p}a{q}a{r}a{s}a{t}a{u}b"`, line) fails OutOfBudget {}
+}
