@@ -1,0 +1,31 @@
+// What a test permits. syntax.stet reads it from a file.
+import unix
+import ./pattern { Pattern }
+
+// One permitted way to finish: any of these statuses, together with this output. If `discouraged`
+// is set, finishing this way misses that recommendation.
+pub data Ending {
+  name: Text,
+  statuses: List<StatusRule>,
+  stdout: Output,
+  stderr: Output,
+  discouraged: Recommendation? = none,
+}
+
+// A range of exit codes includes both of its ends.
+pub type StatusRule = exit(low: u8, high: u8) | signal(unix.SignalKind)
+
+pub data Recommendation { reason: Text, source_line: Int }
+
+// What one stream may hold. By default, that's nothing.
+pub data Output { shape: Shape = :sequence([]), patterns: List<Pattern> = [] }
+
+// How lines may be arranged. `optional` and `recommended` are written with these too.
+pub type Shape =
+  | line(Int)  // a line that fits this one of the Output's patterns
+  | sequence(List<Shape>)
+  | one_of(List<Shape>)
+  | repeat(Shape, least: Int, most: Int?)
+  | unordered(List<Shape>)    // all members in any order, each in one piece
+  | interleaved(List<Shape>)  // all members, with their lines mixed
+  | miss(Recommendation)      // no lines, but passing here misses a recommendation

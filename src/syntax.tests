@@ -1,0 +1,78 @@
+fn shape_of(source: Str) -> Shape {
+  parse(`ending "e" { exit 0 stdout ` + source + " }")[0].stdout.shape
+}
+
+fn error_in(text: Str) -> Text {
+  _ = parse(text) catch e { return "{e.line}:{e.column}: {e.message}" }
+  "no error"
+}
+
+fn error_in_clause(clause: Str) -> Text { error_in("ending \"e\" \{\n{clause}\n}") }
+
+test "each ending has its own statuses and streams" {
+  endings = parse(
+    [
+      `# Two ways to finish.`,
+      `ending "works" { exit 0 stdout { "a # b" } }  # no errors`,
+      `ending "gives up" {`,
+      `  discouraged ("should work") stderr "no"`,
+      `  exit 1, 3..5, 200.. signal ABRT, SIGSEGV`,
+      `}`,
+    ].join("\n")
+  )
+
+  expect endings.map(ending => ending.name) == ["works", "gives up"]
+  expect endings[0].statuses == [:exit(0, 0)]
+  expect endings[0].stdout.patterns
+    == [Pattern { pieces: [:literal("a # b".bytes)], source: `"a # b"`, source_line: 2 }]
+  expect endings[0].stderr == Output {} and endings[1].stdout == Output {}
+  expect endings[1].stderr.shape == :line(0)
+  expect endings[1].statuses
+    == [:exit(1, 1), :exit(3, 5), :exit(200, 255), :signal(:abrt), :signal(:segv)]
+  expect endings[1].discouraged == Recommendation { reason: "should work", source_line: 4 }
+}
+
+test "each way to arrange lines" {
+  expect shape_of(`{ "a" {} "b" }`) == :sequence([:line(0), :sequence([]), :line(1)])
+  expect shape_of(`optional "a"`) == :repeat(:line(0), 0, 1)
+  expect shape_of(`repeat "a"`) == :repeat(:line(0), 0, none)
+  expect shape_of(`repeat 3 "a"`) == :repeat(:line(0), 3, 3)
+  expect shape_of(`repeat 1.. "a"`) == :repeat(:line(0), 1, none)
+  expect shape_of(`repeat 2..5 "a"`) == :repeat(:line(0), 2, 5)
+  expect shape_of(`one-of { "a" "b" }`) == :one_of([:line(0), :line(1)])
+  expect shape_of(`unordered { "a" "b" "a" }`) == :unordered([:line(0), :line(1), :line(0)])
+  expect shape_of(`interleaved { "a" "b" }`) == :interleaved([:line(0), :line(1)])
+
+  miss = Shape.miss(Recommendation { reason: "why", source_line: 1 })
+  expect shape_of(`recommended ("why") "a"`) == :one_of([:line(0), miss])
+  expect shape_of(`discouraged ("why") "a"`) == :sequence([miss, :line(0)])
+}
+
+test "a mistake is reported with its place" {
+  expect error_in("# nothing\n") == "2:1: expected an ending"
+  expect error_in(`ending "a" { exit 0 } ending "a" { exit 1 }`)
+    == "1:23: an earlier ending has the same name"
+  expect error_in(`ending "a`) == "1:8: this text has no closing quote"
+  expect error_in(`ending "a" { exit 0 stdout { "a"`) == "1:28: this brace is never closed"
+  expect error_in_clause("") == "1:1: this ending needs an exit code or a signal"
+  expect error_in_clause("stdout \{} stdout \{}") == "2:11: this ending already has `stdout`"
+  expect error_in_clause("stdin") == "2:1: expected exit, signal, stdout, stderr, discouraged or }"
+  expect error_in_clause("exit -1") == "2:6: expected an exit code"
+  expect error_in_clause(each("exit 256", "exit 1..256")) == "2:6: exit codes are from 0 to 255"
+  expect error_in_clause("exit 2..1") == "2:6: this range is backward"
+  expect error_in_clause("exit 99999999999999999999") == "2:6: this number is too large"
+  expect error_in_clause("signal 9") == "2:8: expected a signal's name, such as ABRT"
+  expect error_in_clause("stdout one-of \{}") == "2:8: one-of needs at least one choice"
+  expect error_in_clause(`stdout maybe "a"`) == "2:8: {expected_shape}"
+  expect error_in_clause("stdout " + "\{".repeat(9999)).ends_with("this is nested too deeply")
+}
+
+const every_feature = `ending "e" { exit 1..2, 4 signal HUP discouraged ("d") stderr "\x41{_:hex}" `
+  + `stdout { repeat 1..2 one-of { "{a}é" } unordered { recommended ("r") "b" } } } # end`
+
+test "damaged text is read or refused, and never causes a panic" (position: u8, new: Char?) {
+  var chars = every_feature.char_list()
+  at = position % chars.size
+  if new is some(char) { chars[at] = char } else { chars.truncate(at) }
+  _ = error_in(chars.map(char => "{char}").join(""))
+}
