@@ -1,0 +1,236 @@
+// A term says what may still come on a stream. Taking one line turns it into other terms, which are
+// its partial derivatives. Each distinct term is stored once and known by its number, so the search
+// can tell at a glance that two readings have the same future.
+import ./budget { Budget, OutOfBudget }
+import ./expectation { Recommendation, Shape }
+
+pub type Term = Int
+
+type Node =
+  | done
+  | line(Int)
+  | miss(Recommendation)
+  | then(Term, Term)
+  | one_of(List<Term>)
+  | repeat(Term, least: Int, most: Int?)
+  | group(Mixing, List<Term>)  // The members are sorted by `rank`, so equal ones are neighbors.
+
+type Mixing = unordered | interleaved
+
+// For each term, `empty_costs` has the fewest recommendations that it misses if it takes no lines,
+// or none if it has to take some.
+pub type Terms { nodes: Set<Node>, empty_costs: List<Int?> }
+
+// One way to take a line. `skipped` is what had to be left empty to reach the pattern, and `rest`
+// is what may follow. `outcome` is one of the numbers that the caller gave for the pattern.
+pub data Move { pattern: Int, outcome: Int, skipped: Term, rest: Term }
+
+// The term that takes no lines and misses nothing.
+pub const done: Term = 0
+
+// What it costs to store a term, apart from a group's members.
+const term_steps = 12
+
+pub fn Terms.new() -> Terms { Terms { nodes: Set.of([Node.done]), empty_costs: [0] } }
+
+pub fn Terms.add_shape(edit self, shape: Shape) -> Term {
+  match shape {
+    :line(pattern) => @intern(:line(pattern))
+    :miss(recommendation) => @intern(:miss(recommendation))
+    :sequence(parts) => {
+      var tail = done
+      for head in reverse @add_shapes(parts) { tail = @then(head, tail) }
+      tail
+    }
+    :one_of(choices) => @intern(:one_of(@add_shapes(choices)))
+    :repeat(body, least, most) => @repeat(@add_shape(body), least, most)
+    :unordered(members) => @add_group(:unordered, members)
+    :interleaved(members) => @add_group(:interleaved, members)
+  }
+}
+
+fn Terms.add_shapes(edit self, shapes: [Shape]) -> List<Term> {
+  shapes.map(shape => @add_shape(shape))
+}
+
+fn Terms.add_group(edit self, mixing: Mixing, shapes: [Shape]) -> Term {
+  members = @add_shapes(shapes)
+  @group(mixing, members.sorted_by(member => @rank(member)))
+}
+
+// Members that are owed a line are offered it first, so that a catch-all beside them doesn't lead
+// the search astray.
+fn Terms.rank(self, member: Term) -> (Int, Term) {
+  urgency = match @empty_costs[member] {
+    none => 0
+    some(0) => 2
+    some(_) => 1
+  }
+
+  (urgency, member)
+}
+
+fn Terms.then(edit self, head: Term, tail: Term) -> Term {
+  if head == done { tail } else if tail == done { head } else { @intern(:then(head, tail)) }
+}
+
+fn Terms.repeat(edit self, body: Term, least: Int, most: Int?) -> Term {
+  if most == 0 { done } else { @intern(:repeat(body, least, most)) }
+}
+
+fn Terms.group(edit self, mixing: Mixing, take members: List<Term>) -> Term {
+  match members.size {
+    0 => done
+    1 => members[0]
+    else => @intern(:group(mixing, members))
+  }
+}
+
+fn Terms.intern(edit self, take node: Node) -> Term {
+  if @nodes.position(node) is some(term) { return term }
+  @empty_costs.push(@find_empty_cost(node))
+  @nodes.put(node)
+  @nodes.size - 1
+}
+
+pub fn Terms.empty_cost(self, term: Term) -> Int? { @empty_costs[term] }
+
+fn Terms.find_empty_cost(self, node: Node) -> Int? {
+  match node {
+    :done => 0
+    :line(_) => none
+    :miss(_) => 1
+    :then(head, tail) => (try @empty_costs[head]) + (try @empty_costs[tail])
+    :one_of(choices) => choices.filter_map(choice => @empty_costs[choice]).min()
+    // However many rounds are still owed, what they miss is counted once.
+    :repeat(body, least, _) => if least == 0 { 0 } else { @empty_costs[body] }
+    :group(_, members) => {
+      var total = 0
+      for member in members { total += try @empty_costs[member] }
+      total
+    }
+  }
+}
+
+// Returns the recommendations that `empty_cost` counts.
+pub fn Terms.misses_if_empty(self, term: Term) -> List<Recommendation> {
+  require @empty_cost(term) is not none
+
+  var misses = List<Recommendation>(), pending: List<Term> = [term]
+  while pending.pop() is some(next) {
+    cost = @empty_costs[next]
+    if cost == 0 { continue }
+    match @nodes.key_at(next) {
+      :miss(recommendation) => misses.push(recommendation)
+      :then(head, tail) => pending.extend([tail, head])
+      :one_of(choices) => {
+        cheapest = choices.first_where(choice => @empty_costs[choice] == cost)
+        pending.push(cheapest else panic("the cost is that of a choice"))
+      }
+      :repeat(body, _, _) => pending.push(body)
+      :group(_, members) => pending.extend(members.reversed())
+      :done | :line(_) => panic("this term can't be empty at a cost")
+    }
+  }
+
+  misses
+}
+
+// Returns every way for `term` to take one line, with the most promising first. `outcomes_of` is
+// asked about each pattern that could come next, and gives a number for each way that the line
+// fits.
+pub fn Terms.moves(
+  edit self,
+  term: Term,
+  edit budget: Budget,
+  outcomes_of: fn(Int, edit Budget) -> List<Int> fails OutOfBudget,
+) -> List<Move> {
+  budget.spend(1)
+  var moves = List<Move>()
+  match @nodes.key_at(term) {
+    :done | :miss(_) => {}
+    :line(pattern) => for outcome in outcomes_of(pattern, edit budget) {
+      moves.push(Move { pattern, outcome, skipped: done, rest: done })
+    }
+    :then(_, _) => return @sequence_moves(term, edit budget, outcomes_of)
+    :one_of(choices) => for choice in copy choices {
+      moves.append(@moves(choice, edit budget, outcomes_of))
+    }
+    :repeat(body, least, most) => for move in @moves(body, edit budget, outcomes_of) {
+      budget.spend(term_steps)
+      later_rounds = @repeat(body, max(least - 1, 0), most.map(rounds => rounds - 1))
+      moves.push(Move { ..move, rest: @then(move.rest, later_rounds) })
+    }
+    :group(mixing, members) => return @group_moves(mixing, copy members, edit budget, outcomes_of)
+  }
+
+  moves
+}
+
+// This loops along the sequence, since a long one would be too deep for recursion.
+fn Terms.sequence_moves(
+  edit self,
+  sequence: Term,
+  edit budget: Budget,
+  outcomes_of: fn(Int, edit Budget) -> List<Int> fails OutOfBudget,
+) -> List<Move> {
+  var moves = List<Move>(), skipped = done, remaining = sequence
+  while remaining != done {
+    (head, tail) = if @nodes.key_at(remaining) is :then(a, b) { (a, b) } else { (remaining, done) }
+    for move in @moves(head, edit budget, outcomes_of) {
+      budget.spend(term_steps)
+      moves.push(Move {
+        ..move,
+        skipped: @then(skipped, move.skipped),
+        rest: @then(move.rest, tail),
+      })
+    }
+
+    cost = @empty_costs[head] else break
+    if cost > 0 {
+      budget.spend(term_steps)
+      skipped = @then(skipped, head)
+    }
+
+    remaining = tail
+  }
+
+  moves
+}
+
+// A member that takes no lines stays in the group, and is left empty when the group is.
+fn Terms.group_moves(
+  edit self,
+  mixing: Mixing,
+  members: [Term],
+  edit budget: Budget,
+  outcomes_of: fn(Int, edit Budget) -> List<Int> fails OutOfBudget,
+) -> List<Move> {
+  budget.spend(members.size)
+  var moves = List<Move>()
+  for at, member in members {
+    if at > 0 and members[at - 1] == member { continue }
+    for move in @moves(member, edit budget, outcomes_of) {
+      budget.spend(term_steps + members.size)
+      var others = copy members
+      _ = others.remove(at)
+      rest = match mixing {
+        :unordered => @then(move.rest, @group(mixing, others))
+        :interleaved => {
+          if move.rest != done {
+            others.insert(
+              others.partition_point(other => @rank(other) < @rank(move.rest)),
+              move.rest,
+            )
+          }
+
+          @group(mixing, others)
+        }
+      }
+
+      moves.push(Move { ..move, rest })
+    }
+  }
+
+  moves
+}
