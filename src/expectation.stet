@@ -1,6 +1,7 @@
 // What a test permits. syntax.stet reads it from a file.
 import unix
 import ./pattern { Pattern }
+import ./run { Finish, Stream }
 
 // One permitted way to finish: any of these statuses, together with this output. If `discouraged`
 // is set, finishing this way misses that recommendation.
@@ -10,6 +11,20 @@ pub data Ending {
   stdout: Output,
   stderr: Output,
   discouraged: Recommendation? = none,
+}
+
+pub fn Ending.output(self, stream: Stream) -> read Output {
+  match stream {
+    :stdout => @stdout
+    :stderr => @stderr
+  }
+}
+
+pub fn Ending.permits(self, finish: Finish) -> Bool {
+  @statuses.any(rule => match rule {
+    :exit(low, high) => finish is :exited(code) and low <= code <= high
+    :signal(kind) => finish is :killed(number) and number == kind.number
+  })
 }
 
 // A range of exit codes includes both of its ends.

@@ -1,0 +1,53 @@
+// What an implementation did in one run.
+
+pub data Run { stdout: List<Line>, stderr: List<Line>, finish: Finish }
+
+// A line has no line feed, and needn't be UTF-8.
+pub type Line = List<u8>
+
+pub type Stream = stdout | stderr
+
+// `killed` has a signal's number. A run that a limit stopped has no status of its own.
+pub type Finish = exited(Int) | killed(Int) | stopped(Limit)
+
+pub type Limit = time(Duration) | output(bytes: Int) | terminal
+
+pub fn Run.new(stdout: [u8], stderr: [u8], finish: Finish) -> Run {
+  Run { stdout: split_lines(stdout), stderr: split_lines(stderr), finish }
+}
+
+// Text after the last line feed is a line too.
+fn split_lines(bytes: [u8]) -> List<Line> {
+  var lines = List<Line>(), start = 0
+  while start < bytes.size {
+    end = start + bytes[start..].find_or_end('\n')
+    lines.push(bytes[start..end])
+    start = end + 1
+  }
+
+  lines
+}
+
+pub fn Run.lines(self, stream: Stream) -> [Line] {
+  match stream {
+    :stdout => @stdout
+    :stderr => @stderr
+  }
+}
+
+// A reading goes through stdout's lines and its end, then stderr's, and comes last to the status.
+// A line's index counts from 0.
+pub type Point = line(Stream, index: Int) | end(Stream) | status
+
+// Returns the point that a reading comes to after it has passed `position` others.
+pub fn Run.point_at(self, position: Int) -> Point {
+  var index = position
+  for stream in Stream.all {
+    line_count = @lines(stream).size
+    if index < line_count { return :line(stream, index) }
+    if index == line_count { return :end(stream) }
+    index -= line_count + 1
+  }
+
+  :status
+}

@@ -1,0 +1,179 @@
+// Searches for the reading of a run that misses the fewest recommendations. It's Dijkstra's
+// algorithm with misses as the cost, and goes depth first among readings that cost the same.
+import ./bindings { Bindings }
+import ./budget { Budget, OutOfBudget }
+import ./expectation { Ending }
+import ./fitting
+import ./pattern { Piece }
+import ./reading { Miss, Reading }
+import ./run { Run, Stream }
+import ./terms { Move, Term, Terms }
+
+pub type Outcome = matched(Reading) | no_match | out_of_budget
+
+// All that a partial reading's future depends on. `position` is as for `Run.point_at`, `term` is
+// what may still come on the current stream, and `scope` is an index into Scopes.
+type State { ending: Int, position: Int, term: Term, scope: Int }
+
+// How a state was reached: from which visit, by which pattern, and leaving what empty.
+type Link { from: Int?, pattern: Int? = none, skipped: Term = terms.done }
+
+type Candidate { state: State, link: Link, cost: Int, order: Int }
+
+fn comes_first(a: Candidate, b: Candidate) -> Bool { (a.cost, -a.order) < (b.cost, -b.order) }
+
+// What it costs to queue a candidate, and then to remember its state.
+const candidate_steps = 20
+
+// A visit is an index into both `visited` and `links`.
+type Search {
+  endings: [Ending],
+  run: read Run,
+  budget: Budget,
+  terms: Terms = Terms(),
+  scopes: Scopes = Scopes(),
+  queue: Heap<Candidate> = Heap(),
+  queued_count: Int = 0,
+  visited: Set<State> = Set(),
+  links: List<Link> = [],
+  stderr_terms: List<Term> = [],
+}
+
+pub fn find_reading(endings: [Ending], run: Run, steps: Int) -> Outcome {
+  var search = Search { endings, run, budget: Budget(steps) }
+  search.stderr_terms = endings.map(ending => search.terms.add_shape(ending.stderr.shape))
+  found = search.explore() catch OutOfBudget(_) { return :out_of_budget }
+  if found is some(visit) { :matched(search.reading_at(visit)) } else { :no_match }
+}
+
+// Returns the visit that completes the best reading, if there is one.
+fn Search.explore(edit self) -> Int? {
+  for index, ending in reverse @endings {
+    if not ending.permits(@run.finish) { continue }
+    state = State {
+      ending: index,
+      position: 0,
+      term: @terms.add_shape(ending.stdout.shape),
+      scope: 0,
+    }
+
+    @enqueue(state, Link { from: none }, Int(ending.discouraged is not none))
+  }
+
+  while @queue.pop(comes_first) is some(Candidate { state, link, cost, .. }) {
+    if not @visited.add(state) { continue }
+    visit = @links.size
+    @links.push(link)
+    match @run.point_at(state.position) {
+      :line(stream, index) => @take_line(visit, cost, stream, index)
+      :end(stream) => @end_stream(visit, cost, stream)
+      :status => return visit
+    }
+  }
+
+  none
+}
+
+fn Search.enqueue(edit self, state: State, link: Link, cost_before: Int) {
+  @budget.spend(candidate_steps)
+  missed = @terms.empty_cost(link.skipped) else panic("what's skipped can be empty")
+  @queued_count += 1
+  @queue.push(
+    Candidate { state, link, cost: cost_before + missed, order: @queued_count },
+    comes_first,
+  )
+}
+
+fn Search.take_line(edit self, visit: Int, cost: Int, stream: Stream, index: Int) {
+  state = @visited.key_at(visit)
+  patterns = @endings[state.ending].output(stream).patterns
+  line = @run.lines(stream)[index]
+  moves = @terms.moves(state.term, edit @budget, (pattern, edit budget) => {
+    @scopes.after_fitting(state.scope, patterns[pattern].pieces, line, edit budget)
+  })
+
+  for Move { pattern, outcome, skipped, rest } in reverse moves {
+    next = State { ..state, position: state.position + 1, term: rest, scope: outcome }
+    @enqueue(next, Link { from: visit, pattern, skipped }, cost)
+  }
+}
+
+fn Search.end_stream(edit self, visit: Int, cost: Int, stream: Stream) {
+  state = @visited.key_at(visit)
+  if @terms.empty_cost(state.term) is none { return }
+  term = match stream {
+    :stdout => @stderr_terms[state.ending]
+    :stderr => terms.done
+  }
+
+  next = State { ..state, position: state.position + 1, term }
+  @enqueue(next, Link { from: visit, skipped: state.term }, cost)
+}
+
+// Returns the links that lead from the start to this visit.
+fn Search.path_to(self, visit: Int) -> List<Link> {
+  var path = List<Link>(), link = @links[visit]
+  while link.from is some(previous) {
+    path.push(link)
+    link = @links[previous]
+  }
+
+  path.reverse()
+  path
+}
+
+fn Search.reading_at(self, visit: Int) -> Reading {
+  State { ending, scope, .. } = @visited.key_at(visit)
+  values = Map.of(@scopes.at(scope).entries, entry => (entry.name, entry.value))
+  var found = Reading { ending, values, stdout: [], stderr: [], misses: [] }
+  if @endings[ending].discouraged is some(recommendation) {
+    found.misses.push(Miss { recommendation, noticed_at: none })
+  }
+
+  for position, link in @path_to(visit) {
+    point = @run.point_at(position)
+    for recommendation in @terms.misses_if_empty(link.skipped) {
+      found.misses.push(Miss { recommendation, noticed_at: point })
+    }
+
+    (:line(stream, _), some(pattern)) = (point, link.pattern) else continue
+    match stream {
+      :stdout => found.stdout.push(pattern)
+      :stderr => found.stderr.push(pattern)
+    }
+  }
+
+  found
+}
+
+// Each distinct set of bindings that the search has met. Scope 0 has none.
+type Scopes { all: Set<Bindings> }
+
+fn Scopes.new() -> Scopes { Scopes { all: Set.of([Bindings()]) } }
+
+fn Scopes.at(self, scope: Int) -> read Bindings { @all.key_at(scope) }
+
+// Returns what `scope` becomes, for each way that the line fits.
+fn Scopes.after_fitting(
+  edit self,
+  scope: Int,
+  pieces: [Piece],
+  line: [u8],
+  edit budget: Budget,
+) -> List<Int> {
+  ways = fitting.fit(pieces, line, @at(scope), edit budget)
+  ways.map(fresh => if fresh.entries.is_empty() {
+    scope
+  } else {
+    @extend(scope, fresh, edit budget)
+  })
+}
+
+fn Scopes.extend(edit self, scope: Int, fresh: Bindings, edit budget: Budget) -> Int {
+  var extended = copy @at(scope)
+  for entry in fresh.entries { extended.bind(entry.name, entry.value) }
+  budget.spend_bytes(extended.size_in_bytes())
+  if @all.position(extended) is some(known) { return known }
+  @all.put(extended)
+  @all.size - 1
+}

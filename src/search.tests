@@ -1,0 +1,68 @@
+import ./run { Finish }
+import ./syntax
+
+// Lines are written with spaces between them.
+fn search(source: Str, stdout: Str, stderr: Str = "", finish: Finish = :exited(0)) -> Outcome {
+  observed = Run(stdout.replace(" ", "\n"), stderr.replace(" ", "\n"), finish)
+  find_reading(syntax.parse(source), observed, 1_000_000)
+}
+
+fn printing(shapes: Str) -> Text { `ending "e" { exit 0 stdout { ` + shapes + " } }" }
+
+fn reading_of(outcome: Outcome) -> Reading {
+  :matched(found) = outcome else panic("expected a match")
+  found
+}
+
+test "every line on both streams has to be accounted for" {
+  source = printing(`"a" optional "b" repeat "c"`)
+  expect reading_of(search(source, "a c c")).stdout == [0, 2, 2]
+  expect search(source, each("", "x a", "a x c", "a c x", "a  c")) == :no_match
+  expect search(source, "a", stderr: "a") == :no_match
+}
+
+test "a later line can settle a name, even on the other stream" {
+  source = `ending "e" { exit 0 stdout unordered { "{a}" "{b}" } stderr "{a}" }`
+  expect reading_of(search(source, "1 2", "2")).values["b"] == "1".bytes
+  expect search(source, "1 2", "3") == :no_match
+}
+
+test "a name keeps its value from one round to the next" {
+  expect search(printing(`repeat "{a}"`), "1 1 1") is :matched(_)
+  expect search(printing(`repeat "{a}"`), "1 1 2") == :no_match
+}
+
+test "an abandoned choice leaves no value behind" {
+  expect search(printing(`one-of { { "{a}" "x" } { "1" "y" } } "{a}"`), "1 y 2") is :matched(_)
+}
+
+test "output goes only with its own ending's status" {
+  source = `ending "ok" { exit 0 stdout "yes" } ending "bad" { exit 1..2 signal ABRT stdout "no" }`
+  expect reading_of(search(source, "no", finish: each(:exited(2), :killed(6)))).ending == 1
+  expect search(source, "no", finish: each(:exited(0), :exited(6), :killed(1))) == :no_match
+  expect search(source, "yes", finish: each(:exited(1), :stopped(:time(1s)))) == :no_match
+}
+
+test "the reading that misses least is chosen, wherever it's written" {
+  source = `ending "old" { exit 0 discouraged ("old") stdout repeat "{_}" } `
+    + printing(`repeat "{_}" recommended ("a") "a" repeat "{_}"`)
+  expect reading_of(search(source, "x a x")).misses.is_empty()
+
+  found =
+    reading_of(search(printing(`recommended ("a") "a" repeat "{_}" recommended ("b") "b"`), "a x"))
+  expect found.misses.map(miss => (miss.recommendation.reason, miss.noticed_at))
+    == [("b", :end(:stdout))]
+}
+
+test "equal members, and a catch-all among required ones, don't blow up" {
+  expect search(printing("unordered \{" + `"{_}"`.repeat(40) + "}"), "x ".repeat(41)) == :no_match
+
+  numbers = List.filled_by(40, number => "{number}")
+  members = `repeat "{_}"` + numbers.map(number => "\"{number}\"").join(" ")
+  expect search(printing("interleaved \{ {members} }"), numbers.join(" x ")) is :matched(_)
+}
+
+test "a search that's too large runs out of budget" {
+  members = List.filled_by(12, number => "\"\{name{number}}\"").join(" ")
+  expect search(printing("unordered \{ {members} }"), "a b c d e f g h i j k l m") == :out_of_budget
+}
