@@ -1,15 +1,25 @@
 // Searches for the reading of a run that misses the fewest recommendations. It's Dijkstra's
 // algorithm with misses as the cost, and goes depth first among readings that cost the same.
-import ./bindings { Bindings }
+import ./bindings { Binding, Bindings }
 import ./budget { Budget, OutOfBudget }
 import ./expectation { Ending }
 import ./fitting
-import ./pattern { Piece }
+import ./pattern { Pattern, Piece }
 import ./reading { Miss, Reading }
-import ./run { Run, Stream }
+import ./run { Point, Run, Stream }
 import ./terms { Move, Term, Terms }
 
-pub type Outcome = matched(Reading) | no_match | out_of_budget
+pub type Outcome = matched(Reading) | no_match(DeadEnd) | out_of_budget(furthest: Point)
+
+// The furthest point that any reading reached, and all that would have been permitted there.
+pub data DeadEnd { point: Point, wanted: List<Wanted> }
+
+// `ending` is an index.
+pub data Wanted { ending: Int, next: Next }
+
+// A line has its pattern, and the values that one of the readings had given to that pattern's
+// names.
+pub type Next = line(Pattern, List<Binding>) | end_of_stream | status
 
 // All that a partial reading's future depends on. `position` is as for `Run.point_at`, `term` is
 // what may still come on the current stream, and `scope` is an index into Scopes.
@@ -37,19 +47,28 @@ type Search {
   visited: Set<State> = Set(),
   links: List<Link> = [],
   stderr_terms: List<Term> = [],
+  furthest: Int = 0,
 }
 
 pub fn find_reading(endings: [Ending], run: Run, steps: Int) -> Outcome {
   var search = Search { endings, run, budget: Budget(steps) }
   search.stderr_terms = endings.map(ending => search.terms.add_shape(ending.stderr.shape))
-  found = search.explore() catch OutOfBudget(_) { return :out_of_budget }
-  if found is some(visit) { :matched(search.reading_at(visit)) } else { :no_match }
+  search.conclude() catch OutOfBudget(_) { :out_of_budget(run.point_at(search.furthest)) }
 }
 
-// Returns the visit that completes the best reading, if there is one.
-fn Search.explore(edit self) -> Int? {
+fn Search.conclude(edit self) -> Outcome {
+  if @explore(with_right_status: true) is some(visit) { return :matched(@reading_at(visit)) }
+
+  // The other endings can't match, but one of them may get further.
+  _ = @explore(with_right_status: false)
+  :no_match(@dead_end())
+}
+
+// Searches the endings that permit the run's status, or else those that don't. Returns the visit
+// that completes the best reading, if there is one.
+fn Search.explore(edit self, with_right_status: Bool) -> Int? {
   for index, ending in reverse @endings {
-    if not ending.permits(@run.finish) { continue }
+    if ending.permits(@run.finish) != with_right_status { continue }
     state = State {
       ending: index,
       position: 0,
@@ -64,10 +83,11 @@ fn Search.explore(edit self) -> Int? {
     if not @visited.add(state) { continue }
     visit = @links.size
     @links.push(link)
+    @furthest = max(@furthest, state.position)
     match @run.point_at(state.position) {
       :line(stream, index) => @take_line(visit, cost, stream, index)
       :end(stream) => @end_stream(visit, cost, stream)
-      :status => return visit
+      :status => if with_right_status { return visit }
     }
   }
 
@@ -144,6 +164,33 @@ fn Search.reading_at(self, visit: Int) -> Reading {
   }
 
   found
+}
+
+fn Search.dead_end(edit self) -> DeadEnd {
+  point = @run.point_at(@furthest)
+
+  // For each ending and each pattern, or none for no more lines, this has one scope that wanted it.
+  var scopes = Map<(Int, Int?), Int>()
+  for state in @visited {
+    if state.position != @furthest { continue }
+    for pattern in @terms.first_patterns(state.term) {
+      _ = scopes.get_or_insert((state.ending, pattern), state.scope)
+    }
+
+    if @terms.empty_cost(state.term) is not none { scopes[(state.ending, none)] = state.scope }
+  }
+
+  wanted = scopes.map(((ending, pattern), scope) => {
+    Wanted { ending, next: @next_at(point, ending, pattern, scope) }
+  })
+
+  DeadEnd { point, wanted: wanted.sorted_by(each => each.ending) }
+}
+
+fn Search.next_at(self, point: Point, ending: Int, index: Int?, scope: Int) -> Next {
+  :line(stream, _) | :end(stream) = point else return :status
+  pattern = @endings[ending].output(stream).patterns[index else return :end_of_stream]
+  :line(pattern, @scopes.at(scope).entries.filter(entry => pattern.has_name(entry.name)))
 }
 
 // Each distinct set of bindings that the search has met. Scope 0 has none.

@@ -17,19 +17,19 @@ fn reading_of(outcome: Outcome) -> Reading {
 test "every line on both streams has to be accounted for" {
   source = printing(`"a" optional "b" repeat "c"`)
   expect reading_of(search(source, "a c c")).stdout == [0, 2, 2]
-  expect search(source, each("", "x a", "a x c", "a c x", "a  c")) == :no_match
-  expect search(source, "a", stderr: "a") == :no_match
+  expect search(source, each("", "x a", "a x c", "a c x", "a  c")) is :no_match(_)
+  expect search(source, "a", stderr: "a") is :no_match(_)
 }
 
 test "a later line can settle a name, even on the other stream" {
   source = `ending "e" { exit 0 stdout unordered { "{a}" "{b}" } stderr "{a}" }`
   expect reading_of(search(source, "1 2", "2")).values["b"] == "1".bytes
-  expect search(source, "1 2", "3") == :no_match
+  expect search(source, "1 2", "3") is :no_match(_)
 }
 
 test "a name keeps its value from one round to the next" {
   expect search(printing(`repeat "{a}"`), "1 1 1") is :matched(_)
-  expect search(printing(`repeat "{a}"`), "1 1 2") == :no_match
+  expect search(printing(`repeat "{a}"`), "1 1 2") is :no_match(_)
 }
 
 test "an abandoned choice leaves no value behind" {
@@ -39,8 +39,8 @@ test "an abandoned choice leaves no value behind" {
 test "output goes only with its own ending's status" {
   source = `ending "ok" { exit 0 stdout "yes" } ending "bad" { exit 1..2 signal ABRT stdout "no" }`
   expect reading_of(search(source, "no", finish: each(:exited(2), :killed(6)))).ending == 1
-  expect search(source, "no", finish: each(:exited(0), :exited(6), :killed(1))) == :no_match
-  expect search(source, "yes", finish: each(:exited(1), :stopped(:time(1s)))) == :no_match
+  expect search(source, "no", finish: each(:exited(0), :exited(6), :killed(1))) is :no_match(_)
+  expect search(source, "yes", finish: each(:exited(1), :stopped(:time(1s)))) is :no_match(_)
 }
 
 test "the reading that misses least is chosen, wherever it's written" {
@@ -55,7 +55,8 @@ test "the reading that misses least is chosen, wherever it's written" {
 }
 
 test "equal members, and a catch-all among required ones, don't blow up" {
-  expect search(printing("unordered \{" + `"{_}"`.repeat(40) + "}"), "x ".repeat(41)) == :no_match
+  expect search(printing("unordered \{" + `"{_}"`.repeat(40) + "}"), "x ".repeat(41))
+    is :no_match(_)
 
   numbers = List.filled_by(40, number => "{number}")
   members = `repeat "{_}"` + numbers.map(number => "\"{number}\"").join(" ")
@@ -64,5 +65,38 @@ test "equal members, and a catch-all among required ones, don't blow up" {
 
 test "a search that's too large runs out of budget" {
   members = List.filled_by(12, number => "\"\{name{number}}\"").join(" ")
-  expect search(printing("unordered \{ {members} }"), "a b c d e f g h i j k l m") == :out_of_budget
+  expect search(printing("unordered \{ {members} }"), "a b c d e f g h i j k l m")
+    is :out_of_budget(:line(:stdout, _))
+}
+
+// Returns the furthest point, and what each ending wanted there.
+fn dead_end_of(outcome: Outcome) -> (Point, List<Text>) {
+  :no_match(DeadEnd { point, wanted }) = outcome else panic("expected no match")
+  (
+    point,
+    wanted.map(each => match each.next {
+      :line(pattern, values) => {
+        shown = values.map(entry => " {entry.name}={entry.value.utf8_lossy()}").join("")
+        "{each.ending} {pattern.source}{shown}"
+      }
+      :end_of_stream => "{each.ending} end"
+      :status => "{each.ending} status"
+    }),
+  )
+}
+
+test "the furthest point has all that was wanted there, and nothing from before it" {
+  source = printing(`one-of { "x" "{a}-{b}" } optional "<{a}>" repeat "y"`)
+  expect dead_end_of(search(source, "1-2 <2>"))
+    == (:line(:stdout, 1), [`0 "<{a}>" a=1`, `0 "y"`, "0 end"])
+  expect dead_end_of(search(source, "")) == (:end(:stdout), [`0 "x"`, `0 "{a}-{b}"`])
+  expect dead_end_of(search(source, "x", "oops")) == (:line(:stderr, 0), ["0 end"])
+}
+
+test "an ending with another status counts toward the furthest point" {
+  source = `ending "ok" { exit 0 stdout "yes" } ending "bad" { exit 1 stdout { "no" "sorry" } }`
+  expect dead_end_of(search(source, "no sorry")) == (:status, ["1 status"])
+  expect dead_end_of(search(source, "no")) == (:end(:stdout), [`1 "sorry"`])
+  expect dead_end_of(search(source, "?", finish: :exited(1)))
+    == (:line(:stdout, 0), [`0 "yes"`, `1 "no"`])
 }

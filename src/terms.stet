@@ -167,6 +167,20 @@ pub fn Terms.moves(
   moves
 }
 
+// Returns the patterns that could take the next line. This isn't paid for, since it does less than
+// `moves`, which the search has already paid for.
+pub fn Terms.first_patterns(edit self, term: Term) -> List<Int> {
+  var patterns = List<Int>(), unlimited = Budget(Int.max_value())
+  _ = @moves(term, edit unlimited, (pattern, edit _budget) => {
+    patterns.push(pattern)
+    []
+  }) catch _ {
+    panic("no term has that many parts")
+  }
+
+  patterns
+}
+
 // This loops along the sequence, since a long one would be too deep for recursion.
 fn Terms.sequence_moves(
   edit self,
