@@ -17,8 +17,7 @@ pub fn Bindings.get(self, name: Str) -> [u8]? {
 }
 
 pub fn Bindings.bind(edit self, name: Str, value: [u8]) {
-  require @get(name) is none
-
+  if @get(name) is not none { panic("a name is bound only once") }
   @entries.insert(@place_for(name), Binding { name, value })
 }
 

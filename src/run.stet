@@ -13,13 +13,30 @@ pub type Finish = exited(Int) | killed(Int) | stopped(Limit)
 pub type Limit = time(Duration) | output(bytes: Int) | terminal
 
 pub fn Run.new(stdout: [u8], stderr: [u8], finish: Finish) -> Run {
+  claim are_lines_of(result.stdout, stdout) and are_lines_of(result.stderr, stderr)
+  claim result.finish == finish
+
   Run { stdout: split_lines(stdout), stderr: split_lines(stderr), finish }
 }
 
-// Text after the last line feed is a line too.
+spec fn joined(lines: [Line]) -> [u8] { lines.flat_map(line => line + ['\n']) }
+
+// No byte is lost or added, but text after the last line feed is a line too.
+pub spec fn are_lines_of(lines: [Line], bytes: [u8]) -> Bool {
+  is_cut_short = bytes.size > 0 and bytes[bytes.size - 1] != '\n'
+  joined(lines) == (if is_cut_short { bytes + ['\n'] } else { bytes })
+    and every line in lines { not line.has('\n') }
+}
+
 fn split_lines(bytes: [u8]) -> List<Line> {
+  claim are_lines_of(result, bytes)
+
   var lines = List<Line>(), start = 0
   while start < bytes.size {
+    invariant 0 <= start <= bytes.size + 1 and joined(lines) == (bytes + ['\n'])[..start]
+    invariant start == 0 or (bytes + ['\n'])[start - 1] == '\n'
+    invariant if start > bytes.size { bytes.size > 0 and bytes[bytes.size - 1] != '\n' }
+
     end = start + bytes[start..].find_or_end('\n')
     lines.push(bytes[start..end])
     start = end + 1
