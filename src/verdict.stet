@@ -1,0 +1,40 @@
+// Judges a run. The search proposes a reading, and the audit has to accept it.
+import ./audit { accounts_for }
+import ./expectation { Ending }
+import ./reading { Reading }
+import ./run { Point, Run }
+import ./search { DeadEnd }
+
+pub type Verdict =
+  | conforms(Reading)
+  | missed_recommendation(Reading)
+  | violation(DeadEnd)
+  | undecided(furthest: Point)
+
+// `steps` is the search's budget.
+pub fn judge(endings: [Ending], run: Run, steps: Int) -> Verdict {
+  claim if result is :conforms(reading) | :missed_recommendation(reading) {
+    accounts_for(reading, endings, run)
+  }
+
+  claim (result is :undecided(_)) == (search.find_reading(endings, run, steps) is :out_of_budget(_))
+
+  // A run that was cut short never passes, even if an ending permits the signal that stopped it.
+  claim if run.finish is :stopped(_) { result is :violation(_) | :undecided(_) }
+
+  // Nor does one that writes an error message when no ending with its status has any.
+  claim if not run.stderr.is_empty() and every ending in endings {
+    ending.stderr.patterns.is_empty() or not audit.lists_status(ending, run.finish)
+  } {
+    result is :violation(_) | :undecided(_)
+  }
+
+  match search.find_reading(endings, run, steps) {
+    :matched(reading) => {
+      if not audit.is_sound(reading, endings, run) { panic("the search proposed a wrong reading") }
+      if reading.misses.is_empty() { :conforms(reading) } else { :missed_recommendation(reading) }
+    }
+    :no_match(dead_end) => :violation(dead_end)
+    :out_of_budget(furthest) => :undecided(furthest)
+  }
+}
