@@ -47,3 +47,60 @@ test "many wildcards are cheap, and many names run out of budget" {
   expect ways(`"{_}a{_}a{_}a{_}a{_}a{_}b"`, line).is_empty()
   expect ways(`"{p}a{q}a{r}a{s}a{t}a{u}b"`, line) fails OutOfBudget {}
 }
+
+table SamplePiece | source: Str {
+  letter          | "a"
+  two_bytes       | "a1"
+  space           | " "
+  any_text        | `{_}`
+  any_word        | `{_:word}`
+  any_digits      | `{_:digits}`
+  x               | `{x}`
+  x_digits        | `{x:digits}`
+  y_word          | `{y:word}`
+}
+
+// Tries every cut of the line for every piece, and adds the values of each way that works.
+fn try_all_cuts(pieces: [SamplePiece], line: Str, x: Str?, y: Str?, edit found: Set<Text>) {
+  [piece, ..] = pieces else {
+    shown = [x.map(value => "x={value}"), y.map(value => "y={value}")].filter_map(entry => entry)
+    if line.is_empty() { found.add(shown.join(" ")) }
+    return
+  }
+
+  for cut in 0..=line.size {
+    part = line[..cut]
+    is_word = part != "" and not part.has(' ')
+    is_number = is_word and not part.has('a')
+    is_right = match piece {
+      :letter | :two_bytes | :space => part == piece.source
+      :any_text => true
+      :any_word => is_word
+      :any_digits => is_number
+      :x => part == (x else part)
+      :x_digits => is_number and part == (x else part)
+      :y_word => is_word and part == (y else part)
+    }
+
+    if not is_right { continue }
+    next_x = if piece is :x | :x_digits { part } else { x }
+    next_y = if piece is :y_word { part } else { y }
+    try_all_cuts(pieces[1..], line[cut..], next_x, next_y, edit found)
+  }
+}
+
+type SamplePieces = List<SamplePiece> where it.size <= 5
+
+test "the ways to fit are those that trying every cut finds" (pieces: SamplePieces) {
+  source = "\"" + pieces.map(piece => piece.source).join("") + "\""
+  var lines: List<Text> = [""]
+  for _ in 0..=5 {
+    for line in lines {
+      var expected = Set<Text>()
+      try_all_cuts(pieces, line, none, none, edit expected)
+      expect ways(source, line).sorted() == expected.keys().sorted()
+    }
+
+    lines = lines.flat_map(line => ["a", "1", " "].map(last => "{line}{last}"))
+  }
+}
