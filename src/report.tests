@@ -1,0 +1,89 @@
+import scan
+import ./pattern
+import ./syntax
+import ./verdict
+
+const source = [
+  `ending "works" { exit 0 stdout {`,
+  `  "open {id}"`,
+  `  repeat discouraged ("don't retry") "retry"`,
+  `  optional "close {id}" } }`,
+  `ending "fails" { exit 1..3 signal ABRT discouraged ("should work") stdout "sorry" }`,
+].join("\n")
+
+fn report_on(stdout: Str, finish: Finish, steps: Int = 100_000) -> List<Text> {
+  endings = syntax.parse(source)
+  observed = Run(stdout, "", finish)
+  describe(verdict.judge(endings, observed, steps), endings, observed)
+    .lines()
+    .map(line => copy line)
+}
+
+test "a match names its ending and its values" {
+  expect report_on("open 7", :exited(0)) == [
+    `conforms: ending "works"`,
+    "status: exit 0",
+    "furthest point: the end of the run",
+    `bound: id = "7"`,
+  ]
+}
+
+test "each missed recommendation is listed once" {
+  expect report_on("open 7\nretry", :exited(0)).last()
+    == "missed: don't retry (line 3), at stdout line 2"
+  expect report_on("open 7\nretry\nretry", :exited(0))[4..]
+    == ["missed: don't retry (line 3), 2 times, first at stdout line 2"]
+  expect report_on("sorry", :killed(6)) == [
+    `missed recommendation: ending "fails"`,
+    "status: signal ABRT",
+    "furthest point: the end of the run",
+    "missed: should work (line 5)",
+  ]
+}
+
+test "a violation shows what was found and what was wanted" {
+  expect report_on("open 7\nclose 8", :exited(0)) == [
+    "violation: no permitted ending matches",
+    "status: exit 0",
+    "furthest point: stdout line 2",
+    `  found:  "close 8"`,
+    `  wanted: "retry" (line 3, ending "works")`,
+    `  wanted: "close {id}" with id = "7" (line 4, ending "works")`,
+    `  wanted: no more lines (ending "works")`,
+  ]
+  expect report_on("", :exited(0))[2..] == [
+    "furthest point: the end of stdout",
+    `  wanted: "open {id}" (line 2, ending "works")`,
+    `  wanted: "sorry" (line 5, ending "fails", which needs exit 1..3 or signal ABRT)`,
+  ]
+  expect report_on("open 7", :stopped(:time(2s))) == [
+    "violation: the run had to be stopped",
+    "status: stopped, since it was still running after 2s",
+    "furthest point: the status, after all of the output",
+    `  wanted: exit 0 (ending "works")`,
+  ]
+}
+
+test "an undecided search shows how far it got" {
+  expect report_on("open 7", :killed(32), steps: 0) == [
+    "undecided: the search budget ran out",
+    "status: signal 32",
+    "furthest point: stdout line 1",
+    `  found:  "open 7"`,
+  ]
+}
+
+test "odd bytes are escaped, and a long line is cut short" {
+  expect quoted(concat(["é\t\r\"\\\{", [27, 255]])) == `"é\t\r\"\\\{\x1b\xff"`
+  expect quoted("a".repeat(402)) == "\"" + "a".repeat(400) + "\" and 2 more bytes"
+}
+
+test "a quoted line is the pattern for that line" (bytes: List<u8>) {
+  line = bytes.first_items(max_shown_bytes).filter(byte => byte != '\n')
+  text = quoted(line)
+  expect printf.replace_control_chars(text) == text
+
+  var input = scan.new(text)
+  pieces = pattern.parse(edit input, 1).pieces
+  expect if line.is_empty() { pieces.is_empty() } else { pieces == [:literal(line)] }
+}
