@@ -103,7 +103,8 @@ fn finish_text(finish: Finish) -> Text {
   match finish {
     :exited(code) => "exit {code}"
     :killed(number) => unix.SignalKind.of_number(number).map(signal_text) else "signal {number}"
-    :stopped(:time(limit)) => "stopped, since it was still running after {limit}"
+    :stopped(:time(limit)) =>
+      "stopped, since it or a process that it started was still running after {limit}"
     :stopped(:output(bytes)) => "stopped, since it wrote more than {bytes} bytes to one stream"
     :stopped(:terminal) => "stopped, since it tried to use the terminal"
   }

@@ -58,7 +58,7 @@ test "a violation shows what was found and what was wanted" {
   ]
   expect report_on("open 7", :stopped(:time(2s))) == [
     "violation: the run had to be stopped",
-    "status: stopped, since it was still running after 2s",
+    "status: stopped, since it or a process that it started was still running after 2s",
     "furthest point: the status, after all of the output",
     `  wanted: exit 0 (ending "works")`,
   ]

@@ -1,0 +1,65 @@
+// Runs the implementation under limits, and records what it does.
+import exec
+import system
+import unix
+import ./run { Finish, Run }
+
+// `time` and `output_bytes` stop the run. The kernel enforces the others on each process, and the
+// run is judged by what it then does.
+pub data Limits { time: Duration, output_bytes: Int, memory_bytes: Int?, file_bytes: Int? }
+
+// There's no run to judge, because the program didn't start or couldn't be watched to its end.
+pub data NoRun { reason: Text }
+
+// With no `input`, the program reads /dev/null.
+pub fn observe(program: Setting, arguments: [Text], input: Path?, limits: Limits) -> Run {
+  start = exec.Start {
+    input: if input is some(file) { :file(file, :read) } else { :discard },
+    // Any process that the program starts can still print, so the run lasts until the last of them
+    // has ended. A limit kills them all, even those that have left the process group.
+    group: :tree(forever),
+    limits: resource_limits(limits),
+  }
+
+  // With no grace period, nothing can print a permitted ending in answer to being stopped.
+  stop = exec.StopOptions { signal: :kill, grace: 0s }
+  command = exec.any_program(program, arguments)
+  result = exec.run(command, start, limits.time, limits.output_bytes, stop: stop) catch e {
+    e.result
+  }
+
+  Run(result.unchecked_output, result.error, finish_of(result, limits))
+}
+
+fn finish_of(outcome: exec.RunResult, limits: Limits) -> Finish {
+  // The program's own status only counts if all of its output was read.
+  claim if succeeds and result is not :stopped(_) { outcome.complete }
+
+  match outcome.status {
+    :exited(_) | :killed(_) if not outcome.complete => {
+      fail NoRun { reason: "its output couldn't be read to the end" }
+    }
+    :exited(code) => :exited(code)
+    :killed(signal) => :killed(signal)
+    :timed_out => :stopped(:time(limits.time))
+    :too_large => :stopped(:output(limits.output_bytes))
+    :needs_terminal => :stopped(:terminal)
+    :canceled => fail NoRun { reason: "interrupted" }
+    :not_runnable => fail NoRun { reason: "it isn't a program" }
+    :failed(cause) => fail NoRun { reason: "{cause}" }
+  }
+}
+
+fn resource_limits(limits: Limits) -> List<exec.ResourceLimit> {
+  // A crash can be a permitted ending, and shouldn't leave a core file.
+  caps: List<(unix.Resource, Int?)> = [
+    (:core, 0),
+    (:heap, limits.memory_bytes),
+    (:file_size, limits.file_bytes),
+  ]
+  caps.filter_map(((resource, cap)) => cap.map(bytes => exec.ResourceLimit {
+    resource,
+    soft: bytes,
+    hard: bytes,
+  }))
+}
