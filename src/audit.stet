@@ -95,30 +95,27 @@ fn check_lines(patterns: [Pattern], chosen: [Int], lines: [Line], values: Values
   true
 }
 
-// Works along the pieces, and keeps a flag for each offset that says whether they can end there.
+// Works along the pieces, and keeps the offsets where they can end.
 fn check_line(pieces: [Piece], line: [u8], values: Values) -> Bool {
   claim result == spells(pieces, line, values)
 
-  var ends = List.filled(line.size + 1, false)
-  ends[0] = true
+  var ends = Set<Size>()
+  ends.add(0)
   for count, piece in pieces {
-    invariant ends.size == line.size + 1
     invariant every end in 0..=line.size {
-      ends[end] == spells_prefix(pieces, count, line, end, values)
+      ends.has(end) == spells_prefix(pieces, count, line, end, values)
     }
 
     ends = after_piece(ends, line, piece, values)
   }
 
-  ends[line.size]
+  ends.has(line.size)
 }
 
-fn after_piece(starts: [Bool], line: [u8], piece: Piece, values: Values) -> List<Bool> {
-  require starts.size == line.size + 1
-  claim result.size == starts.size
+fn after_piece(starts: Set<Size>, line: [u8], piece: Piece, values: Values) -> Set<Size> {
   claim every end in 0..=line.size {
-    result[end] == any start in 0..=end {
-      starts[start] and stands_for(piece, line[start..end], values)
+    result.has(end) == any start in 0..=end {
+      starts.has(start) and stands_for(piece, line[start..end], values)
     }
   }
 
@@ -128,37 +125,105 @@ fn after_piece(starts: [Bool], line: [u8], piece: Piece, values: Values) -> List
     :named(name, kind) => if values.get(name) is some(value) and kind.describes(value) {
       after_text(starts, line, value)
     } else {
-      List.filled(starts.size, false)
+      Set()
     }
   }
 }
 
-fn after_text(starts: [Bool], line: [u8], text: [u8]) -> List<Bool> {
-  require starts.size == line.size + 1
-  claim result.size == starts.size
+fn after_text(starts: Set<Size>, line: [u8], text: [u8]) -> Set<Size> {
   claim every end in 0..=line.size {
-    result[end] == any start in 0..=end { starts[start] and line[start..end] == text }
+    result.has(end) == any start in 0..=end { starts.has(start) and line[start..end] == text }
   }
 
-  List.filled_by(starts.size, end => {
-    start = end - text.size
-    start >= 0 and starts[start] and line[start..end] == text
-  })
-}
+  var ends = Set<Size>()
+  for start in starts {
+    invariant every end in 0..=line.size {
+      ends.has(end)
+        == (end >= text.size
+          and starts.has(end - text.size)
+          and not _rest.has(end - text.size)
+          and line[end - text.size..end] == text)
+    }
 
-fn after_hole(starts: [Bool], line: [u8], kind: Kind) -> List<Bool> {
-  require starts.size == line.size + 1
-  claim result.size == starts.size
-  claim every end in 0..=line.size {
-    result[end] == any start in 0..=end { starts[start] and is_of_kind(line[start..end], kind) }
-  }
-
-  // `is_inside` says whether a hole that isn't empty can end here.
-  var ends = List<Bool>(), is_inside = false
-  for end in 0..starts.size {
-    is_inside = end > 0 and (is_inside or starts[end - 1]) and kind.allows(line[end - 1])
-    ends.push(is_inside or (kind.can_be_empty and starts[end]))
+    end = start + text.size
+    if end <= line.size and line[start..end] == text { ends.add(end) }
   }
 
   ends
+}
+
+// A hole that isn't empty can end here, and this is the last start from which it can.
+spec fn is_nearest_start(starts: Set<Size>, line: [u8], kind: Kind, start: Int, end: Int) -> Bool {
+  0 <= start < end <= line.size
+    and starts.has(start)
+    and (every at in start..end { is_byte_of(line[at], kind) })
+    and every at in start + 1..end { not starts.has(at) }
+}
+
+proof fn has_nearest_start(starts: Set<Size>, line: [u8], kind: Kind, start: Int, end: Int) {
+  require 0 <= start < end <= line.size and starts.has(start)
+  require every at in start..end { is_byte_of(line[at], kind) }
+  claim any nearest in 0..end { is_nearest_start(starts, line, kind, nearest, end) }
+  decreases end
+
+  if starts.has(end - 1) {
+    prove is_nearest_start(starts, line, kind, end - 1, end)
+  } else {
+    has_nearest_start(starts, line, kind, start, end - 1)
+    prove every nearest in 0..end - 1 {
+      if is_nearest_start(starts, line, kind, nearest, end - 1) {
+        is_nearest_start(starts, line, kind, nearest, end)
+      }
+    }
+  }
+}
+
+// Each start is followed only as far as the next one, so no byte is read twice.
+fn after_hole(starts: Set<Size>, line: [u8], kind: Kind) -> Set<Size> {
+  claim every end in 0..=line.size {
+    result.has(end)
+      == any start in 0..=end { starts.has(start) and is_of_kind(line[start..end], kind) }
+  }
+
+  var ends: Set<Size> = if kind.can_be_empty { copy starts } else { Set() }
+  for start in starts {
+    invariant every end in 0..=line.size {
+      ends.has(end)
+        == ((kind == :text and starts.has(end)) or any nearest in 0..end {
+          not _rest.has(nearest) and is_nearest_start(starts, line, kind, nearest, end)
+        })
+    }
+
+    add_ends_from(start, starts, line, kind, edit ends)
+  }
+
+  prove every end in 0..=line.size {
+    every start in 0..end {
+      if starts.has(start) and is_of_kind(line[start..end], kind) { ends.has(end) }
+    }
+  } by {
+    if starts.has(start) and is_of_kind(line[start..end], kind) {
+      has_nearest_start(starts, line, kind, start, end)
+    }
+  }
+
+  ends
+}
+
+fn add_ends_from(start: Size, starts: Set<Size>, line: [u8], kind: Kind, edit ends: Set<Size>) {
+  proved require starts.has(start)
+  claim every end in 0..=line.size {
+    ends.has(end) == ((old ends).has(end) or is_nearest_start(starts, line, kind, start, end))
+  }
+
+  var at = start
+  while at < line.size and kind.allows(line[at]) and (at == start or not starts.has(at)) {
+    invariant at == start or is_nearest_start(starts, line, kind, start, at)
+    invariant every end in 0..=line.size {
+      ends.has(end) == ((old ends).has(end) or start < end <= at)
+    }
+
+    at += 1
+    ends.add(at)
+  }
 }
