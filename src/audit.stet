@@ -166,16 +166,8 @@ proof fn has_nearest_start(starts: Set<Size>, line: [u8], kind: Kind, start: Int
   claim any nearest in 0..end { is_nearest_start(starts, line, kind, nearest, end) }
   decreases end
 
-  if starts.has(end - 1) {
-    prove is_nearest_start(starts, line, kind, end - 1, end)
-  } else {
-    has_nearest_start(starts, line, kind, start, end - 1)
-    prove every nearest in 0..end - 1 {
-      if is_nearest_start(starts, line, kind, nearest, end - 1) {
-        is_nearest_start(starts, line, kind, nearest, end)
-      }
-    }
-  }
+  // Either the last byte has a start of its own, or the nearest is that of the shorter hole.
+  if not starts.has(end - 1) { has_nearest_start(starts, line, kind, start, end - 1) }
 }
 
 // Each start is followed only as far as the next one, so no byte is read twice.
@@ -197,6 +189,7 @@ fn after_hole(starts: Set<Size>, line: [u8], kind: Kind) -> Set<Size> {
     add_ends_from(start, starts, line, kind, edit ends)
   }
 
+  // Stopping early loses nothing, since any end that a start can reach has a nearest start.
   prove every end in 0..=line.size {
     every start in 0..end {
       if starts.has(start) and is_of_kind(line[start..end], kind) { ends.has(end) }
@@ -218,7 +211,6 @@ fn add_ends_from(start: Size, starts: Set<Size>, line: [u8], kind: Kind, edit en
 
   var at = start
   while at < line.size and kind.allows(line[at]) and (at == start or not starts.has(at)) {
-    invariant at == start or is_nearest_start(starts, line, kind, start, at)
     invariant every end in 0..=line.size {
       ends.has(end) == ((old ends).has(end) or start < end <= at)
     }

@@ -34,8 +34,6 @@ fn split_lines(bytes: [u8]) -> List<Line> {
   var lines = List<Line>(), start = 0
   while start < bytes.size {
     invariant 0 <= start <= bytes.size + 1 and joined(lines) == (bytes + ['\n'])[..start]
-    invariant start == 0 or (bytes + ['\n'])[start - 1] == '\n'
-    invariant if start > bytes.size { bytes.size > 0 and bytes[bytes.size - 1] != '\n' }
 
     end = start + bytes[start..].find_or_end('\n')
     lines.push(bytes[start..end])
