@@ -12,8 +12,24 @@
 1. A run passes only if every line that it printed, on either stream, is accounted for.
 2. A name has one value throughout a match.
 3. One ending's output is never accepted with another ending's exit status.
-4. Permitted behavior is never called a violation, and nobody is told that they missed a
-   recommendation if some reading of their run misses none.
+4. A permitted run that keeps within the limits is never called a violation, and nobody is told that
+   they missed a recommendation if some reading of their run misses none.
 5. If the search budget runs out, the verdict is undecided. A budget never changes one verdict into
    another.
 6. A run that had to be stopped never passes, and nothing that it started is left running.
+
+## Other rules
+- A last line with no line feed is the same as one that has it. A carriage return is part of its line.
+- The order between stdout's lines and stderr's isn't judged, since two pipes don't show it.
+- Readings that miss fewer recommendations are searched first. So the budget can run out among those,
+  even if one that misses more would be easy to find.
+- The rounds of a counted `repeat` that take no lines miss their recommendations once between them.
+- A stopped run's output is searched as far as it was read, so its last line may be cut short.
+- The program gets the tool's folder and environment, apart from variables that begin with `STET_`.
+  It can't write a core file, and is stopped if it uses the terminal.
+- If the tool is interrupted or killed, it kills the run and gives no verdict.
+- A report shows the first 400 bytes of a line or a value. Beside a wanted pattern, it shows the values
+  from one of the readings that got there.
+- A test has to be UTF-8, and its shapes can be nested 500 deep. An ending's name and a
+  recommendation's reason have no escapes.
+- Members of one `unordered` or `interleaved` that are written alike are reported by the first one's line.
