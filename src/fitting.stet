@@ -48,6 +48,7 @@ fn Place.extend(
     :literal(text) => @text_ends(partial.offsets, text, edit budget)
     :wildcard(kind) => @hole_ends(partial.offsets, kind, edit budget)
     :named(name, kind) => {
+      budget.spend_bytes(name.size)
       value = known.get(name)
         else partial.fresh.get(name)
         else return @bind(partial, name, kind, edit out, edit budget)

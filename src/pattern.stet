@@ -29,8 +29,14 @@ pub type Piece = literal(List<u8>) | wildcard(Kind) | named(Text, Kind)
 // `source` is the pattern as it was written, with its quotes, on the line `source_line`.
 pub data Pattern { pieces: List<Piece>, source: Text, source_line: Int }
 
-pub fn Pattern.has_name(self, name: Str) -> Bool {
-  @pieces.any(piece => piece is :named(own, _) and own == name)
+// Returns each of the pattern's names once, in sorted order.
+pub fn Pattern.names(self) -> List<Text> {
+  var names = Set<Text>()
+  for piece in @pieces {
+    if piece is :named(name, _) { names.add(name) }
+  }
+
+  names.keys().sorted()
 }
 
 const name_bytes = ascii_set_where(c => c is 'a'..='z' | 'A'..='Z' | '0'..='9' | '_')

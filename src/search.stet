@@ -57,11 +57,16 @@ pub fn find_reading(endings: [Ending], run: Run, steps: Int) -> Outcome {
 }
 
 fn Search.conclude(edit self) -> Outcome {
-  if @explore(with_right_status: true) is some(visit) { return :matched(@reading_at(visit)) }
+  // Explaining the answer is paid for too. It has a budget of its own, of the same size, so that a
+  // search which only just finishes isn't wasted.
+  explanation_budget = copy @budget
+  best = @explore(with_right_status: true)
 
   // The other endings can't match, but one of them may get further.
-  _ = @explore(with_right_status: false)
-  :no_match(@dead_end())
+  if best is none { _ = @explore(with_right_status: false) }
+
+  @budget = explanation_budget
+  if best is some(visit) { :matched(@reading_at(visit)) } else { :no_match(@dead_end()) }
 }
 
 // Searches the endings that permit the run's status, or else those that don't. Returns the visit
@@ -142,7 +147,7 @@ fn Search.path_to(self, visit: Int) -> List<Link> {
   path
 }
 
-fn Search.reading_at(self, visit: Int) -> Reading {
+fn Search.reading_at(edit self, visit: Int) -> Reading {
   State { ending, scope, .. } = @visited.key_at(visit)
   values = Map.of(@scopes.at(scope).entries, entry => (entry.name, entry.value))
   var found = Reading { ending, values, stdout: [], stderr: [], misses: [] }
@@ -152,7 +157,7 @@ fn Search.reading_at(self, visit: Int) -> Reading {
 
   for position, link in @path_to(visit) {
     point = @run.point_at(position)
-    for recommendation in @terms.misses_if_empty(link.skipped) {
+    for recommendation in @terms.misses_if_empty(link.skipped, edit @budget) {
       found.misses.push(Miss { recommendation, noticed_at: point })
     }
 
@@ -169,15 +174,23 @@ fn Search.reading_at(self, visit: Int) -> Reading {
 fn Search.dead_end(edit self) -> DeadEnd {
   point = @run.point_at(@furthest)
 
+  // States that differ only in their values want the same patterns, so one of them is enough.
+  var futures = Map<(Int, Term), Int>()
+  for state in @visited {
+    if state.position == @furthest {
+      _ = futures.get_or_insert((state.ending, state.term), state.scope)
+    }
+  }
+
   // For each ending and each pattern, or none for no more lines, this has one scope that wanted it.
   var scopes = Map<(Int, Int?), Int>()
-  for state in @visited {
-    if state.position != @furthest { continue }
-    for pattern in @terms.first_patterns(state.term) {
-      _ = scopes.get_or_insert((state.ending, pattern), state.scope)
+  for (ending, term), scope in futures {
+    for pattern in @terms.first_patterns(term, edit @budget) {
+      @budget.spend(1)
+      _ = scopes.get_or_insert((ending, pattern), scope)
     }
 
-    if @terms.empty_cost(state.term) is not none { scopes[(state.ending, none)] = state.scope }
+    if @terms.empty_cost(term) is not none { scopes[(ending, none)] = scope }
   }
 
   wanted = scopes.map(((ending, pattern), scope) => {
@@ -187,10 +200,17 @@ fn Search.dead_end(edit self) -> DeadEnd {
   DeadEnd { point, wanted: wanted.sorted_by(each => each.ending) }
 }
 
-fn Search.next_at(self, point: Point, ending: Int, index: Int?, scope: Int) -> Next {
+fn Search.next_at(edit self, point: Point, ending: Int, index: Int?, scope: Int) -> Next {
   :line(stream, _) | :end(stream) = point else return :status
   pattern = @endings[ending].output(stream).patterns[index else return :end_of_stream]
-  :line(pattern, @scopes.at(scope).entries.filter(entry => pattern.has_name(entry.name)))
+  var values = List<Binding>()
+  for name in pattern.names() {
+    value = @scopes.at(scope).get(name) else continue
+    @budget.spend_bytes(value.size)
+    values.push(Binding { name, value })
+  }
+
+  :line(pattern, values)
 }
 
 // Each distinct set of bindings that the search has met. Scope 0 has none.

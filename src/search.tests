@@ -100,3 +100,15 @@ test "an ending with another status counts toward the furthest point" {
   expect dead_end_of(search(source, "?", finish: :exited(1)))
     == (:line(:stdout, 0), [`0 "yes"`, `1 "no"`])
 }
+
+test "explaining the answer is paid for" {
+  long = "a".repeat(100_000)
+  misses = printing(`repeat discouraged ("` + long + `") "x"`)
+  expect search(misses, "x ".repeat(10)) is :matched(_)
+  expect search(misses, "x ".repeat(100)) is :out_of_budget(:status)
+
+  wanting = `"{a}" one-of { ` + `"<{a}>"`.repeat(10) + " }"
+  expect search(printing(wanting), long) is :no_match(_)
+  wanting_more = `"{a}" one-of { ` + `"<{a}>"`.repeat(100) + " }"
+  expect search(printing(wanting_more), long) is :out_of_budget(:end(:stdout))
+}

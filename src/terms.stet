@@ -31,6 +31,9 @@ pub const done: Term = 0
 // What it costs to store a term, apart from a group's members.
 const term_steps = 12
 
+// What it costs to list a missed recommendation, apart from its reason.
+const miss_steps = 12
+
 pub fn Terms.new() -> Terms { Terms { nodes: Set.of([Node.done]), empty_costs: [0] } }
 
 pub fn Terms.add_shape(edit self, shape: Shape) -> Term {
@@ -113,17 +116,23 @@ fn Terms.find_empty_cost(self, node: Node) -> Int? {
 }
 
 // Returns the recommendations that `empty_cost` counts.
-pub fn Terms.misses_if_empty(self, term: Term) -> List<Recommendation> {
+pub fn Terms.misses_if_empty(self, term: Term, edit budget: Budget) -> List<Recommendation> {
   require @empty_cost(term) is not none
 
   var misses = List<Recommendation>(), pending: List<Term> = [term]
   while pending.pop() is some(next) {
+    budget.spend(1)
     cost = @empty_costs[next]
     if cost == 0 { continue }
     match @nodes.key_at(next) {
-      :miss(recommendation) => misses.push(recommendation)
+      :miss(recommendation) => {
+        budget.spend(miss_steps)
+        budget.spend_bytes(recommendation.reason.size)
+        misses.push(recommendation)
+      }
       :then(head, tail) => pending.extend([tail, head])
       :one_of(choices) => {
+        budget.spend(choices.size)
         cheapest = choices.first_where(choice => @empty_costs[choice] == cost)
         pending.push(cheapest else panic("the cost is that of a choice"))
       }
@@ -167,16 +176,13 @@ pub fn Terms.moves(
   moves
 }
 
-// Returns the patterns that could take the next line. This isn't paid for, since it does less than
-// `moves`, which the search has already paid for.
-pub fn Terms.first_patterns(edit self, term: Term) -> List<Int> {
-  var patterns = List<Int>(), unlimited = Budget(Int.max_value())
-  _ = @moves(term, edit unlimited, (pattern, edit _budget) => {
+// Returns the patterns that could take the next line.
+pub fn Terms.first_patterns(edit self, term: Term, edit budget: Budget) -> List<Int> {
+  var patterns = List<Int>()
+  _ = @moves(term, edit budget, (pattern, edit _budget) => {
     patterns.push(pattern)
     []
-  }) catch _ {
-    panic("no term has that many parts")
-  }
+  })
 
   patterns
 }

@@ -23,7 +23,7 @@ fn misses(source: Str, letters: Str) -> Text? {
     .map(((skipped, rest)) => store.then(skipped, rest))
     .filter(term => store.empty_cost(term) is not none)
   best = try finished.min_by(term => store.empty_cost(term) else panic("it was filtered"))
-  store.misses_if_empty(best).map(miss => miss.reason).join(" ")
+  store.misses_if_empty(best, edit allowance).map(miss => miss.reason).join(" ")
 }
 
 test "sequences, choices and repeats" {

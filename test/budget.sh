@@ -1,0 +1,42 @@
+#!/bin/sh
+# Checks that the default budget limits the time spent. Each case strains another part of the tool,
+# and takes a few seconds at most. If that part's work weren't paid for, it would take far longer.
+set -eu
+
+# judge CODE SHAPE judges the file `lines` as the output of an ending with that shape. The limit is
+# on processor time, so a busy machine doesn't reach it.
+judge() {
+  printf 'ending "e" { exit 0 stdout { %s } }' "$2" > test.ways
+  code=0
+  (ulimit -t 20 && exec "$PROGRAM" -e test.ways --timeout 1m cat lines) > out 2>&1 || code=$?
+  [ "$code" = "$1" ] && return
+  echo "$(head -c 100 test.ways): expected $1, but got $code: $(head -c 500 out)"
+  exit 1
+}
+
+repeated() { yes "$2" | head -n "$1" | tr -d '\n'; }
+
+# numbered COUNT TEXT repeats TEXT, with a new number in place of & each time.
+numbered() { seq "$1" | sed "s/.*/$2/"; }
+
+words="one-of { $(numbered 50000 '"w&"') }"
+
+# Some 80,000 values for x get to the end of the output, where each wants any of the words.
+seq 1000 1099 | tr -d '\n' > lines
+judge 1 "\"{_}{x}{_}\" $words"
+[ "$(grep -c wanted out)" = 50000 ] || { echo "not every word was wanted"; exit 1; }
+
+# The same, but with a line to try them on.
+printf '\nz\n' >> lines
+judge 4 "\"{_}{x}{_}\" $words"
+
+# Here it's the shapes that differ among the readings that get to the end.
+seq 9 > lines
+judge 4 "unordered { $(numbered 18 'optional one-of { "{_}" "&!" }') } $words"
+
+yes '' | head -n 500000 > lines
+judge 4 "repeat one-of { \"\" $(numbered 50000 '"{_}&"') }"
+judge 4 "repeat \"$(repeated 50000 '{x}')\""
+judge 4 "repeat \"{$(repeated 1000000 n)}\""
+judge 4 "repeat discouraged (\"$(repeated 1000000 r)\") \"\""
+judge 4 'repeat 0..1000000 "" repeat 0..1000000 "" "x"'
