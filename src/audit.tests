@@ -3,12 +3,15 @@ import ./syntax
 const source = `ending "ok" { exit 0 stdout { "id {id:digits}" "{_} done" } stderr "bye {id}" } `
   + `ending "bad" { exit 1 }`
 
+fn id_fit() -> Fit { Fit { pattern: 0, cuts: [0, 3, 4] } }
+fn done_fit() -> Fit { Fit { pattern: 1, cuts: [0, 3, 8] } }
+
 fn good_reading() -> Reading {
   Reading {
     ending: 0,
     values: Map.of_pairs([("id", copy "7".bytes)]),
-    stdout: [0, 1],
-    stderr: [0],
+    stdout: [id_fit(), done_fit()],
+    stderr: [Fit { pattern: 0, cuts: [0, 4, 5] }],
     misses: [],
   }
 }
@@ -30,9 +33,16 @@ test "a right reading passes, and each kind of wrong one is refused" {
   wrong_reading = each(
     Reading { ..good_reading(), ending: 1 },
     Reading { ..good_reading(), ending: 2 },
-    Reading { ..good_reading(), stdout: [1, 0] },
-    Reading { ..good_reading(), stdout: [0, 2] },
+    Reading { ..good_reading(), stdout: [done_fit(), id_fit()] },
+    Reading { ..good_reading(), stdout: [id_fit(), Fit { ..done_fit(), pattern: 2 }] },
     Reading { ..good_reading(), values: Map() },
   )
   expect not is_sound(wrong_reading, endings, run)
+}
+
+test "the cuts have to divide the whole line among the pieces" {
+  run = Run("id 7\nall done\n", "bye 7\n", :exited(0))
+  cuts: List<Int> = each([], [0, 8], [0, 3, 8, 8], [1, 3, 8], [0, 2, 8], [0, 9, 8], [0, -1, 8])
+  reading = Reading { ..good_reading(), stdout: [id_fit(), Fit { pattern: 1, cuts }] }
+  expect not is_sound(reading, syntax.parse(source), run)
 }

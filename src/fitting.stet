@@ -32,6 +32,35 @@ pub fn fit(pieces: [Piece], line: [u8], known: Bindings, edit budget: Budget) ->
   })
 }
 
+// Returns where each piece begins, and then the line's size. The line has to fit with the values in
+// `known`, which has all of the pattern's names.
+pub fn find_cuts(pieces: [Piece], line: [u8], known: Bindings, edit budget: Budget) -> List<Int> {
+  // With no new names, each piece adds just one Partial.
+  var partials: List<Partial> = [Partial { fresh: Bindings(), offsets: [0] }]
+  for at, piece in pieces {
+    place = Place { line, following: pieces[at + 1..] }
+    place.extend(partials[at], piece, known, edit partials, edit budget)
+  }
+
+  // Going back from the end, each piece takes as little as it can.
+  var cuts = List.filled(pieces.size + 1, line.size)
+  for at, piece in reverse pieces {
+    latest = cuts[at + 1] - least_size(piece, known)
+    starts = partials[at].offsets
+    cuts[at] = starts[starts.partition_point(start => start <= latest) - 1]
+  }
+
+  cuts
+}
+
+fn least_size(piece: Piece, known: Bindings) -> Int {
+  match piece {
+    :literal(text) => text.size
+    :wildcard(kind) => Int(not kind.can_be_empty)
+    :named(name, _) => (known.get(name) else panic("every name has a value")).size
+  }
+}
+
 // Where a piece is being tried: on this line, with these pieces still to come.
 type Place { line: [u8], following: [Piece] }
 

@@ -48,6 +48,19 @@ test "many wildcards are cheap, and many names run out of budget" {
   expect ways(`"{p}a{q}a{r}a{s}a{t}a{u}b"`, line) fails OutOfBudget {}
 }
 
+fn cuts_of(source: Str, line: [u8]) -> List<Int> {
+  var input = scan.new(source), allowance = Budget.new(1000), known = Bindings()
+  known.bind("x", "ab")
+  find_cuts(pattern.parse(edit input, 1).pieces, line, known, edit allowance)
+}
+
+test cuts_of {
+  `""`, ""                        => [0]
+  `"{_}{x}{_}"`, "ab ab a"        => [0, 3, 5, 7]
+  `"{_:digits}{_:hex}!"`, "12a3!" => [0, 2, 4, 5]
+  `"{_}-{_:word}"`, "a-b-"        => [0, 1, 2, 4]
+}
+
 table SamplePiece | source: Str {
   letter          | "a"
   two_bytes       | "a1"

@@ -5,7 +5,7 @@ import ./budget { Budget, OutOfBudget }
 import ./expectation { Ending }
 import ./fitting
 import ./pattern { Pattern, Piece }
-import ./reading { Miss, Reading }
+import ./reading { Fit, Miss, Reading }
 import ./run { Point, Run, Stream }
 import ./terms { Move, Term, Terms }
 
@@ -161,10 +161,12 @@ fn Search.reading_at(edit self, visit: Int) -> Reading {
       found.misses.push(Miss { recommendation, noticed_at: point })
     }
 
-    (:line(stream, _), some(pattern)) = (point, link.pattern) else continue
+    (:line(stream, index), some(pattern)) = (point, link.pattern) else continue
+    pieces = @endings[ending].output(stream).patterns[pattern].pieces
+    cuts = fitting.find_cuts(pieces, @run.lines(stream)[index], @scopes.at(scope), edit @budget)
     match stream {
-      :stdout => found.stdout.push(pattern)
-      :stderr => found.stderr.push(pattern)
+      :stdout => found.stdout.push(Fit { pattern, cuts })
+      :stderr => found.stderr.push(Fit { pattern, cuts })
     }
   }
 
