@@ -15,5 +15,12 @@ pub data Reading {
 // cuts[i + 1].
 pub data Fit { pattern: Int, cuts: List<Int> }
 
+// How some of a stream's lines make up a shape. A line is known by its index in the stream.
+pub type Layout = line(Int) | miss | parts(List<Part>)
+
+// `member` is an index into the shape's own list, and is 0 for each round of a repeat. Unless
+// they're interleaved, parts are listed in the order that their lines came.
+pub data Part { member: Int, layout: Layout }
+
 // `noticed_at` is none if the ending as a whole is discouraged.
 pub data Miss { recommendation: Recommendation, noticed_at: Point? }

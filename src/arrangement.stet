@@ -1,0 +1,200 @@
+// The part of the audit that checks the order and the number of a stream's lines. The spec
+// functions say what each kind of shape means, and the check is proved to agree.
+import ./expectation { Shape }
+import ./reading { Fit, Layout, Part }
+
+// The layout is one that the shape permits, and has each of the stream's lines exactly once.
+pub spec fn arranges(layout: Layout, shape: Shape, fits: [Fit]) -> Bool {
+  follows(layout, shape, fits) and has_each_once(lines_in(layout), fits.size)
+}
+
+pub spec fn follows(layout: Layout, shape: Shape, fits: [Fit]) -> Bool {
+  match layout {
+    :line(at) => 0 <= at < fits.size and shape is :line(pattern) and fits[at].pattern == pattern
+    :miss => shape is :miss(_)
+    :parts(parts) => has_right_members(parts, shape)
+      and (shape is :interleaved(_) or are_in_order(parts))
+      and every part in parts {
+        member_of(shape, part.member) is some(member) and follows(part.layout, member, fits)
+      }
+  }
+}
+
+pub spec fn has_right_members(parts: [Part], shape: Shape) -> Bool {
+  match shape {
+    :line(_) | :miss(_) => false
+    :sequence(members) => parts.size == members.size
+      and every at, part in parts { part.member == at }
+    :one_of(_) => parts.size == 1
+    // A last round that takes no lines stands for all the rounds that are still owed.
+    :repeat(_, least, most) => (if most is some(limit) { parts.size <= limit })
+      and (parts.size >= least or (parts.last() is some(last) and lines_in(last.layout).size == 0))
+    :unordered(members) | :interleaved(members) =>
+      has_each_once(parts.map(part => part.member), members.size)
+  }
+}
+
+pub spec fn member_of(shape: Shape, at: Int) -> Shape? {
+  match shape {
+    :line(_) | :miss(_) => none
+    :repeat(body, _, _) => if at == 0 { body } else { none }
+    :sequence(members) | :one_of(members) | :unordered(members) | :interleaved(members) =>
+      members.get(at)
+  }
+}
+
+// All of a part's lines come before all of a later part's.
+pub spec fn are_in_order(parts: [Part]) -> Bool {
+  every later in 0..parts.size {
+    every earlier in 0..later {
+      every first in lines_in(parts[earlier].layout) {
+        every second in lines_in(parts[later].layout) { first < second }
+      }
+    }
+  }
+}
+
+pub spec fn lines_in(layout: Layout) -> [Int] {
+  match layout {
+    :line(at) => [at]
+    :miss => []
+    :parts(parts) => parts.flat_map(part => lines_in(part.layout))
+  }
+}
+
+// The numbers are those below `count`, in any order.
+pub spec fn has_each_once(numbers: [Int], count: Int) -> Bool {
+  numbers.size == count
+    and (every number in numbers { 0 <= number < count })
+    and every number in 0..count { numbers.count_of(number) == 1 }
+}
+
+pub fn is_sound(layout: Layout, shape: Shape, fits: [Fit]) -> Bool {
+  claim result == arranges(layout, shape, fits)
+
+  if end_of(layout, shape, fits, 0) is none { return false }
+  var lines = List<Int>()
+  collect_lines(layout, edit lines)
+  check_each_once(lines, fits.size)
+}
+
+spec fn starts_from(layout: Layout, start: Int) -> Bool {
+  every at in lines_in(layout) { start <= at }
+}
+
+// `end` is just past the last of these lines, or is `start` if there are none.
+spec fn is_end(end: Int, lines: [Int], start: Int) -> Bool {
+  start <= end and (every at in lines { at < end }) and (end == start or lines.has(end - 1))
+}
+
+// Checks a layout whose lines can't come before `start`, and returns where they end.
+fn end_of(layout: Layout, shape: Shape, fits: [Fit], start: Int) -> Int? {
+  claim (result is not none) == (follows(layout, shape, fits) and starts_from(layout, start))
+  claim if result is some(end) { is_end(end, lines_in(layout), start) }
+
+  match layout {
+    :line(at) => {
+      fit = try fits.get(at)
+      if shape is :line(pattern) and fit.pattern == pattern and at >= start { at + 1 } else { none }
+    }
+    :miss => if shape is :miss(_) { start } else { none }
+    :parts(parts) => {
+      var end = start, is_last_empty = false
+      for at, part in parts {
+        invariant is_end(end, parts[..at].flat_map(each => lines_in(each.layout)), start)
+        invariant shape is :interleaved(_) or are_in_order(parts[..at])
+        invariant every done in parts[..at] {
+          member_of(shape, done.member) is some(member)
+            and follows(done.layout, member, fits)
+            and starts_from(done.layout, start)
+        }
+
+        invariant is_last_empty == (at > 0 and lines_in(parts[at - 1].layout).size == 0)
+
+        part_start = if shape is :interleaved(_) { start } else { end }
+        part_end = try end_of(part.layout, try find_member(shape, part.member), fits, part_start)
+        is_last_empty = part_end == part_start
+        end = max(end, part_end)
+      }
+
+      if check_members(parts, shape, is_last_empty) { end } else { none }
+    }
+  }
+}
+
+fn find_member(shape: Shape, at: Int) -> read Shape? {
+  claim result == member_of(shape, at)
+
+  match shape {
+    :line(_) | :miss(_) => none
+    :repeat(body, _, _) => if at == 0 { body } else { none }
+    :sequence(members) | :one_of(members) | :unordered(members) | :interleaved(members) =>
+      members.get(at)
+  }
+}
+
+fn check_members(parts: [Part], shape: Shape, is_last_empty: Bool) -> Bool {
+  proved require is_last_empty == (parts.last() is some(last) and lines_in(last.layout).size == 0)
+  claim result == has_right_members(parts, shape)
+
+  match shape {
+    :line(_) | :miss(_) => false
+    :sequence(members) => parts.size == members.size
+      and every at, part in parts { part.member == at }
+    :one_of(_) => parts.size == 1
+    :repeat(_, least, most) =>
+      parts.size <= (most else parts.size) and (parts.size >= least or is_last_empty)
+    :unordered(members) | :interleaved(members) =>
+      check_each_once(parts.map(part => part.member), members.size)
+  }
+}
+
+fn collect_lines(layout: Layout, edit lines: List<Int>) {
+  claim lines == old lines + lines_in(layout)
+
+  match layout {
+    :line(at) => lines.push(at)
+    :miss => {}
+    :parts(parts) => for at, part in parts {
+      invariant lines == old lines + parts[..at].flat_map(each => lines_in(each.layout))
+
+      collect_lines(part.layout, edit lines)
+    }
+  }
+}
+
+fn check_each_once(numbers: [Int], count: Size) -> Bool {
+  claim result == has_each_once(numbers, count)
+
+  if numbers.size != count { return false }
+  var times = List.filled(count, 0)
+  for at, number in numbers {
+    invariant times.size == count
+      and every each in 0..count { times[each] == numbers[..at].count_of(each) }
+
+    if not 0 <= number < count { return false }
+    times[number] += 1
+  }
+
+  times.all(seen => seen == 1)
+}
+
+pub spec fn misses_in(layout: Layout) -> Int {
+  claim result >= 0
+
+  match layout {
+    :line(_) => 0
+    :miss => 1
+    :parts(parts) => parts.sum(part => misses_in(part.layout))
+  }
+}
+
+pub fn count_misses(layout: Layout) -> Int {
+  claim result == misses_in(layout)
+
+  match layout {
+    :line(_) => 0
+    :miss => 1
+    :parts(parts) => parts.sum(part => count_misses(part.layout))
+  }
+}

@@ -1,0 +1,64 @@
+import ./syntax
+
+// Checks a layout for a stream whose lines fit these patterns.
+fn accepts(source: Str, patterns: [Int], layout: Layout) -> Bool {
+  shape = syntax.parse(`ending "e" { exit 0 stdout ` + source + " }")[0].stdout.shape
+  is_sound(layout, shape, patterns.map(pattern => Fit { pattern, cuts: [] }))
+}
+
+fn parts_of(members: [(Int, Layout)]) -> Layout {
+  :parts(members.map(((member, layout)) => Part { member, layout }))
+}
+
+// Each part is one line, and is given as its member and the line's index.
+fn flat(members: [(Int, Int)]) -> Layout {
+  :parts(members.map(((member, at)) => Part { member, layout: :line(at) }))
+}
+
+test "a sequence needs each of its members, in order" {
+  source = `{ "a" "b" }`
+  expect accepts(source, [0, 1], flat([(0, 0), (1, 1)]))
+  expect not accepts(source, [], each(flat([]), Layout.miss))
+  expect not accepts(source, [0], each(flat([(0, 0)]), Layout.line(0)))
+  expect not accepts(source, [1, 0], each(flat([(0, 1), (1, 0)]), flat([(1, 0), (0, 1)])))
+  expect not accepts(source, [0, 0], flat([(0, 0), (1, 1)]))
+}
+
+test "each line is used exactly once" {
+  expect not accepts(`"a"`, [0, 0], :line(each(0, 1)))
+  expect not accepts(`"a"`, [0], :line(each(-1, 1)))
+  expect accepts(`interleaved { "a" "a" }`, [0, 0], flat([(0, 1), (1, 0)]))
+  expect not accepts(`interleaved { "a" "a" }`, [0, 0], flat([(0, 0), (1, 0)]))
+}
+
+test "a choice takes one member, and a group takes each once" {
+  expect accepts(`one-of { "a" "b" }`, [1], flat([(1, 0)]))
+  expect not accepts(`one-of { "a" "b" }`, [0, 1], flat([(0, 0), (1, 1)]))
+  expect not accepts(`one-of { "a" "b" }`, [], flat([]))
+
+  source = each("unordered", "interleaved") + ` { "a" "b" }`
+  expect accepts(source, [1, 0], flat([(1, 0), (0, 1)]))
+  expect not accepts(source, [1, 1], flat([(1, 0), (1, 1)]))
+  expect not accepts(source, [1], flat([(1, 0)]))
+}
+
+test "only an interleaved member can be split" {
+  pair = flat([(0, 0), (1, 2)])
+  layout = each(parts_of([(0, pair), (1, :line(1))]), parts_of([(1, :line(1)), (0, pair)]))
+  expect accepts(`interleaved { { "a" "b" } "c" }`, [0, 2, 1], layout)
+  expect not accepts(`unordered { { "a" "b" } "c" }`, [0, 2, 1], layout)
+}
+
+test "a repeat's rounds are counted" {
+  count = each(0..5)
+  layout = flat(List.filled_by(count, at => (0, at)))
+  expect accepts(`repeat 2..3 "a"`, List.filled(count, 0), layout) == (2 <= count <= 3)
+}
+
+test "an empty round makes up a repeat's shortfall, and its miss is counted" {
+  source = `repeat 5 recommended ("r") "a"`
+  padded = parts_of([(0, flat([(0, 0)])), (0, parts_of([(1, :miss)]))])
+  expect accepts(source, [0], padded) and count_misses(padded) == 1
+  expect not accepts(source, [0], parts_of([(0, flat([(0, 0)]))]))
+  expect not accepts(source, [0], parts_of([(0, flat([(0, 0)])), (0, flat([]))]))
+}
