@@ -1,19 +1,30 @@
 // Checks a reading that the search has proposed, without using any of the search's code. The spec
 // functions say what it means for a reading to account for a run, and the check is proved to agree.
-import ./expectation { Ending }
+import ./arrangement { arranges, misses_in }
+import ./expectation { Ending, Output }
 import ./pattern { Kind, Pattern, Piece }
-import ./reading { Fit, Reading }
+import ./reading { Account, Fit, Reading }
 import ./run { Finish, Line, Run }
 
 type Values = Map<Text, List<u8>>
 
-// One ending permits the run's status, and has a pattern for each of its lines, on the right
-// stream. The names have the same values in all of those.
+// One ending permits the run's status and both of its streams, with the same values for the names.
+// The reading lists as many missed recommendations as it passes.
 pub spec fn accounts_for(reading: Reading, endings: [Ending], run: Run) -> Bool {
   ending = endings.get(reading.ending) else return false
   lists_status(ending, run.finish)
-    and takes_every_line(ending.stdout.patterns, reading.stdout, run.stdout, reading.values)
-    and takes_every_line(ending.stderr.patterns, reading.stderr, run.stderr, reading.values)
+    and explains(reading.stdout, ending.stdout, run.stdout, reading.values)
+    and explains(reading.stderr, ending.stderr, run.stderr, reading.values)
+    and reading.misses.size
+      == Int(ending.discouraged is not none)
+        + misses_in(reading.stdout.layout)
+        + misses_in(reading.stderr.layout)
+}
+
+// Each line fits a pattern, and the patterns come in an order and a number that the shape permits.
+spec fn explains(account: Account, output: Output, lines: [Line], values: Values) -> Bool {
+  takes_every_line(output.patterns, account.fits, lines, values)
+    and arranges(account.layout, output.shape, account.fits)
 }
 
 pub spec fn lists_status(ending: Ending, finish: Finish) -> Bool {
@@ -73,8 +84,19 @@ pub fn is_sound(reading: Reading, endings: [Ending], run: Run) -> Bool {
 
   ending = endings.get(reading.ending) else return false
   ending.permits(run.finish)
-    and check_lines(ending.stdout.patterns, reading.stdout, run.stdout, reading.values)
-    and check_lines(ending.stderr.patterns, reading.stderr, run.stderr, reading.values)
+    and check_stream(reading.stdout, ending.stdout, run.stdout, reading.values)
+    and check_stream(reading.stderr, ending.stderr, run.stderr, reading.values)
+    and reading.misses.size
+      == Int(ending.discouraged is not none)
+        + arrangement.count_misses(reading.stdout.layout)
+        + arrangement.count_misses(reading.stderr.layout)
+}
+
+fn check_stream(account: Account, output: Output, lines: [Line], values: Values) -> Bool {
+  claim result == explains(account, output, lines, values)
+
+  check_lines(output.patterns, account.fits, lines, values)
+    and arrangement.is_sound(account.layout, output.shape, account.fits)
 }
 
 fn check_lines(patterns: [Pattern], fits: [Fit], lines: [Line], values: Values) -> Bool {

@@ -1,3 +1,5 @@
+import ./expectation { Recommendation }
+import ./reading { Miss, Part }
 import ./syntax
 
 const source = `ending "ok" { exit 0 stdout { "id {id:digits}" "{_} done" } stderr "bye {id}" } `
@@ -6,12 +8,18 @@ const source = `ending "ok" { exit 0 stdout { "id {id:digits}" "{_} done" } stde
 fn id_fit() -> Fit { Fit { pattern: 0, cuts: [0, 3, 4] } }
 fn done_fit() -> Fit { Fit { pattern: 1, cuts: [0, 3, 8] } }
 
+// Gives each line to the member of a sequence that has its pattern's index.
+fn in_turn(take fits: List<Fit>) -> Account {
+  parts = List.filled_by(fits.size, at => Part { member: fits[at].pattern, layout: :line(at) })
+  Account { fits, layout: :parts(parts) }
+}
+
 fn good_reading() -> Reading {
   Reading {
     ending: 0,
     values: Map.of_pairs([("id", copy "7".bytes)]),
-    stdout: [id_fit(), done_fit()],
-    stderr: [Fit { pattern: 0, cuts: [0, 4, 5] }],
+    stdout: in_turn([id_fit(), done_fit()]),
+    stderr: Account { fits: [Fit { pattern: 0, cuts: [0, 4, 5] }], layout: :line(0) },
     misses: [],
   }
 }
@@ -33,8 +41,8 @@ test "a right reading passes, and each kind of wrong one is refused" {
   wrong_reading = each(
     Reading { ..good_reading(), ending: 1 },
     Reading { ..good_reading(), ending: 2 },
-    Reading { ..good_reading(), stdout: [done_fit(), id_fit()] },
-    Reading { ..good_reading(), stdout: [id_fit(), Fit { ..done_fit(), pattern: 2 }] },
+    Reading { ..good_reading(), stdout: in_turn([done_fit(), id_fit()]) },
+    Reading { ..good_reading(), stdout: in_turn([id_fit(), Fit { ..done_fit(), pattern: 2 }]) },
     Reading { ..good_reading(), values: Map() },
   )
   expect not is_sound(wrong_reading, endings, run)
@@ -43,6 +51,27 @@ test "a right reading passes, and each kind of wrong one is refused" {
 test "the cuts have to divide the whole line among the pieces" {
   run = Run("id 7\nall done\n", "bye 7\n", :exited(0))
   cuts: List<Int> = each([], [0, 8], [0, 3, 8, 8], [1, 3, 8], [0, 2, 8], [0, 9, 8], [0, -1, 8])
-  reading = Reading { ..good_reading(), stdout: [id_fit(), Fit { pattern: 1, cuts }] }
+  reading = Reading { ..good_reading(), stdout: in_turn([id_fit(), Fit { pattern: 1, cuts }]) }
   expect not is_sound(reading, syntax.parse(source), run)
+}
+
+test "lines that all fit are refused if they're too few, too many or out of order" {
+  (stdout, fits): (Str, List<Fit>) = each(
+    ("", []),
+    ("id 7\n", [id_fit()]),
+    ("all done\nid 7\n", [done_fit(), id_fit()]),
+    ("id 7\nall done\nall done\n", [id_fit(), done_fit(), done_fit()]),
+  )
+  reading = Reading { ..good_reading(), stdout: in_turn(fits) }
+  expect not is_sound(reading, syntax.parse(source), Run(stdout, "bye 7\n", :exited(0)))
+}
+
+test "a missed recommendation can't be hidden or made up" {
+  run = Run("id 7\nall done\n", "bye 7\n", :exited(0))
+  miss = Miss { recommendation: Recommendation { reason: "old", source_line: 1 }, noticed_at: none }
+  missing_one = Reading { ..good_reading(), misses: [miss] }
+  discouraged = syntax.parse(source.replace("exit 0", `exit 0 discouraged ("old")`))
+  expect is_sound(missing_one, discouraged, run)
+  expect not is_sound(good_reading(), discouraged, run)
+  expect not is_sound(missing_one, syntax.parse(source), run)
 }

@@ -2,14 +2,17 @@
 import ./expectation { Recommendation }
 import ./run { Point }
 
-// `ending` is an index. `stdout` and `stderr` have a Fit for each line.
+// `ending` is an index.
 pub data Reading {
   ending: Int,
   values: Map<Text, List<u8>>,
-  stdout: List<Fit>,
-  stderr: List<Fit>,
+  stdout: Account,
+  stderr: Account,
   misses: List<Miss>,
 }
+
+// One stream's share of a reading, with a Fit for each line.
+pub data Account { fits: List<Fit>, layout: Layout }
 
 // The index of the pattern that took a line. Its piece i took the bytes from cuts[i] to
 // cuts[i + 1].

@@ -5,9 +5,9 @@ import ./budget { Budget, OutOfBudget }
 import ./expectation { Ending }
 import ./fitting
 import ./pattern { Pattern, Piece }
-import ./reading { Fit, Miss, Reading }
+import ./reading { Account, Fit, Miss, Reading }
 import ./run { Point, Run, Stream }
-import ./terms { Move, Term, Terms }
+import ./terms { Move, Route, Step, Term, Terms }
 
 pub type Outcome = matched(Reading) | no_match(DeadEnd) | out_of_budget(furthest: Point)
 
@@ -25,8 +25,8 @@ pub type Next = line(Pattern, List<Binding>) | end_of_stream | status
 // what may still come on the current stream, and `scope` is an index into Scopes.
 type State { ending: Int, position: Int, term: Term, scope: Int }
 
-// How a state was reached: from which visit, by which pattern, and leaving what empty.
-type Link { from: Int?, pattern: Int? = none, skipped: Term = terms.done }
+// How a state was reached: from which visit, by which pattern and route, and leaving what empty.
+type Link { from: Int?, pattern: Int? = none, route: Route? = none, skipped: Term = terms.done }
 
 type Candidate { state: State, link: Link, cost: Int, order: Int }
 
@@ -117,9 +117,9 @@ fn Search.take_line(edit self, visit: Int, cost: Int, stream: Stream, index: Int
     @scopes.after_fitting(state.scope, patterns[pattern].pieces, line, edit budget)
   })
 
-  for Move { pattern, outcome, skipped, rest } in reverse moves {
+  for Move { pattern, outcome, skipped, rest, route } in reverse moves {
     next = State { ..state, position: state.position + 1, term: rest, scope: outcome }
-    @enqueue(next, Link { from: visit, pattern, skipped }, cost)
+    @enqueue(next, Link { from: visit, pattern, route, skipped }, cost)
   }
 }
 
@@ -148,29 +148,44 @@ fn Search.path_to(self, visit: Int) -> List<Link> {
 }
 
 fn Search.reading_at(edit self, visit: Int) -> Reading {
-  State { ending, scope, .. } = @visited.key_at(visit)
-  values = Map.of(@scopes.at(scope).entries, entry => (entry.name, entry.value))
-  var found = Reading { ending, values, stdout: [], stderr: [], misses: [] }
-  if @endings[ending].discouraged is some(recommendation) {
-    found.misses.push(Miss { recommendation, noticed_at: none })
+  last = @visited.key_at(visit)
+  path = @path_to(visit)
+  var misses = List<Miss>()
+  if @endings[last.ending].discouraged is some(recommendation) {
+    misses.push(Miss { recommendation, noticed_at: none })
   }
 
-  for position, link in @path_to(visit) {
-    point = @run.point_at(position)
+  for position, link in path {
     for recommendation in @terms.misses_if_empty(link.skipped, edit @budget) {
-      found.misses.push(Miss { recommendation, noticed_at: point })
-    }
-
-    (:line(stream, index), some(pattern)) = (point, link.pattern) else continue
-    pieces = @endings[ending].output(stream).patterns[pattern].pieces
-    cuts = fitting.find_cuts(pieces, @run.lines(stream)[index], @scopes.at(scope), edit @budget)
-    match stream {
-      :stdout => found.stdout.push(Fit { pattern, cuts })
-      :stderr => found.stderr.push(Fit { pattern, cuts })
+      misses.push(Miss { recommendation, noticed_at: @run.point_at(position) })
     }
   }
 
-  found
+  stderr_start = @run.stdout.size + 1
+  Reading {
+    ending: last.ending,
+    values: Map.of(@scopes.at(last.scope).entries, entry => (entry.name, entry.value)),
+    stdout: @account_for(:stdout, path[..stderr_start], last),
+    stderr: @account_for(:stderr, path[stderr_start..], last),
+    misses,
+  }
+}
+
+// `links` has one for each of the stream's lines, and then one for its end.
+fn Search.account_for(edit self, stream: Stream, links: [Link], last: State) -> Account {
+  output = @endings[last.ending].output(stream)
+  var fits = List<Fit>(), steps = List<Step>()
+  for index, line in @run.lines(stream) {
+    Link { from: some(from), pattern: some(pattern), route, .. } =
+      links[index] else panic("a pattern took this line")
+    pieces = output.patterns[pattern].pieces
+    cuts = fitting.find_cuts(pieces, line, @scopes.at(last.scope), edit @budget)
+    fits.push(Fit { pattern, cuts })
+    steps.push(Step { term: @visited.key_at(from).term, route })
+  }
+
+  left_empty = links[fits.size].skipped
+  Account { fits, layout: @terms.retrace(output.shape, steps, left_empty, edit @budget) }
 }
 
 fn Search.dead_end(edit self) -> DeadEnd {

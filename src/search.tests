@@ -16,7 +16,7 @@ fn reading_of(outcome: Outcome) -> Reading {
 
 test "every line on both streams has to be accounted for" {
   source = printing(`"a" optional "b" repeat "c"`)
-  expect reading_of(search(source, "a c c")).stdout.map(fit => fit.pattern) == [0, 2, 2]
+  expect reading_of(search(source, "a c c")).stdout.fits.map(fit => fit.pattern) == [0, 2, 2]
   expect search(source, each("", "x a", "a x c", "a c x", "a  c")) is :no_match(_)
   expect search(source, "a", stderr: "a") is :no_match(_)
 }

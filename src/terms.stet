@@ -1,8 +1,11 @@
 // A term says what may still come on a stream. Taking one line turns it into other terms, which are
 // its partial derivatives. Each distinct term is stored once and known by its number, so the search
 // can tell at a glance that two readings have the same future.
+part retracing
+
 import ./budget { Budget, OutOfBudget }
 import ./expectation { Recommendation, Shape }
+import ./reading { Layout, Part }
 
 pub type Term = Int
 
@@ -19,11 +22,17 @@ type Mixing = unordered | interleaved
 
 // For each term, `empty_costs` has the fewest recommendations that it misses if it takes no lines,
 // or none if it has to take some.
-pub type Terms { nodes: Set<Node>, empty_costs: List<Int?> }
+pub type Terms { nodes: Set<Node>, empty_costs: List<Int?>, turns: List<Turn> = [] }
 
 // One way to take a line. `skipped` is what had to be left empty to reach the pattern, and `rest`
 // is what may follow. `outcome` is one of the numbers that the caller gave for the pattern.
-pub data Move { pattern: Int, outcome: Int, skipped: Term, rest: Term }
+pub data Move { pattern: Int, outcome: Int, skipped: Term, rest: Term, route: Route? }
+
+// The way from a term down to the pattern that took a line, as the index of its first turn.
+pub type Route = Int
+
+// Which member of a sequence, a choice or a group took the line, and what was left of that member.
+type Turn { member: Int, rest: Term, onward: Route? }
 
 // The term that takes no lines and misses nothing.
 pub const done: Term = 0
@@ -31,34 +40,42 @@ pub const done: Term = 0
 // What it costs to store a term, apart from a group's members.
 const term_steps = 12
 
+const turn_steps = 4
+
 // What it costs to list a missed recommendation, apart from its reason.
 const miss_steps = 12
 
 pub fn Terms.new() -> Terms { Terms { nodes: Set.of([Node.done]), empty_costs: [0] } }
 
-pub fn Terms.add_shape(edit self, shape: Shape) -> Term {
-  match shape {
+pub fn Terms.add_shape(edit self, shape: Shape) -> Term { @compile(shape).term }
+
+// The term for a shape, and for each of the shapes inside it.
+type Compiled { term: Term, members: List<Compiled> }
+
+fn Terms.compile(edit self, shape: Shape) -> Compiled {
+  members: List<Compiled> = match shape {
+    :line(_) | :miss(_) => []
+    :repeat(body, _, _) => [@compile(body)]
+    :sequence(shapes) | :one_of(shapes) | :unordered(shapes) | :interleaved(shapes) =>
+      shapes.map(member => @compile(member))
+  }
+
+  inner = members.map(member => member.term)
+  term = match shape {
     :line(pattern) => @intern(:line(pattern))
     :miss(recommendation) => @intern(:miss(recommendation))
-    :sequence(parts) => {
+    :sequence(_) => {
       var tail = done
-      for head in reverse @add_shapes(parts) { tail = @then(head, tail) }
+      for head in reverse inner { tail = @then(head, tail) }
       tail
     }
-    :one_of(choices) => @intern(:one_of(@add_shapes(choices)))
-    :repeat(body, least, most) => @repeat(@add_shape(body), least, most)
-    :unordered(members) => @add_group(:unordered, members)
-    :interleaved(members) => @add_group(:interleaved, members)
+    :one_of(_) => @intern(:one_of(inner))
+    :repeat(_, least, most) => @repeat(inner[0], least, most)
+    :unordered(_) => @group(:unordered, inner.sorted_by(member => @rank(member)))
+    :interleaved(_) => @group(:interleaved, inner.sorted_by(member => @rank(member)))
   }
-}
 
-fn Terms.add_shapes(edit self, shapes: [Shape]) -> List<Term> {
-  shapes.map(shape => @add_shape(shape))
-}
-
-fn Terms.add_group(edit self, mixing: Mixing, shapes: [Shape]) -> Term {
-  members = @add_shapes(shapes)
-  @group(mixing, members.sorted_by(member => @rank(member)))
+  Compiled { term, members }
 }
 
 // Members that are owed a line are offered it first, so that a catch-all beside them doesn't lead
@@ -122,8 +139,7 @@ pub fn Terms.misses_if_empty(self, term: Term, edit budget: Budget) -> List<Reco
   var misses = List<Recommendation>(), pending: List<Term> = [term]
   while pending.pop() is some(next) {
     budget.spend(1)
-    cost = @empty_costs[next]
-    if cost == 0 { continue }
+    if @empty_costs[next] == 0 { continue }
     match @nodes.key_at(next) {
       :miss(recommendation) => {
         budget.spend(miss_steps)
@@ -133,8 +149,7 @@ pub fn Terms.misses_if_empty(self, term: Term, edit budget: Budget) -> List<Reco
       :then(head, tail) => pending.extend([tail, head])
       :one_of(choices) => {
         budget.spend(choices.size)
-        cheapest = choices.first_where(choice => @empty_costs[choice] == cost)
-        pending.push(cheapest else panic("the cost is that of a choice"))
+        pending.push(choices[@cheapest(choices, next)])
       }
       :repeat(body, _, _) => pending.push(body)
       :group(_, members) => pending.extend(members.reversed())
@@ -143,6 +158,12 @@ pub fn Terms.misses_if_empty(self, term: Term, edit budget: Budget) -> List<Reco
   }
 
   misses
+}
+
+// Returns the first of a term's choices that misses least if it takes no lines.
+fn Terms.cheapest(self, choices: [Term], term: Term) -> Int {
+  choices.find_where(choice => @empty_costs[choice] == @empty_costs[term])
+    else panic("the cost is that of a choice")
 }
 
 // Returns every way for `term` to take one line, with the most promising first. `outcomes_of` is
@@ -159,11 +180,14 @@ pub fn Terms.moves(
   match @nodes.key_at(term) {
     :done | :miss(_) => {}
     :line(pattern) => for outcome in outcomes_of(pattern, edit budget) {
-      moves.push(Move { pattern, outcome, skipped: done, rest: done })
+      moves.push(Move { pattern, outcome, skipped: done, rest: done, route: none })
     }
     :then(_, _) => return @sequence_moves(term, edit budget, outcomes_of)
-    :one_of(choices) => for choice in copy choices {
-      moves.append(@moves(choice, edit budget, outcomes_of))
+    :one_of(choices) => for at, choice in copy choices {
+      for move in @moves(choice, edit budget, outcomes_of) {
+        budget.spend(turn_steps)
+        moves.push(Move { ..move, route: @turn_to(at, move) })
+      }
     }
     :repeat(body, least, most) => for move in @moves(body, edit budget, outcomes_of) {
       budget.spend(term_steps)
@@ -174,6 +198,17 @@ pub fn Terms.moves(
   }
 
   moves
+}
+
+// Returns the route that goes to this member, and then as the member's own move did.
+fn Terms.turn_to(edit self, member: Int, move: Move) -> Route {
+  @turns.push(Turn { member, rest: move.rest, onward: move.route })
+  @turns.size - 1
+}
+
+// Returns the first term of a sequence, and the rest of it.
+fn Terms.split(self, sequence: Term) -> (Term, Term) {
+  if @nodes.key_at(sequence) is :then(head, tail) { (head, tail) } else { (sequence, done) }
 }
 
 // Returns the patterns that could take the next line.
@@ -194,15 +229,16 @@ fn Terms.sequence_moves(
   edit budget: Budget,
   outcomes_of: fn(Int, edit Budget) -> List<Int> fails OutOfBudget,
 ) -> List<Move> {
-  var moves = List<Move>(), skipped = done, remaining = sequence
+  var moves = List<Move>(), skipped = done, remaining = sequence, at = 0
   while remaining != done {
-    (head, tail) = if @nodes.key_at(remaining) is :then(a, b) { (a, b) } else { (remaining, done) }
+    (head, tail) = @split(remaining)
     for move in @moves(head, edit budget, outcomes_of) {
       budget.spend(term_steps)
       moves.push(Move {
         ..move,
         skipped: @then(skipped, move.skipped),
         rest: @then(move.rest, tail),
+        route: @turn_to(at, move),
       })
     }
 
@@ -213,6 +249,7 @@ fn Terms.sequence_moves(
     }
 
     remaining = tail
+    at += 1
   }
 
   moves
@@ -248,7 +285,7 @@ fn Terms.group_moves(
         }
       }
 
-      moves.push(Move { ..move, rest })
+      moves.push(Move { ..move, rest, route: @turn_to(at, move) })
     }
   }
 

@@ -41,6 +41,9 @@ judge 4 "repeat \"{$(repeated 1000000 n)}\""
 judge 4 "repeat discouraged (\"$(repeated 1000000 r)\") \"\""
 judge 4 'repeat 0..1000000 "" repeat 0..1000000 "" "x"'
 
+# This matches at once, but its layout would have billions of parts.
+judge 4 "repeat { \"\" $(repeated 50000 '{}') }"
+
 # The audit once tried every offset for each of these wildcards, which the search had ruled out.
 { repeated 700 b; repeated 1000000 a; } > lines
 judge 0 "\"$(repeated 700 '{_}b'){_}\""
