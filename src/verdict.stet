@@ -1,4 +1,5 @@
 // Judges a run. The search proposes a reading, and the audit has to accept it.
+import ./arrangement { misses_in }
 import ./audit { accounts_for }
 import ./expectation { Ending }
 import ./reading { Reading }
@@ -11,12 +12,22 @@ pub type Verdict =
   | violation(DeadEnd)
   | undecided(furthest: Point)
 
+pub spec fn misses_nothing(reading: Reading, endings: [Ending]) -> Bool {
+  endings.get(reading.ending) is some(ending)
+    and ending.discouraged is none
+    and misses_in(reading.stdout.layout) == 0
+    and misses_in(reading.stderr.layout) == 0
+}
+
 // `steps` is the search's budget.
 pub fn judge(endings: [Ending], run: Run, steps: Int) -> Verdict {
   claim if result is :conforms(reading) | :missed_recommendation(reading) {
     accounts_for(reading, endings, run)
   }
 
+  claim if result is :conforms(reading) { misses_nothing(reading, endings) }
+  claim if result is :missed_recommendation(reading) { not misses_nothing(reading, endings) }
+  claim (result is :violation(_)) == (search.find_reading(endings, run, steps) is :no_match(_))
   claim (result is :undecided(_)) == (search.find_reading(endings, run, steps) is :out_of_budget(_))
 
   // A run that was cut short never passes, even if an ending permits the signal that stopped it.
