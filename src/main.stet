@@ -79,10 +79,25 @@ fn check_input(path: Path) {
   if io.stat(path)?.kind is none | some(:file) | some(:folder) { _ = io.open(path) }
 }
 
+// The code is that of the verdict on the run that was observed, by the test that was read.
+spec fn is_code_of_verdict(code: u8, steps: Int) -> Bool {
+  any read_expectation(_) returned endings {
+    any runner.observe(_, _, _, _) returned observed {
+      match verdict.judge(endings, observed, steps) {
+        :conforms(_) => code == 0
+        :violation(_) => code == 1
+        :missed_recommendation(_) => code == 3
+        :undecided(_) => code == 4
+      }
+    }
+  }
+}
+
 fn run_test(options: Options) -> u8 {
   // The program isn't started unless there's an expectation to judge it by.
   claim before runner.observe(_, _, _, _) { read_expectation returned _ }
-  claim runner.observe.calls.size <= 1
+  claim runner.observe.calls.size <= 1 and read_expectation.calls.size <= 1
+  claim if succeeds { is_code_of_verdict(result, options.budget) }
 
   endings = read_expectation(options.expectation)
   input = options.input?.path()
@@ -115,6 +130,13 @@ fn run_test(options: Options) -> u8 {
 }
 
 fn main() -> u8 {
+  // Once the command line has been accepted, the only other code is the one for no verdict.
+  claim result == 2
+    or cli.read<Options> failed _
+    or any cli.read<Options>(_, _, _, _, _) returned options {
+      is_code_of_verdict(result, options.budget)
+    }
+
   options = cli.read<Options>("everyway") catch e { return cli.report(e) }
   run_test(options) catch e {
     io.report(no_verdict_code, "everyway: {system.unquoted_line(e.message)}")

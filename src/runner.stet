@@ -2,7 +2,7 @@
 import exec
 import system
 import unix
-import ./run { Finish, Run }
+import ./run { Finish, Run, are_lines_of }
 
 // `time` and `output_bytes` stop the run. The kernel enforces the others on each process, and the
 // run is judged by what it then does.
@@ -13,6 +13,17 @@ pub data NoRun { reason: Text }
 
 // With no `input`, the program reads /dev/null.
 pub fn observe(program: Setting, arguments: [Text], input: Path?, limits: Limits) -> Run {
+  // A run with a status of its own is all that the program wrote, each stream in its place.
+  claim if succeeds and result.finish is not :stopped(_) {
+    any exec.run(_, _, _, _, _, _) returned outcome {
+      are_lines_of(result.stdout, outcome.unchecked_output)
+        and are_lines_of(result.stderr, outcome.error)
+        and is_status_of(result.finish, outcome.status)
+    }
+  }
+
+  claim exec.run.calls.size <= 1
+
   start = exec.Start {
     input: if input is some(file) { :file(file, :read) } else { :discard },
     // Any process that the program starts can still print, so the run lasts until the last of them
@@ -29,6 +40,14 @@ pub fn observe(program: Setting, arguments: [Text], input: Path?, limits: Limits
   }
 
   Run(result.unchecked_output, result.error, finish_of(result, limits))
+}
+
+spec fn is_status_of(finish: Finish, status: exec.ExitStatus) -> Bool {
+  match finish {
+    :exited(code) => status == :exited(code)
+    :killed(signal) => status == :killed(signal)
+    :stopped(_) => false
+  }
 }
 
 fn finish_of(outcome: exec.RunResult, limits: Limits) -> Finish {
