@@ -3,6 +3,7 @@ import exec
 import system
 import unix
 import ./run { Finish, Run, are_lines_of }
+import ./strays { Strays }
 
 // `time` and `output_bytes` stop the run. The kernel enforces the others on each process, and the
 // run is judged by what it then does.
@@ -35,8 +36,18 @@ pub fn observe(program: Setting, arguments: [Text], input: Path?, limits: Limits
   // With no grace period, nothing can print a permitted ending in answer to being stopped.
   stop = exec.StopOptions { signal: :kill, grace: 0s }
   command = exec.any_program(program, arguments)
+  orphans = Strays.adopt() catch e { fail NoRun { reason: e.reason } }
   result = exec.run(command, start, limits.time, limits.output_bytes, stop: stop) catch e {
     e.result
+  }
+
+  // If the watcher is killed, the run seems to have died of its signal, and the real status is
+  // lost.
+  if result.status is not :exited(_) or not result.complete {
+    had_strays = orphans.kill_all() catch e { fail NoRun { reason: e.reason } }
+    if had_strays {
+      fail NoRun { reason: "the process that was watching it was killed" }
+    }
   }
 
   Run(result.unchecked_output, result.error, finish_of(result, limits))

@@ -78,6 +78,24 @@ for signal in TERM KILL; do
   eventually is_gone "$signal.pid"
 done
 
+# A program that kills its watcher gets no verdict, though KILL is permitted, and leaves nothing.
+for escape in \
+  'sleep 60 & echo $! > "$0"; kill -KILL $PPID; wait' \
+  "$daemon"'; kill -KILL $PPID' \
+  'watcher=$PPID; (sleep 0.2; '"$daemon"'; kill -KILL $watcher) > /dev/null 2>&1 &' \
+  'sh -c '\''sleep 60 & echo $! > "$0"; kill -KILL $1; wait'\'' "$0" $PPID; true'
+do
+  rm -f escaped.pid
+  judge 2 'watching it was killed' -e test.ways sh -c "$escape" escaped.pid
+  eventually is_gone escaped.pid
+done
+judge 2 'watching it was killed' -e test.ways sh -c 'kill -KILL $PPID'
+
+# Children that the tool was started with aren't the run's.
+sh -c 'sleep 60 & echo $! > own.pid; sleep 0.1 & exec "$@"' sh \
+  "$PROGRAM" -e test.ways sh -c 'sleep 0.3; kill -KILL $$' > out
+kill "$(cat own.pid)"
+
 # With no run, or no report, there's no verdict.
 judge 2 "can't run ./missing: no such file" -e test.ways ./missing
 judge 2 "it's a folder" -e test.ways --input . cat

@@ -1,0 +1,57 @@
+// A helper process watches the program's tree, and kills all of it when the run ends. But the
+// program can kill that helper. Its processes then pass to the tool, which kills them here.
+import exec
+import tasks
+
+// The tool couldn't adopt processes, list them or kill them.
+pub data LostTrack { reason: Text }
+
+// `inherited` has the children that the tool was started with, as after `server & exec everyway`.
+pub type Strays { inherited: Set<Int> }
+
+const poll_interval = 5ms
+const max_kill_time = 5s
+
+// Call this before the program starts.
+pub fn Strays.adopt() -> Strays {
+  if Exec.adopt_orphans() is :failed(cause) {
+    fail LostTrack { reason: "its processes can't be tracked: {cause}" }
+  }
+
+  Strays { inherited: Set.of(running() + ended()) }
+}
+
+// Returns whether there were any, even ones that had already ended.
+pub fn Strays.kill_all(self) -> Bool {
+  deadline = Clock.monotonic() + max_kill_time
+
+  // Killing a process hands its own children to the tool, so this can take several rounds.
+  loop {
+    pids = running().filter(pid => not @inherited.has(pid))
+    if pids.is_empty() { break }
+    if Clock.monotonic() > deadline {
+      fail LostTrack { reason: "some of its processes couldn't be killed" }
+    }
+
+    // One that this fails to kill is listed again.
+    for pid in pids { _ = Exec.signal_adopted(pid, :kill) }
+    _ = tasks.sleep(poll_interval)
+  }
+
+  // Nothing reaps them, so each is still listed.
+  ended().any(pid => not @inherited.has(pid))
+}
+
+fn running() -> List<Int> {
+  match Exec.adopted() {
+    :ok(pids) => pids
+    :failed(cause) => fail LostTrack { reason: "its processes can't be listed: {cause}" }
+  }
+}
+
+fn ended() -> List<Int> {
+  match Exec.unreaped() {
+    :ok(pids) => pids
+    :failed(cause) => fail LostTrack { reason: "its processes can't be listed: {cause}" }
+  }
+}
