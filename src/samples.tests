@@ -1,0 +1,235 @@
+// Random expectations, and runs that keep to them or nearly do. model.tests judges these.
+import random
+import ./run { Finish, Run }
+import ./syntax
+
+pub table Leaf | source: Str {
+  a            | `"a"`
+  one          | `"1"`
+  anything     | `"{_}"`
+  word         | `"{_:word}"`
+  digits       | `"{_:digits}"`
+  hex          | `"{_:hex}"`
+  x            | `"{x}"`
+  x_digits     | `"{x:digits}"`
+  y_word       | `"{y:word}"`
+  y_then_x     | `"{y}{x:hex}"`
+}
+
+const line_texts: List<Text> = ["a", "1", "z1", " ", ""]
+
+// Every part of a line. No line has the last, so it stands for a name that has no value.
+pub const value_texts: List<Text> = ["a", "1", "z", "z1", " ", "", unbound]
+pub const unbound = "?"
+
+pub data Values { x: Text, y: Text }
+
+pub fn Leaf.takes(self, line: Str, values: Values) -> Bool {
+  match self {
+    :a => line == "a"
+    :one | :digits => line == "1"
+    :anything => true
+    :word => line is "a" | "1" | "z1"
+    :hex => line is "a" | "1"
+    :x => line == values.x
+    :x_digits => line == values.x and line == "1"
+    :y_word => line == values.y and line is "a" | "1" | "z1"
+    :y_then_x => line == values.y + values.x and values.x is "a" | "1"
+  }
+}
+
+pub type Reason = first | second | third
+
+pub type Sample =
+  | leaf(Leaf)
+  | sequence(List<Sample>)
+  | one_of(List<Sample>)
+  | unordered(List<Sample>)
+  | interleaved(List<Sample>)
+  | optional(Sample)
+  | repeat(Sample, least: Int, most: Int?)
+  | recommended(Reason, Sample)
+  | discouraged(Reason, Sample)
+
+fn pick<T: Copy>(edit rng: random.Rng, choices: [T]) -> T { choices[rng.below(choices.size)] }
+
+// Makes a shape with `size` patterns.
+fn random_sample(edit rng: random.Rng, size: Int) -> Sample {
+  if size == 0 { return :sequence([]) }
+  if size == 1 and rng.below(2) == 0 { return :leaf(pick(edit rng, Leaf.all)) }
+  if size == 1 or rng.below(3) == 0 {
+    inner = random_sample(edit rng, size)
+    least = rng.below(4)
+    return match rng.below(5) {
+      0 => :optional(inner)
+      1 => :repeat(inner, least, none)
+      2 => :repeat(inner, least, least + rng.below(3))
+      3 => :recommended(pick(edit rng, Reason.all), inner)
+      else => :discouraged(pick(edit rng, Reason.all), inner)
+    }
+  }
+
+  var members = List<Sample>(), left = size
+  while left > 0 {
+    share = if members.is_empty() { rng.below(size) } else { 1 + rng.below(min(left, size - 1)) }
+    member = random_sample(edit rng, share)
+
+    // The search treats members that are written alike as one, so those are made on purpose.
+    copies = if share * 2 <= left and rng.below(3) == 0 { 2 } else { 1 }
+    members.grow_by(copies, member)
+    left -= share * copies
+  }
+
+  match rng.below(4) {
+    0 => :sequence(members)
+    1 => :one_of(members)
+    2 => :unordered(members)
+    else => :interleaved(members)
+  }
+}
+
+pub fn Sample.source(self) -> Text {
+  match self {
+    :leaf(leaf) => leaf.source
+    :sequence(members) => block(members)
+    :one_of(members) => "one-of {block(members)}"
+    :unordered(members) => "unordered {block(members)}"
+    :interleaved(members) => "interleaved {block(members)}"
+    :optional(inner) => "optional {inner.source()}"
+    :repeat(inner, least, none) => "repeat {least}.. {inner.source()}"
+    :repeat(inner, least, some(most)) => "repeat {least}..{most} {inner.source()}"
+    :recommended(reason, inner) => "recommended (\"{reason.name}\") {inner.source()}"
+    :discouraged(reason, inner) => "discouraged (\"{reason.name}\") {inner.source()}"
+  }
+}
+
+fn block(members: [Sample]) -> Text { "\{ {members.map(member => member.source()).join(" ")} }" }
+
+// Returns lines that the shape is likely to permit.
+fn Sample.print(self, values: Values, edit rng: random.Rng) -> List<Text> {
+  match self {
+    :leaf(leaf) => {
+      fitting = line_texts.filter(line => leaf.takes(line, values))
+      [rng.choice(fitting) else "a"]
+    }
+    :sequence(members) => members.flat_map(member => member.print(values, edit rng))
+    :one_of(members) => pick(edit rng, members).print(values, edit rng)
+    :unordered(members) => {
+      var pieces = members.map(member => member.print(values, edit rng))
+      rng.shuffle(edit pieces)
+      pieces.flat_map(piece => piece)
+    }
+    :interleaved(members) => {
+      var pieces = members.map(member => member.print(values, edit rng)), lines = List<Text>()
+      while pieces.any(piece => not piece.is_empty()) {
+        edit piece = pieces[rng.below(pieces.size)]
+        if not piece.is_empty() { lines.push(piece.remove(0)) }
+      }
+
+      lines
+    }
+    :optional(inner) | :recommended(_, inner) => if rng.below(3) == 0 {
+      []
+    } else {
+      inner.print(values, edit rng)
+    }
+    :repeat(inner, least, most) => {
+      rounds = min(least + rng.below(3), most else Int.max_value())
+      List.filled_by(rounds, _ => inner.print(values, edit rng)).flat_map(round => round)
+    }
+    :discouraged(_, inner) => inner.print(values, edit rng)
+  }
+}
+
+// Exit code 6 is among these so that it can be mistaken for signal 6.
+const finishes: List<Finish> = [
+  :exited(0),
+  :exited(1),
+  :exited(6),
+  :killed(6),
+  :killed(9),
+  :stopped(:time(1s)),
+  :stopped(:output(1)),
+]
+
+pub table Statuses | source: Str {
+  success          | "exit 0"
+  low              | "exit 0..1"
+  failure          | "exit 1.."
+  aborted          | "signal ABRT"
+  mixed            | "exit 0, 6 signal KILL"
+}
+
+pub fn Statuses.permitted(self) -> List<Finish> {
+  match self {
+    :success => [:exited(0)]
+    :low => [:exited(0), :exited(1)]
+    :failure => [:exited(1), :exited(6)]
+    :aborted => [:killed(6)]
+    :mixed => [:exited(0), :exited(6), :killed(9)]
+  }
+}
+
+pub data SampleEnding { statuses: Statuses, stdout: Sample, stderr: Sample, discouraged: Reason? }
+
+pub data Case {
+  endings: List<SampleEnding>,
+  stdout: List<Text>,
+  stderr: List<Text>,
+  finish: Finish,
+}
+
+pub const max_lines = 8
+
+pub fn random_case(edit rng: random.Rng) -> Case {
+  endings = List.filled_by(1 + rng.below(3), _ => SampleEnding {
+    statuses: pick(edit rng, Statuses.all),
+    stdout: random_sample(edit rng, rng.below(6)),
+    stderr: random_sample(edit rng, rng.below(3)),
+    discouraged: if rng.below(5) == 0 { pick(edit rng, Reason.all) } else { none },
+  })
+
+  played = pick(edit rng, endings)
+  values = Values { x: pick(edit rng, ["1", "a"]), y: pick(edit rng, ["z", "a", "z1"]) }
+  likely_finishes = if rng.below(4) == 0 { finishes } else { played.statuses.permitted() }
+  Case {
+    endings,
+    stdout: maybe_damaged(played.stdout.print(values, edit rng), edit rng),
+    stderr: maybe_damaged(played.stderr.print(values, edit rng), edit rng),
+    finish: pick(edit rng, likely_finishes),
+  }
+}
+
+fn maybe_damaged(take lines: List<Text>, edit rng: random.Rng) -> List<Text> {
+  match rng.below(10) {
+    0 => lines.insert(rng.below(lines.size + 1), pick(edit rng, line_texts))
+    1 if not lines.is_empty() => _ = lines.remove(rng.below(lines.size))
+    2 if not lines.is_empty() => lines.swap(rng.below(lines.size), rng.below(lines.size))
+    else => {}
+  }
+
+  lines.truncate(max_lines)
+  lines
+}
+
+pub fn Case.source(self) -> Text {
+  var source = ""
+  for at, ending in @endings {
+    source.add("ending \"{at}\" \{ {ending.statuses.source} ")
+    if ending.discouraged is some(reason) { source.add("discouraged (\"{reason.name}\") ") }
+    source.add("stdout {ending.stdout.source()} stderr {ending.stderr.source()} }\n")
+  }
+
+  source
+}
+
+pub fn Case.run(self) -> Run {
+  Run(@stdout.map(line => "{line}\n").join(""), @stderr.map(line => "{line}\n").join(""), @finish)
+}
+
+test "a random case can be read, and has the lines that it was given" (seed: u32) {
+  var rng = random.new(seed)
+  case = random_case(edit rng)
+  expect syntax.parse(case.source()).size == case.endings.size
+  expect case.run().stdout.size == case.stdout.size
+}
