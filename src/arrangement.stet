@@ -109,8 +109,6 @@ fn end_of(layout: Layout, shape: Shape, fits: [Fit], start: Int) -> Int? {
             and starts_from(done.layout, start)
         }
 
-        invariant is_last_empty == (at > 0 and lines_in(parts[at - 1].layout).size == 0)
-
         part_start = if shape is :interleaved(_) { start } else { end }
         part_end = try end_of(part.layout, try find_member(shape, part.member), fits, part_start)
         is_last_empty = part_end == part_start
@@ -155,11 +153,7 @@ fn collect_lines(layout: Layout, edit lines: List<Int>) {
   match layout {
     :line(at) => lines.push(at)
     :miss => {}
-    :parts(parts) => for at, part in parts {
-      invariant lines == old lines + parts[..at].flat_map(each => lines_in(each.layout))
-
-      collect_lines(part.layout, edit lines)
-    }
+    :parts(parts) => for part in parts { collect_lines(part.layout, edit lines) }
   }
 }
 

@@ -13,7 +13,6 @@ proof fn count_is_in_range(layout: Layout, shape: Shape, fits: [Fit]) {
   }
 
   line_counts_add_up(parts)
-  prove lines_in(layout).size == line_count_of(parts)
   match shape {
     :line(_) | :miss(_) => {}
     :one_of(_) => choice_is_in_range(parts, shape)
@@ -57,9 +56,7 @@ proof fn has_each_member(parts: [Part], shape: Shape, members: [Shape]) {
   require has_right_members(parts, shape)
   claim is_permutation(parts.map(part => part.member), range_list(0, members.size))
 
-  if shape is :sequence(_) {
-    prove parts.map(part => part.member) == range_list(0, members.size)
-  } else {
+  if shape is not :sequence(_) {
     is_a_permutation(parts.map(part => part.member), members.size)
   }
 }
@@ -116,30 +113,16 @@ proof fn plain_list_keeps_its_order(layout: Layout, shape: Shape, fits: [Fit]) {
 
   if not is_plain_list(shape) { return }
   :parts(parts) = layout else return
-  prove every at, part in parts { follows(part.layout, :line(at), fits) }
   prove every at, part in parts {
     part.layout is :line(line) and 0 <= line < fits.size and fits[line].pattern == at
   }
 
   prove every part in parts { lines_in(part.layout) == [line_of(part)] }
-  line_counts_add_up(parts)
   prove parts.size == fits.size
   lines = parts.map(part => line_of(part))
   prove every at in 1..lines.size { lines[at - 1] < lines[at] }
-  prove every at in 0..lines.size { lines[at] == at } by {
-    rises(lines, 0, at)
-    rises(lines, at, lines.size - 1)
-  }
 }
 
 spec fn line_of(part: Part) -> Int {
   if part.layout is :line(line) { line } else { 0 }
-}
-
-proof fn rises(lines: [Int], from: Int, to: Int) {
-  require 0 <= from <= to < lines.size, every at in 1..lines.size { lines[at - 1] < lines[at] }
-  claim lines[to] - lines[from] >= to - from
-  decreases to
-
-  if from < to { rises(lines, from, to - 1) }
 }

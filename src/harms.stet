@@ -25,6 +25,8 @@ pub proof fn line_counts_are_in_range(endings: [Ending], run: Run, steps: Int) {
 
   :conforms(reading) | :missed_recommendation(reading) = judge(endings, run, steps) else return
   ending = endings[reading.ending]
+
+  // The same lemma covers each stream.
   count_is_in_range(reading.stdout.layout, ending.stdout.shape, reading.stdout.fits)
   count_is_in_range(reading.stderr.layout, ending.stderr.shape, reading.stderr.fits)
 }
@@ -55,6 +57,8 @@ pub proof fn no_lines_are_swapped(endings: [Ending], run: Run, steps: Int) {
 
   :conforms(reading) | :missed_recommendation(reading) = judge(endings, run, steps) else return
   ending = endings[reading.ending]
+
+  // The same lemma covers each stream.
   plain_list_keeps_its_order(reading.stdout.layout, ending.stdout.shape, reading.stdout.fits)
   plain_list_keeps_its_order(reading.stderr.layout, ending.stderr.shape, reading.stderr.fits)
 }
