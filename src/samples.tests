@@ -182,7 +182,7 @@ pub data Case {
 pub const max_lines = 8
 
 pub fn random_case(edit rng: random.Rng) -> Case {
-  endings = List.filled_by(1 + rng.below(3), _ => SampleEnding {
+  var endings = List.filled_by(1 + rng.below(3), _ => SampleEnding {
     statuses: pick(edit rng, Statuses.all),
     stdout: random_sample(edit rng, rng.below(6)),
     stderr: random_sample(edit rng, rng.below(3)),
@@ -190,6 +190,13 @@ pub fn random_case(edit rng: random.Rng) -> Case {
   })
 
   played = pick(edit rng, endings)
+
+  // A rival that takes the same output makes the search choose between two endings.
+  if rng.below(4) == 0 {
+    rival = SampleEnding { ..played, discouraged: pick(edit rng, Reason.all) }
+    endings.insert(rng.below(endings.size + 1), rival)
+  }
+
   values = Values { x: pick(edit rng, ["1", "a"]), y: pick(edit rng, ["z", "a", "z1"]) }
   likely_finishes = if rng.below(4) == 0 { finishes } else { played.statuses.permitted() }
   Case {

@@ -53,6 +53,12 @@ test "what's left out or discouraged is missed" {
   expect misses(`repeat 3 recommended ("all") "a"`, "a") == "all"
 }
 
+test "of the choices that could be empty, the one that misses least is named" {
+  choices = [`discouraged ("a") discouraged ("b") {}`, `discouraged ("c") {}`]
+  source = "one-of \{ " + each(choices.join(" "), choices.reversed().join(" ")) + " }"
+  expect misses(source, "") == "c"
+}
+
 test "members that are alike give one move" {
   var store = Terms(), allowance = Budget(1000)
   term = store.add_shape(:unordered([:line(0), :line(1), :line(0)]))
