@@ -1,3 +1,4 @@
+import ./audit
 import ./run { Finish }
 import ./syntax
 
@@ -61,6 +62,15 @@ test "equal members, and a catch-all among required ones, don't blow up" {
   numbers = List.filled_by(40, number => "{number}")
   members = `repeat "{_}"` + numbers.map(number => "\"{number}\"").join(" ")
   expect search(printing("interleaved \{ {members} }"), numbers.join(" x ")) is :matched(_)
+}
+
+test "a group may have one member or none" {
+  group = each("unordered", "interleaved")
+  source = printing(`repeat { ` + group + ` {} ` + group + ` { repeat 2 "a" } }`)
+  endings = syntax.parse(source)
+  observed = Run("a\na\na\na\n", "", :exited(0))
+  expect audit.is_sound(reading_of(find_reading(endings, observed, 10_000)), endings, observed)
+  expect search(source, "a a a") is :no_match(_)
 }
 
 test "a search that's too large runs out of budget" {
