@@ -7,27 +7,36 @@
 - **Should the budget also cover finding the furthest point?** It does. Once no ending with the
   run's status has matched, the other endings are searched to see how far they get. If the budget
   runs out there, the verdict is undecided, as the spec says, though no match was possible.
+- **What's the verdict on a program that kills the helper that watches it?** There's none (exit code 2),
+  since its own status is lost with the helper.
 
 ## Rules that always hold
-1. A run passes only if every line that it printed, on either stream, is accounted for.
+1. A run passes only if every line that it printed, on either stream, is accounted for, in an order and
+   a number that its ending permits. It conforms only if that reading misses no recommendation.
 2. A name has one value throughout a match.
 3. One ending's output is never accepted with another ending's exit status.
 4. A permitted run that keeps within the limits is never called a violation, and nobody is told that
    they missed a recommendation if some reading of their run misses none.
 5. If the search budget runs out, the verdict is undecided. A budget never changes one verdict into
-   another.
-6. A run that had to be stopped never passes, and nothing that it started is left running.
+   another. It limits the time that the search takes.
+6. A run that had to be stopped never passes, and nothing that it started is left running. That holds
+   even if it kills its helper, but not if the tool is killed as well, or for a process that the tool
+   has no right to kill. README.md has those limits.
 
 ## Other rules
 - A last line with no line feed is the same as one that has it. A carriage return is part of its line.
 - The order between stdout's lines and stderr's isn't judged, since two pipes don't show it.
 - Readings that miss fewer recommendations are searched first. So the budget can run out among those,
   even if one that misses more would be easy to find.
+- A run that matches is still undecided if its reading is too large to write out for the audit. By
+  default that's about eight million shapes passed, counting each again in every round of a `repeat`.
 - The rounds of a counted `repeat` that take no lines miss their recommendations once between them.
 - A stopped run's output is searched as far as it was read, so its last line may be cut short.
 - The program gets the tool's folder and environment, apart from variables that begin with `STET_`.
   It can't write a core file, and is stopped if it uses the terminal.
 - If the tool is interrupted or killed, it kills the run and gives no verdict.
+- Children that the tool was started with, as after `server & exec everyway`, are left alone. But if one
+  of them leaves an orphan during a run that's killed or stopped, that's taken for one of the run's.
 - A report shows the first 400 bytes of a line or a value. Beside a wanted pattern, it shows the values
   from one of the readings that got there.
 - A test has to be UTF-8, and its shapes can be nested 500 deep. An ending's name and a

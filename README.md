@@ -49,7 +49,7 @@ And one that closes the right one:
 | 1 | Violation: no reading matches, or the run had to be stopped |
 | 3 | Missed recommendation: every reading that matches misses one. The report has one that misses fewest |
 | 4 | Undecided: the search budget ran out |
-| 2 | None: the command line or the test has a mistake, the program couldn't be run, or the report was lost |
+| 2 | None: the command line or the test has a mistake, the program couldn't be run or watched, or the report was lost |
 
 A reading goes through stdout, then stderr, and then the status. The furthest point is in that order.
 
@@ -66,9 +66,16 @@ Options go before the program. All that follows its name is passed to it.
 | `--max-file-size SIZE` | none | Each process's RLIMIT_FSIZE |
 | `--budget STEPS` | 100000000 | Limits the search. Using all of the default takes a few seconds, and up to about 1 GB |
 
+Explaining the search's answer gets a second budget of the same size, so the worst case is twice that.
+Reading the test and writing the report aren't counted, and take longer for a larger test.
+
 Stopping a run kills all of its processes. The kernel's two limits don't stop it: it's judged by what
-it does next, so a test can say how to run out of memory. This isn't a sandbox, and the program has
-all of your rights.
+it does next, so a test can say how to run out of memory.
+
+This isn't a sandbox, and the program has all of your rights. Its parent is a helper that watches it.
+If it kills that helper, the tool kills the run and gives no verdict. But processes can be left
+running if the helper and the tool are both killed, if they become another user, as under sudo, or if
+a service such as cron starts them.
 
 ## Writing a test
 A test is one ending or more, each with its own name. Layout is free, and `#` starts a comment. An
@@ -108,22 +115,45 @@ The search grows quickly when many members of an `unordered` or `interleaved` co
 line, as beside `repeat "{_}"`. If a test is undecided, make its patterns narrower or raise the budget.
 
 ## How sure it is
-**Checked on every run that passes,** by an audit that's proved to say exactly this: one ending
-permits the run's status and has a pattern that fits each line, on the right stream, with one value
-for each name. If the search ever proposed a reading that broke this, the tool would panic and give
-no verdict.
+**Checked on every run that passes.** The search proposes a reading, and an audit has to accept it, or
+the tool panics and gives no verdict. The audit is proved to say exactly this, of one ending
+(src/audit.stet and src/arrangement.stet):
+- It permits the run's status.
+- Each line fits one of its patterns, on the right stream, with one value for each name.
+- Its shapes permit those lines, in that order and number. Each line is used once, and none that's
+  required is missing.
+- The reading lists as many missed recommendations as it passes.
+
+These are proved to follow, so they rest on that check too (src/verdict.stet and src/harms.stet):
+- The reading of a run that conforms misses no recommendation, and one that's reported as missing a
+  recommendation does miss one.
+- A run never passes with fewer lines or more than its ending can have, or with a plain list of lines
+  out of order.
+- A run never conforms without a line that its ending always requires or recommends.
+- A run that's recorded as stopped never passes.
 
 **Proved:**
-- Splitting the output into lines loses no byte.
-- A run that's recorded as stopped never passes.
-- The verdict is undecided exactly when the search reports that its budget ran out.
+- Once the command line has been accepted, the exit code is 2, or else it's the code for the verdict on
+  the run that was observed, by the test that was read. So 0 means that this run conforms. (`--help`
+  exits with 0 too, and a panic with 101.)
+- A run that isn't recorded as stopped has the status and the two streams that the library's `exec.run`
+  gave for a complete run. Splitting them into lines loses no byte.
+- The verdict is undecided exactly when the search reports that a budget ran out, and is a violation
+  exactly when it reports no match.
 - The implementation is run at most once, and only after the test has been read.
 
+The proofs start from the test as it was parsed, and say nothing of whether the search's "no match" is
+right, or how long it takes.
+
 **Only tested:**
-- The search: that the lines are in a permitted order and number, that it finds a match whenever there
-  is one, the recommendations that it counts as missed, and the furthest point. These are compared
-  with a slow model on random tests. So is fitting a line to a pattern.
+- That the search finds a match whenever there is one, and that no other reading misses fewer
+  recommendations. Also which ones it names, the furthest point, and the lines and values that were
+  wanted there. These are compared with two slow models on random tests: src/verdict.tests tries every
+  short output, and src/model.tests up to eight lines on each stream, with kinds, signals and stopped
+  runs. Fitting a line to a pattern has a model too. Where a miss was noticed only has examples.
 - That a smaller budget gives undecided, and never another verdict.
+- That the budget limits the time, which test/budget.sh tries on tests that are made to be slow. Memory
+  was only measured by hand.
 - Reading a test, and wording the report.
-- The limits, noticing that one was reached, and killing the processes, which test/run.sh tries on real
-  ones. test/large.sh tries the largest inputs.
+- That the program gets its arguments, input and limits, noticing that a limit was reached, and killing
+  the processes, which test/run.sh tries on real ones. test/large.sh tries the largest inputs.
