@@ -42,6 +42,9 @@ judge 0 'text = "x\xff"' -e test.ways --input input cat
 printf 'piped\n' | judge 0 'text = "piped"' -e test.ways --input /dev/stdin cat
 printf 'not for the program\n' | judge 0 '"silent"' -e test.ways cat
 
+# An argument can name an open descriptor, as it does after a shell's <(command).
+judge 0 'text = "x\xff"' -e test.ways cat /dev/fd/7 7< input
+
 # A signal isn't an exit code, and one ending's output doesn't go with another's status.
 judge 0 '"crashes"' -e test.ways sh -c 'kill -SEGV $$'
 judge 1 'status: exit 139' -e test.ways sh -c 'exit 139'
