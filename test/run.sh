@@ -45,6 +45,32 @@ printf 'not for the program\n' | judge 0 '"silent"' -e test.ways cat
 # An argument can name an open descriptor, as it does after a shell's <(command).
 judge 0 'text = "x\xff"' -e test.ways cat /dev/fd/7 7< input
 
+# However the tool is started, the program finds what it would have found if it had been started
+# that way itself, and none of the tool's own descriptors.
+cat > probe <<'EOF2'
+ls /proc/self/fd
+printf '[%s]\n' "$@" "${SETTING-unset}"
+pwd
+umask
+nice
+grep -v core /proc/self/limits
+EOF2
+mkdir elsewhere
+for setup in : 'exec 3< input 9> log' 'exec 4<> log' 'cd elsewhere' 'umask 077' 'ulimit -Sn 99' \
+  'ulimit -Ss 4096' 'export SETTING=' 'export SETTING="$(cat input)"'
+do
+  (
+    top=$PWD
+    eval "$setup"
+    set -- sh "$top/probe" '' -- -e 'a b' "$(cat "$top/input")"
+
+    # The ending permits just what the probe prints, with every byte escaped.
+    lines=$("$@" < /dev/null | od -An -v -tx1 | tr -d '\n' | sed 's/ 0a/""/g; s/ /\\x/g; s/"$//')
+    printf 'ending "as if alone" { exit 0 stdout { "%s } }' "$lines" > alone.ways
+    judge 0 '"as if alone"' -e alone.ways "$@"
+  )
+done
+
 # A signal isn't an exit code, and one ending's output doesn't go with another's status.
 judge 0 '"crashes"' -e test.ways sh -c 'kill -SEGV $$'
 judge 1 'status: exit 139' -e test.ways sh -c 'exit 139'
