@@ -32,8 +32,9 @@
   default that's about eight million shapes passed, counting each again in every round of a `repeat`.
 - The rounds of a counted `repeat` that take no lines miss their recommendations once between them.
 - A stopped run's output is searched as far as it was read, so its last line may be cut short.
-- The program gets the tool's folder and environment, apart from variables that begin with `STET_`.
-  It can't write a core file, and is stopped if it uses the terminal.
+- The program gets the tool's folder, the descriptors above 2 that the tool was started with, and its
+  environment, apart from variables that begin with `STET_`. It can't write a core file, and is stopped
+  if it uses the terminal.
 - If the tool is interrupted or killed, it kills the run and gives no verdict.
 - Children that the tool was started with, as after `server & exec everyway`, are left alone. But if one
   of them leaves an orphan during a run that's killed or stopped, that's taken for one of the run's.

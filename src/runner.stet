@@ -31,6 +31,8 @@ pub fn observe(program: Setting, arguments: [Text], input: Path?, limits: Limits
     // has ended. A limit kills them all, even those that have left the process group.
     group: :tree(forever),
     limits: resource_limits(limits),
+    // An argument may name one, as after a shell's <(command).
+    passes_inherited_fds: true,
   }
 
   // With no grace period, nothing can print a permitted ending in answer to being stopped.
