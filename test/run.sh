@@ -125,6 +125,27 @@ sh -c 'sleep 60 & echo $! > own.pid; sleep 0.1 & exec "$@"' sh \
   "$PROGRAM" -e test.ways sh -c 'sleep 0.3; kill -KILL $$' > out
 kill "$(cat own.pid)"
 
+# Nor is an orphan that one of them leaves while the program is running.
+cat > beside_orphan <<'EOF2'
+rm -f started orphan.pid
+(
+  for _ in $(seq 400); do [ -e started ] || sleep 0.05; done
+  pid=$(sleep 60 > /dev/null 2>&1 & echo $!)
+  echo "$pid" > orphan.pid
+) &
+exec "$PROGRAM" -e "$1" --timeout 1m sh -c \
+  ': > started; until [ -s orphan.pid ]; do sleep 0.05; done; '"$2"
+EOF2
+
+# spares_orphan TEST COMMAND checks that COMMAND conforms, and that the orphan outlives it.
+spares_orphan() {
+  sh beside_orphan "$@" > out 2>&1 || { echo "$2, beside an orphan: $(cat out)"; exit 1; }
+  grep -q '^State:.[RS]' "/proc/$(cat orphan.pid)/status" || { echo "$2 lost an orphan"; exit 1; }
+  kill "$(cat orphan.pid)"
+}
+
+spares_orphan test.ways 'kill -SEGV $$'
+
 # With no run, or no report, there's no verdict.
 judge 2 "can't run ./missing: no such file" -e test.ways ./missing
 judge 2 "it's a folder" -e test.ways --input . cat
