@@ -146,6 +146,22 @@ spares_orphan() {
 
 spares_orphan test.ways 'kill -SEGV $$'
 
+# That goes for each way that a run can end by itself, apart from KILL (see NOTES.md).
+fatal_signals='HUP INT QUIT ILL TRAP ABRT BUS FPE USR1 SEGV USR2 PIPE ALRM TERM XCPU XFSZ VTALRM
+  PROF IO PWR SYS'
+for signal in $fatal_signals; do
+  echo "ending \"dies\" { signal $signal }" > dies.ways
+  spares_orphan dies.ways "kill -$signal \$\$"
+done
+echo 'ending "exits" { exit 0.. }' > exits.ways
+for code in 0 9 137; do spares_orphan exits.ways "exit $code"; done
+
+# No other signal kills the watcher, so it can't pass for the program's own.
+for signal in $(seq 64); do
+  case $(kill -l "$signal") in KILL | STOP) continue ;; esac
+  judge 0 'status: exit 7' -e exits.ways sh -c "kill -$signal \$PPID; sleep 0.02; exit 7"
+done
+
 # With no run, or no report, there's no verdict.
 judge 2 "can't run ./missing: no such file" -e test.ways ./missing
 judge 2 "it's a folder" -e test.ways --input . cat
