@@ -9,6 +9,11 @@
   runs out there, the verdict is undecided, as the spec says, though no match was possible.
 - **What's the verdict on a program that kills the helper that watches it?** There's none (exit code 2),
   since its own status is lost with the helper.
+- **Whose is an orphan that turns up during a run that's stopped, or dies of KILL?** It's taken for the
+  run's, so it's killed and there's no verdict, because those runs look just like one that killed its
+  helper. It can be someone else's if the tool was started with children, or is a container's first
+  process. The tool could tell by running a second copy of itself, but the proof of the exit code
+  would then cover only that copy.
 
 ## Rules that always hold
 1. A run passes only if every line that it printed, on either stream, is accounted for, in an order and
@@ -36,8 +41,8 @@
   environment, apart from variables that begin with `STET_`. It can't write a core file, and is stopped
   if it uses the terminal.
 - If the tool is interrupted or killed, it kills the run and gives no verdict.
-- Children that the tool was started with, as after `server & exec everyway`, are left alone. But if one
-  of them leaves an orphan during a run that's killed or stopped, that's taken for one of the run's.
+- Children that the tool was started with, as after `server & exec everyway`, are left alone. So are
+  their orphans, apart from the case in the open questions.
 - A report shows the first 400 bytes of a line or a value. Beside a wanted pattern, it shows the values
   from one of the readings that got there.
 - A test has to be UTF-8, and its shapes can be nested 500 deep. An ending's name and a

@@ -43,9 +43,9 @@ pub fn observe(program: Setting, arguments: [Text], input: Path?, limits: Limits
     e.result
   }
 
-  // If the watcher is killed, the run seems to have died of its signal, and the real status is
-  // lost.
-  if result.status is not :exited(_) or not result.complete {
+  // Only KILL can kill the watcher. The run then seems to have died of it, and the real status is
+  // lost. Any other complete run was watched to its end, so an orphan is someone else's.
+  if result.status == :killed(unix.SignalKind.kill.number) or not result.complete {
     had_strays = orphans.kill_all() catch e { fail NoRun { reason: e.reason } }
     if had_strays {
       fail NoRun { reason: "the process that was watching it was killed" }
