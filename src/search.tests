@@ -1,3 +1,5 @@
+import random
+import tasks
 import ./audit
 import ./run { Finish }
 import ./syntax
@@ -121,4 +123,31 @@ test "explaining the answer is paid for" {
   expect search(printing(wanting), long) is :no_match(_)
   wanting_more = `"{a}" one-of { ` + `"<{a}>"`.repeat(100) + " }"
   expect search(printing(wanting_more), long) is :out_of_budget(:end(:stdout))
+}
+
+// README.md gives about 1 GB for the default budget of a hundred million steps.
+const max_bytes_per_step = 12
+
+// The test fails if the search takes more memory than its budget has paid for.
+fn search_within_memory(shapes: Str, stdout: Str) {
+  steps = 2_000_000
+  endings = syntax.parse(printing(shapes))
+  observed = Run(stdout, "", :exited(0))
+  limits = tasks.Limits { memory: steps * max_bytes_per_step }
+  tasks.isolated(limits, () => { _ = find_reading(endings, observed, steps) })
+}
+
+// Returns 20 KB of random words of this size, with the separator after each.
+fn random_words(size: Int, separator: Str) -> Text {
+  var rng = random.new(1), text = ""
+  while text.size < 20_000 {
+    for _ in 0..size { text.add(rng.below(16).hex(1)) }
+    text.add(separator)
+  }
+
+  text
+}
+
+test "a name that could be any part of any word stays within the budget's memory" {
+  search_within_memory(`"{_}{x:word}{_}" "z"`, random_words(60, " "))
 }
