@@ -151,3 +151,25 @@ fn random_words(size: Int, separator: Str) -> Text {
 test "a name that could be any part of any word stays within the budget's memory" {
   search_within_memory(`"{_}{x:word}{_}" "z"`, random_words(60, " "))
 }
+
+// Patterns that fit in many ways, in shapes that try them on many lines. Each @ is the pattern.
+test "no search takes more memory than its budget pays for" {
+  set_time_limit(120s)
+  pattern = each(
+    `"{_}"`,
+    `"{_}{_}{_}{_}{_}{_}"`,
+    `"{x}{_}"`,
+    `"{x}{y}{z}"`,
+    `"{_}{x}{_}"`,
+    `"{_}{x:word}{_}"`,
+    `"{_}{x:digits}{_}{y:digits}{_}"`,
+  )
+  shape = each(
+    `@`,
+    `repeat "{_}" @ repeat "{_}" @`,
+    `interleaved { repeat "{_}" repeat 9 @ repeat 0..99 @ }`,
+    `repeat 99 unordered { "{_}" recommended ("a") @ recommended ("b") @ }`,
+  )
+  stdout = random_words(each(1, 20, 150), each(" ", "\n"))
+  search_within_memory(shape.replace("@", pattern) + ` "never printed"`, stdout)
+}
