@@ -8,6 +8,9 @@ import ./pattern { Kind, Piece }
 // ascend. Keeping the offsets together stops several wildcards from multiplying the work.
 type Partial { fresh: Bindings, offsets: List<Int> }
 
+// What it costs to keep a value that a name could have, apart from its bytes.
+const value_steps = 20
+
 // Returns the values of the names that aren't in `known`, once for each way to fit.
 pub fn fit(pieces: [Piece], line: [u8], known: Bindings, edit budget: Budget) -> List<Bindings> {
   // Most lines that don't fit are turned away here, before anything is allocated.
@@ -103,7 +106,9 @@ fn Place.bind(
   for start in partial.offsets {
     for end in @hole_ends([start], kind, edit budget) {
       budget.spend_bytes(end - start)
-      ends_by_value.get_or_insert(@line[start..end], []).push(end)
+      edit ends = ends_by_value.get_or_insert(@line[start..end], [])
+      if ends.is_empty() { budget.spend(value_steps) }
+      ends.push(end)
     }
   }
 
