@@ -87,3 +87,17 @@ test "a quoted line is the pattern for that line" (bytes: List<u8>) {
   pieces = pattern.parse(edit input, 1).pieces
   expect if line.is_empty() { pieces.is_empty() } else { pieces == [:literal(line)] }
 }
+
+// Returns the size of the report on a run that prints `stdout` and exits with 0.
+fn report_size(expectation: Str, stdout: Str) -> Int {
+  endings = syntax.parse(expectation)
+  observed = Run(stdout, "", :exited(0))
+  describe(verdict.judge(endings, observed, 10_000_000), endings, observed).size
+}
+
+fn many_choices(count: Int, pattern: Str) -> Text { "one-of \{ {pattern.repeat(count)} }" }
+
+test "a long list of statuses isn't repeated for each wanted line" {
+  expectation = "ending \"e\" \{ exit 1{",1".repeat(2000)} stdout {many_choices(2000, `"a"`)} }"
+  expect report_size(expectation, "?") < 2_000_000
+}
