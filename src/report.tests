@@ -101,3 +101,24 @@ test "a long list of statuses isn't repeated for each wanted line" {
   expectation = "ending \"e\" \{ exit 1{",1".repeat(2000)} stdout {many_choices(2000, `"a"`)} }"
   expect report_size(expectation, "?") < 2_000_000
 }
+
+// Every part of the test and the run grows with `size`, so any two that multiply show up.
+fn report_size_at(size: Int, code: Int, stdout_shape: Str, last_line: Str) -> Int {
+  long = "x".repeat(size)
+  shape = stdout_shape.replace("LONG", long).replace("CHOICES", many_choices(size, `"a{value}"`))
+  statuses = "{code}" + ",1".repeat(size)
+  report_size(
+    "ending \"{long}\" \{ exit {statuses} stdout \{ \"\{value}\" {shape} } }",
+    "{long}\n" + "\n".repeat(size) + last_line,
+  )
+}
+
+test "doubling a test and its run no more than doubles the report" {
+  code = each(0, 1)
+  shape = each(`repeat "" CHOICES`, `repeat discouraged ("LONG") ""`, `repeat "" "LONG"`)
+  last_line = each("", "?")
+
+  // A tenth is allowed for longer line numbers and counts.
+  expect 10 * report_size_at(2000, code, shape, last_line)
+    <= 21 * report_size_at(1000, code, shape, last_line)
+}
