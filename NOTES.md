@@ -44,7 +44,7 @@
 - Children that the tool was started with, as after `server & exec everyway`, are left alone. So are
   their orphans, apart from the case in the open questions.
 - A report shows the first 400 bytes of a line or a value. Beside a wanted pattern, it shows the values
-  from one of the readings that got there.
+  from one of the readings that got there, and the first 400 bytes of its ending's name and statuses.
 - A test has to be UTF-8, and its shapes can be nested 500 deep. An ending's name and a
   recommendation's reason have no escapes.
 - Members of one `unordered` or `interleaved` that are written alike are reported by the first one's line.

@@ -5,10 +5,10 @@ import ./bindings { Binding }
 import ./expectation { Ending, Recommendation, StatusRule }
 import ./reading { Miss, Reading }
 import ./run { Finish, Point, Run }
-import ./search { DeadEnd, Wanted }
+import ./search { DeadEnd, Next }
 import ./verdict { Verdict }
 
-// A longer line or value is cut short, and the report says so.
+// A longer line or value is cut short, and the report says so. So is what each wanted line repeats.
 const max_shown_bytes = 400
 
 pub fn describe(verdict: Verdict, endings: [Ending], run: Run) -> Text {
@@ -59,9 +59,13 @@ fn violation_lines(dead_end: DeadEnd, endings: [Ending], run: Run) -> List<Text>
     "no permitted ending matches"
   }
 
+  // Many lines can be wanted by one ending, so it's worded just once.
+  origins = endings.map(ending => origin_text(ending, dead_end.point, run.finish))
   heading("violation: {summary}", run)
     + furthest_lines(dead_end.point, run)
-    + dead_end.wanted.map(wanted => wanted_line(wanted, endings[wanted.ending], run.finish))
+    + dead_end.wanted.map(wanted => {
+      wanted_line(wanted.next, endings[wanted.ending], origins[wanted.ending])
+    })
 }
 
 fn furthest_lines(point: Point, run: Run) -> List<Text> {
@@ -70,20 +74,26 @@ fn furthest_lines(point: Point, run: Run) -> List<Text> {
   lines
 }
 
-fn wanted_line(wanted: Wanted, ending: Ending, finish: Finish) -> Text {
-  var origin = "ending \"{ending.name}\""
-  if wanted.next is :line(pattern, _) { origin = "line {pattern.source_line}, {origin}" }
-  if wanted.next is not :status and not ending.permits(finish) {
-    origin.add(", which needs {statuses_text(ending.statuses)}")
+fn origin_text(ending: Ending, point: Point, finish: Finish) -> Text {
+  var origin = "ending \"{shortened(ending.name)}\""
+  if point is not :status and not ending.permits(finish) {
+    origin.add(", which needs {shortened(statuses_text(ending.statuses))}")
   }
 
-  what: Text = match wanted.next {
-    :line(pattern, values) => pattern.source + values_text(values)
-    :end_of_stream => "no more lines"
-    :status => statuses_text(ending.statuses)
-  }
+  origin
+}
 
-  "  wanted: {what} ({origin})"
+fn shortened(text: Str) -> Text {
+  if text.size <= max_shown_bytes { text } else { "{text.first_bytes(max_shown_bytes)}..." }
+}
+
+fn wanted_line(next: Next, ending: Ending, origin: Str) -> Text {
+  match next {
+    :line(pattern, values) =>
+      "  wanted: {pattern.source}{values_text(values)} (line {pattern.source_line}, {origin})"
+    :end_of_stream => "  wanted: no more lines ({origin})"
+    :status => "  wanted: {statuses_text(ending.statuses)} ({origin})"
+  }
 }
 
 fn values_text(values: [Binding]) -> Text {

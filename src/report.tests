@@ -78,6 +78,11 @@ test "odd bytes are escaped, and a long line is cut short" {
   expect quoted("a".repeat(402)) == "\"" + "a".repeat(400) + "\" and 2 more bytes"
 }
 
+test "an ending's long name is cut short between characters" {
+  expect shortened("é".repeat(200)) == "é".repeat(200)
+  expect shortened("a" + "é".repeat(200)) == "a" + "é".repeat(199) + "..."
+}
+
 test "a quoted line is the pattern for that line" (bytes: List<u8>) {
   line = bytes.first_items(max_shown_bytes).filter(byte => byte != '\n')
   text = quoted(line)
