@@ -97,6 +97,7 @@ fn run_test(options: Options) -> u8 {
   // The program isn't started unless there's an expectation to judge it by.
   claim before runner.observe(_, _, _, _) { read_expectation returned _ }
   claim runner.observe.calls.size <= 1 and read_expectation.calls.size <= 1
+  claim never uses programs except [runner.observe]
   claim if succeeds { is_code_of_verdict(result, options.budget) }
 
   endings = read_expectation(options.expectation)
@@ -136,6 +137,10 @@ fn main() -> u8 {
     or any cli.read<Options>(_, _, _, _, _) returned options {
       is_code_of_verdict(result, options.budget)
     }
+
+  // Nothing here starts the program a second time, or by another way.
+  claim run_test.calls.size <= 1
+  claim never uses programs except [run_test]
 
   options = cli.read<Options>("everyway") catch e { return cli.report(e) }
   run_test(options) catch e {

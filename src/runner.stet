@@ -24,6 +24,7 @@ pub fn observe(program: Setting, arguments: [Text], input: Path?, limits: Limits
   }
 
   claim exec.run.calls.size <= 1
+  claim never uses Exec.spawn except [exec.run]
 
   start = exec.Start {
     input: if input is some(file) { :file(file, :read) } else { :discard },
