@@ -11,15 +11,13 @@ import ./reading { Fit, Layout, Part }
 import ./run { Run }
 import ./verdict { judge }
 
-// A run never passes with too few lines or too many for the endings that permit its status.
+// A run never passes with too few lines or too many for the ending that it's said to match.
 pub proof fn line_counts_are_in_range(endings: [Ending], run: Run, steps: Int) {
   claim if judge(endings, run, steps) returns judged {
-    if judged is :conforms(_) | :missed_recommendation(_) {
-      any ending in endings {
-        lists_status(ending, run.finish)
-          and has_room_for(ending.stdout.shape, run.stdout.size)
-          and has_room_for(ending.stderr.shape, run.stderr.size)
-      }
+    if judged is :conforms(reading) | :missed_recommendation(reading) {
+      lists_status(endings[reading.ending], run.finish)
+        and has_room_for(endings[reading.ending].stdout.shape, run.stdout.size)
+        and has_room_for(endings[reading.ending].stderr.shape, run.stderr.size)
     }
   }
 
