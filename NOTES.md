@@ -14,6 +14,15 @@
   helper. It can be someone else's if the tool was started with children, or is a container's first
   process. The tool could tell by running a second copy of itself, but the proof of the exit code
   would then cover only that copy.
+- **Should a stopped run's unfinished last line be searched?** It is, as far as it was read. So after
+  `yes hello world`, the furthest point is a line "hell" that the program never meant. Leaving it out
+  would hide a prompt that the program hung at, or one endless line.
+- **What if the tool is paused, as by Ctrl-Z?** The program runs on. If it has ended when the tool
+  resumes, it's judged as usual, even if it took longer than `--timeout`. The tool can't tell how long
+  it took, and could give no verdict instead.
+- **Does `repeat 3 recommended ("why") "a"` with no lines miss once, or three times?** Once: the rounds
+  that take no lines miss their recommendations once between them. This never changes the verdict,
+  only the count and which reading misses fewest.
 
 ## Rules that always hold
 1. A run passes only if every line that it printed, on either stream, is accounted for, in an order and
@@ -23,7 +32,7 @@
 4. A permitted run that keeps within the limits is never called a violation, and nobody is told that
    they missed a recommendation if some reading of their run misses none.
 5. If the search budget runs out, the verdict is undecided. A budget never changes one verdict into
-   another. It limits the time that the search takes.
+   another. It limits the time and the memory that the search takes.
 6. A run that had to be stopped never passes, and nothing that it started is left running. That holds
    even if it kills its helper, but not if the tool is killed as well, or for a process that the tool
    has no right to kill. README.md has those limits.
@@ -35,11 +44,10 @@
   even if one that misses more would be easy to find.
 - A run that matches is still undecided if its reading is too large to write out for the audit. By
   default that's about eight million shapes passed, counting each again in every round of a `repeat`.
-- The rounds of a counted `repeat` that take no lines miss their recommendations once between them.
-- A stopped run's output is searched as far as it was read, so its last line may be cut short.
 - The program gets the tool's folder, the descriptors above 2 that the tool was started with, and its
-  environment, apart from variables that begin with `STET_`. It can't write a core file, and is stopped
-  if it uses the terminal.
+  environment, apart from variables that begin with `STET_`. It can't write a core file.
+- The program is stopped if it reads from the terminal or changes its modes, even if `--input` names
+  the terminal. What it writes to /dev/tty or to another descriptor isn't judged.
 - If the tool is interrupted or killed, it kills the run and gives no verdict.
 - Children that the tool was started with, as after `server & exec everyway`, are left alone. So are
   their orphans, apart from the case in the open questions.

@@ -67,7 +67,7 @@ Options go before the program. All that follows its name is passed to it.
 | `--budget STEPS` | 100000000 | Limits the search. Using all of the default takes a few seconds, and up to about 1 GB |
 
 Explaining the search's answer gets a second budget of the same size, so the worst case is twice that.
-Reading the test and writing the report aren't counted, and take longer for a larger test.
+Reading the test and writing the report aren't counted, and take time in proportion to the test.
 
 Stopping a run kills all of its processes. The kernel's two limits don't stop it: it's judged by what
 it does next, so a test can say how to run out of memory.
@@ -75,7 +75,7 @@ it does next, so a test can say how to run out of memory.
 This isn't a sandbox, and the program has all of your rights. Its parent is a helper that watches it.
 If it kills that helper, the tool kills the run and gives no verdict. But processes can be left
 running if the helper and the tool are both killed, if they become another user, as under sudo, or if
-a service such as cron starts them.
+a service such as cron starts them. While the tool is paused, nothing enforces `--timeout`.
 
 ## Writing a test
 A test is one ending or more, each with its own name. Layout is free, and `#` starts a comment. An
@@ -127,8 +127,8 @@ the tool panics and gives no verdict. The audit is proved to say exactly this, o
 These are proved to follow, so they rest on that check too (src/verdict.stet and src/harms.stet):
 - The reading of a run that conforms misses no recommendation, and one that's reported as missing a
   recommendation does miss one.
-- A run never passes with fewer lines or more than its ending can have, or with a plain list of lines
-  out of order.
+- A run never passes with fewer lines or more than its ending can have, or with lines out of order on
+  a stream whose whole shape is a plain list of them.
 - A run never conforms without a line that its ending always requires or recommends.
 - A run that's recorded as stopped never passes.
 
@@ -152,8 +152,9 @@ right, or how long it takes.
   short output, and src/model.tests up to eight lines on each stream, with kinds, signals and stopped
   runs. Fitting a line to a pattern has a model too. Where a miss was noticed only has examples.
 - That a smaller budget gives undecided, and never another verdict.
-- That the budget limits the time, which test/budget.sh tries on tests that are made to be slow. Memory
-  was only measured by hand.
-- Reading a test, and wording the report.
-- That the program gets its arguments, input and limits, noticing that a limit was reached, and killing
-  the processes, which test/run.sh tries on real ones. test/large.sh tries the largest inputs.
+- That the budget limits the time, which test/budget.sh tries on tests that are made to be slow, and
+  the memory, which src/search.tests tries with a small budget. The 1 GB was measured by hand.
+- Reading a test, and the report's wording and size.
+- That the program gets its arguments, input, descriptors and limits, noticing that a limit was reached,
+  and which processes are killed, which test/run.sh tries on real ones. test/large.sh
+  tries the largest inputs.
