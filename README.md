@@ -156,5 +156,5 @@ right, or how long it takes.
   the memory, which src/search.tests tries with a small budget. The 1 GB was measured by hand.
 - Reading a test, and the report's wording and size.
 - That the program gets its arguments, input, descriptors and limits, noticing that a limit was reached,
-  and which processes are killed, which test/run.sh tries on real ones. test/large.sh
-  tries the largest inputs.
+  and which processes are killed, which test/run.sh tries on real ones. test/large.sh tries the largest
+  inputs.
