@@ -140,7 +140,7 @@ EOF2
 # spares_orphan TEST COMMAND checks that COMMAND conforms, and that the orphan outlives it.
 spares_orphan() {
   sh beside_orphan "$@" > out 2>&1 || { echo "$2, beside an orphan: $(cat out)"; exit 1; }
-  grep -q '^State:.[RS]' "/proc/$(cat orphan.pid)/status" || { echo "$2 lost an orphan"; exit 1; }
+  grep -q '^State:.[RSD]' "/proc/$(cat orphan.pid)/status" || { echo "$2 lost an orphan"; exit 1; }
   kill "$(cat orphan.pid)"
 }
 
