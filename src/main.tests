@@ -49,6 +49,33 @@ test "permitted output doesn't pass if a limit stopped the run" {
     == "1 violation: the run had to be stopped"
 }
 
+test "a status that no ending permits is a violation, even with no budget" {
+  expect judge_script(Script { steps: [:stdout("hi\n")], code: 3 }, "-e test --budget 0")
+    == CommandResult {
+      exit_code: 1,
+      stdout: "violation: no permitted ending matches\nstatus: exit 3\n"
+        + "furthest point: at least stdout line 1\n  found:  \"hi\"\n",
+    }
+}
+
+test "a stopped run is a violation, even with no budget" {
+  expect judge_script(Script { steps: [:sleep(5s)] }, "-e test --budget 0 --timeout 200ms")
+    == CommandResult {
+      exit_code: 1,
+      stdout: "violation: the run had to be stopped\n"
+        + "status: stopped, since it or a process that it started was still running after 200ms\n"
+        + "furthest point: at least the end of stdout\n",
+    }
+}
+
+test "a permitted status is undecided with no budget" {
+  expect judge_script(Script { steps: [:stdout("hi\n")] }, "-e test --budget 0") == CommandResult {
+    exit_code: 4,
+    stdout: "undecided: the search budget ran out\nstatus: exit 0\n"
+      + "furthest point: stdout line 1\n  found:  \"hi\"\n",
+  }
+}
+
 test "a mistake of the user's gives no verdict" {
   (options, message): (Str, Str) = each(
     ("-e gone", "gone: no such file or folder"),

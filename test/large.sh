@@ -27,6 +27,14 @@ judge 0 "unordered { $(seq 2000 | sed 's/.*/"&"/') }"
 seq 29 > lines
 judge 4 "interleaved { repeat \"{_}\" $(seq 30 | sed 's/.*/"&"/') }"
 
+# No line is missing here, but a crash isn't permitted. Only the explanation is too large to finish.
+seq -f 'Header-%.0f: v' 20 > lines
+headers=$(sed 's/.*/"&"/' lines)
+echo "ending \"e\" { exit 0 stdout interleaved { repeat \"{_}\" $headers } }" > test.ways
+code=0
+"$PROGRAM" -e test.ways --timeout 1m sh -c 'cat lines; kill -SEGV $$' > out || code=$?
+[ "$code" = 1 ] || { echo "a crash gave $code: $(cat out)"; exit 1; }
+
 repeated 1048576 a > lines
 judge 0 '"{_}a{_}a{_}"'
 judge 1 '"{_}a{_}a{_}b"'
