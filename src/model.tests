@@ -274,3 +274,15 @@ test "no budget changes the verdict on a longer run, except to undecided" (seed:
   while judge(endings, case.run(), steps) is :undecided(_) { steps += 1 + steps / 4 }
   expect judge(endings, case.run(), steps) == judge(endings, case.run(), ample_steps)
 }
+
+test "endings with other statuses never make a violation undecided" (seed: u32) {
+  var rng = random.new(seed)
+  case = samples.random_case(edit rng)
+  endings = syntax.parse(case.source())
+  if judge(endings, case.run(), ample_steps) is not :violation(_) { return }
+
+  with_right_status = endings.filter(ending => ending.permits(case.finish))
+  var steps = 0
+  while judge(with_right_status, case.run(), steps) is :undecided(_) { steps += 1 + steps / 4 }
+  expect judge(endings, case.run(), steps) is :violation(_)
+}

@@ -30,10 +30,15 @@ pub fn judge(endings: [Ending], run: Run, steps: Int) -> Verdict {
   claim (result is :violation(_)) == (search.find_reading(endings, run, steps) is :no_match(_))
   claim (result is :undecided(_)) == (search.find_reading(endings, run, steps) is :out_of_budget(_))
 
-  // A run that was cut short never passes, even if an ending permits the signal that stopped it.
-  claim if run.finish is :stopped(_) { result is :violation(_) | :undecided(_) }
+  // Whatever the budget, a run is a violation if no ending permits its status. So is one that was
+  // cut short, even if an ending permits the signal that stopped it.
+  claim if every ending in endings { not audit.lists_status(ending, run.finish) } {
+    result is :violation(_)
+  }
 
-  // Nor does one that writes an error message when no ending with its status has any.
+  claim if run.finish is :stopped(_) { result is :violation(_) }
+
+  // A run never passes with an error message when no ending with its status has any.
   claim if not run.stderr.is_empty() and every ending in endings {
     ending.stderr.patterns.is_empty() or not audit.lists_status(ending, run.finish)
   } {
