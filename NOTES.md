@@ -1,12 +1,6 @@
 # Notes
 
 ## Open questions
-- **Is a run that a limit stopped a violation?** The spec keeps "undecided" for the search budget,
-  so a run that takes too long or prints too much is a violation: it didn't finish in a permitted
-  way. The report names the limit.
-- **Should the budget also cover finding the furthest point?** It does. Once no ending with the
-  run's status has matched, the other endings are searched to see how far they get. If the budget
-  runs out there, the verdict is undecided, as the spec says, though no match was possible.
 - **What's the verdict on a program that kills the helper that watches it?** There's none (exit code 2),
   since its own status is lost with the helper.
 - **Whose is an orphan that turns up during a run that's stopped, or dies of KILL?** It's taken for the
@@ -31,17 +25,21 @@
 3. One ending's output is never accepted with another ending's exit status.
 4. A permitted run that keeps within the limits is never called a violation, and nobody is told that
    they missed a recommendation if some reading of their run misses none.
-5. If the search budget runs out, the verdict is undecided. A budget never changes one verdict into
-   another. It limits the time and the memory that the search takes.
+5. If the search for a match runs out of budget, the verdict is undecided. A budget never changes one
+   verdict into another. It limits the time and the memory that the search takes.
 6. A run that had to be stopped never passes, and nothing that it started is left running. That holds
    even if it kills its helper, but not if the tool is killed as well, or for a process that the tool
    has no right to kill. README.md has those limits.
+7. A run that was stopped, or whose status no ending permits, is a violation at every budget. So is one
+   for which the search has ruled out every ending that permits its status.
 
 ## Other rules
 - A last line with no line feed is the same as one that has it. A carriage return is part of its line.
 - The order between stdout's lines and stderr's isn't judged, since two pipes don't show it.
 - Readings that miss fewer recommendations are searched first. So the budget can run out among those,
   even if one that misses more would be easy to find.
+- When nothing matches, the endings with other statuses are searched for the furthest point with what
+  the search for a match left of its budget. Listing what was wanted there gets the second budget.
 - A run that matches is still undecided if its reading is too large to write out for the audit. By
   default that's about eight million shapes passed, counting each again in every round of a `repeat`.
 - The program gets the tool's folder, the descriptors above 2 that the tool was started with, and its

@@ -48,10 +48,14 @@ And one that closes the right one:
 | 0 | Conforms: some reading of the run matches an ending, and misses no recommendation |
 | 1 | Violation: no reading matches, or the run had to be stopped |
 | 3 | Missed recommendation: every reading that matches misses one. The report has one that misses fewest |
-| 4 | Undecided: the search budget ran out |
+| 4 | Undecided: the search for a match ran out of budget |
 | 2 | None: the command line or the test has a mistake, the program couldn't be run or watched, or the report was lost |
 
 A reading goes through stdout, then stderr, and then the status. The furthest point is in that order.
+
+Only the endings that permit the run's status can match. If there are none, as for a stopped run, or
+the search rules them all out, it's a violation. If the budget then runs out while that's being
+explained, the report says `furthest point: at least` and the furthest so far, with no `wanted:` lines.
 
 ## Options
 Options go before the program. All that follows its name is passed to it.
@@ -130,7 +134,6 @@ These are proved to follow, so they rest on that check too (src/verdict.stet and
 - A run never passes with fewer lines or more than its ending can have, or with lines out of order on
   a stream whose whole shape is a plain list of them.
 - A run never conforms without a line that its ending always requires or recommends.
-- A run that's recorded as stopped never passes.
 
 **Proved:**
 - Once the command line has been accepted, the exit code is 2, or else it's the code for the verdict on
@@ -138,7 +141,8 @@ These are proved to follow, so they rest on that check too (src/verdict.stet and
   exits with 0 too, and a panic with 101.)
 - A run that isn't recorded as stopped has the status and the two streams that the library's `exec.run`
   gave for a complete run. Splitting them into lines loses no byte.
-- The verdict is undecided exactly when the search reports that a budget ran out, and is a violation
+- A run that's recorded as stopped, or whose status no ending permits, is a violation at every budget.
+- The verdict is undecided exactly when the search reports that it ran out of budget, and is a violation
   exactly when it reports no match.
 - The implementation is run at most once, and only after the test has been read.
 
@@ -151,7 +155,8 @@ right, or how long it takes.
   wanted there. These are compared with two slow models on random tests: src/verdict.tests tries every
   short output, and src/model.tests up to eight lines on each stream, with kinds, signals and stopped
   runs. Fitting a line to a pattern has a model too. Where a miss was noticed only has examples.
-- That a smaller budget gives undecided, and never another verdict.
+- That a smaller budget gives undecided or a shorter explanation, and never another verdict. Also that
+  endings with other statuses never make a violation undecided.
 - That the budget limits the time, which test/budget.sh tries on tests that are made to be slow, and
   the memory, which src/search.tests tries with a small budget. The 1 GB was measured by hand.
 - Reading a test, and the report's wording and size.

@@ -204,10 +204,11 @@ fn wants_of(wanted: Wanted) -> Text {
 fn is_furthest(dead_end: DeadEnd, case: Case, stops: [Stop]) -> Bool {
   position = stops.map(stop => stop.position).max() else panic("a reading always starts")
   furthest = stops.filter(stop => stop.position == position)
+  all_wanted = dead_end.wanted else return false
   dead_end.point == case.run().point_at(position)
-    and Set.of(dead_end.wanted.map(wanted => (wanted.ending, wants_of(wanted))))
+    and Set.of(all_wanted.map(wanted => (wanted.ending, wants_of(wanted))))
       == Set.of(furthest.map(stop => (stop.ending, stop.wants)))
-    and dead_end.wanted.all(wanted => furthest.any(stop => stop.explains(wanted)))
+    and all_wanted.all(wanted => furthest.any(stop => stop.explains(wanted)))
 }
 
 const ample_steps = 50_000_000
@@ -269,10 +270,7 @@ test "the random cases reach each verdict with long output, signals and stopped 
 test "no budget changes the verdict on a longer run, except to undecided" (seed: u32) {
   var rng = random.new(seed)
   case = samples.random_case(edit rng)
-  endings = syntax.parse(case.source())
-  var steps = 0
-  while judge(endings, case.run(), steps) is :undecided(_) { steps += 1 + steps / 4 }
-  expect judge(endings, case.run(), steps) == judge(endings, case.run(), ample_steps)
+  samples.check_smaller_budgets(syntax.parse(case.source()), case.run(), steps => 1 + steps / 4)
 }
 
 test "endings with other statuses never make a violation undecided" (seed: u32) {

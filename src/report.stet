@@ -59,17 +59,18 @@ fn violation_lines(dead_end: DeadEnd, endings: [Ending], run: Run) -> List<Text>
     "no permitted ending matches"
   }
 
+  lines = heading("violation: {summary}", run)
+  all_wanted = dead_end.wanted else return lines + furthest_lines(dead_end.point, run, "at least ")
+
   // Many lines can be wanted by one ending, so it's worded just once.
   origins = endings.map(ending => origin_text(ending, dead_end.point, run.finish))
-  heading("violation: {summary}", run)
-    + furthest_lines(dead_end.point, run)
-    + dead_end.wanted.map(wanted => {
-      wanted_line(wanted.next, endings[wanted.ending], origins[wanted.ending])
-    })
+  lines + furthest_lines(dead_end.point, run) + all_wanted.map(wanted => {
+    wanted_line(wanted.next, endings[wanted.ending], origins[wanted.ending])
+  })
 }
 
-fn furthest_lines(point: Point, run: Run) -> List<Text> {
-  var lines: List<Text> = ["furthest point: {point_text(point)}"]
+fn furthest_lines(point: Point, run: Run, qualifier: Str = "") -> List<Text> {
+  var lines: List<Text> = ["furthest point: {qualifier}{point_text(point)}"]
   if point is :line(stream, index) { lines.push("  found:  {quoted(run.lines(stream)[index])}") }
   lines
 }

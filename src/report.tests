@@ -65,11 +65,23 @@ test "a violation shows what was found and what was wanted" {
 }
 
 test "an undecided search shows how far it got" {
-  expect report_on("open 7", :killed(32), steps: 0) == [
+  expect report_on("open 7", :killed(6), steps: 0) == [
     "undecided: the search budget ran out",
-    "status: signal 32",
+    "status: signal ABRT",
     "furthest point: stdout line 1",
     `  found:  "open 7"`,
+  ]
+}
+
+test "a violation whose explanation is cut short shows how far that got" {
+  // This budget runs out among the many ways to read line 2.
+  endings = syntax.parse(`ending "e" { exit 0 stdout { "a" "{x}{y}" } }`)
+  observed = Run("a\n{"b".repeat(400)}\n", "", :killed(32))
+  expect describe(verdict.judge(endings, observed, 1000), endings, observed).lines() == [
+    "violation: no permitted ending matches",
+    "status: signal 32",
+    "furthest point: at least stdout line 2",
+    "  found:  \"{"b".repeat(400)}\"",
   ]
 }
 

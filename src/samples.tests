@@ -1,7 +1,10 @@
 // Random expectations, and runs that keep to them or nearly do. model.tests judges these.
 import random
+import ./expectation { Ending }
 import ./run { Finish, Run }
+import ./search { DeadEnd }
 import ./syntax
+import ./verdict { judge }
 
 pub table Leaf | source: Str {
   a            | `"a"`
@@ -232,6 +235,25 @@ pub fn Case.source(self) -> Text {
 
 pub fn Case.run(self) -> Run {
   Run(@stdout.map(line => "{line}\n").join(""), @stderr.map(line => "{line}\n").join(""), @finish)
+}
+
+// As the budget grows from 0, a run is undecided if an ending permits its status. Then a violation
+// may lack its explanation, and after that the verdict is all that it would be with any budget.
+pub fn check_smaller_budgets(endings: [Ending], run: Run, increase: fn(Int) -> Int) {
+  full = judge(endings, run, 50_000_000)
+  var steps = 0
+  while judge(endings, run, steps) is :undecided(_) { steps += increase(steps) }
+  expect (steps > 0) == endings.any(ending => ending.permits(run.finish))
+
+  points = List.filled_by(run.stdout.size + run.stderr.size + 3, position => run.point_at(position))
+  while judge(endings, run, steps) is :violation(DeadEnd { point, wanted: none }) {
+    :violation(dead_end) = full else panic("a small budget made up a violation")
+    expect points.find(point) is some(so_far) and not points[..so_far].has(dead_end.point)
+    steps += increase(steps)
+  }
+
+  expect steps > 0
+  expect judge(endings, run, steps) == full
 }
 
 test "a random case can be read, and has the lines that it was given" (seed: u32) {

@@ -11,8 +11,9 @@ import ./terms { Move, Route, Step, Term, Terms }
 
 pub type Outcome = matched(Reading) | no_match(DeadEnd) | out_of_budget(furthest: Point)
 
-// The furthest point that any reading reached, and all that would have been permitted there.
-pub data DeadEnd { point: Point, wanted: List<Wanted> }
+// The furthest point that any reading reached, and all that would have been permitted there. If the
+// budget ran out while those were being found, `wanted` is none and `point` is the furthest so far.
+pub data DeadEnd { point: Point, wanted: List<Wanted>? }
 
 // `ending` is an index.
 pub data Wanted { ending: Int, next: Next }
@@ -51,27 +52,45 @@ type Search {
 }
 
 pub fn find_reading(endings: [Ending], run: Run, steps: Int) -> Outcome {
+  claim if not endings.any(ending => ending.permits(run.finish)) { result is :no_match(_) }
+
   var search = Search { endings, run, budget: Budget(steps) }
   search.stderr_terms = endings.map(ending => search.terms.add_shape(ending.stderr.shape))
   search.conclude() catch OutOfBudget(_) { :out_of_budget(run.point_at(search.furthest)) }
 }
 
 fn Search.conclude(edit self) -> Outcome {
+  claim if not (old self).has_ending(with_right_status: true) {
+    succeeds and result is :no_match(_)
+  }
+
   // Explaining the answer is paid for too. It has a budget of its own, of the same size, so that a
   // search which only just finishes isn't wasted.
   explanation_budget = copy @budget
-  best = @explore(with_right_status: true)
-
-  // The other endings can't match, but one of them may get further.
-  if best is none { _ = @explore(with_right_status: false) }
-
+  visit = @explore(with_right_status: true) else return :no_match(@explain(explanation_budget))
   @budget = explanation_budget
-  if best is some(visit) { :matched(@reading_at(visit)) } else { :no_match(@dead_end()) }
+  :matched(@reading_at(visit))
+}
+
+// Nothing matches, so running out of budget can only cut the explanation short.
+fn Search.explain(edit self, take explanation_budget: Budget) -> DeadEnd {
+  {
+    // The other endings can't match, but one of them may get further. They get what's left of the
+    // first budget, since all that the search has stored is still in memory.
+    _ = @explore(with_right_status: false)
+    @budget = explanation_budget
+    @dead_end()
+  } catch OutOfBudget(_) {
+    DeadEnd { point: @run.point_at(@furthest), wanted: none }
+  }
 }
 
 // Searches the endings that permit the run's status, or else those that don't. Returns the visit
 // that completes the best reading, if there is one.
 fn Search.explore(edit self, with_right_status: Bool) -> Int? {
+  claim if not (old self).has_ending(with_right_status) { succeeds and result is none }
+
+  if not @has_ending(with_right_status) { return none }
   for index, ending in reverse @endings {
     if ending.permits(@run.finish) != with_right_status { continue }
     state = State {
@@ -97,6 +116,10 @@ fn Search.explore(edit self, with_right_status: Bool) -> Int? {
   }
 
   none
+}
+
+fn Search.has_ending(self, with_right_status: Bool) -> Bool {
+  @endings.any(ending => ending.permits(@run.finish) == with_right_status)
 }
 
 fn Search.enqueue(edit self, state: State, link: Link, cost_before: Int) {

@@ -83,7 +83,7 @@ test "a search that's too large runs out of budget" {
 
 // Returns the furthest point, and what each ending wanted there.
 fn dead_end_of(outcome: Outcome) -> (Point, List<Text>) {
-  :no_match(DeadEnd { point, wanted }) = outcome else panic("expected no match")
+  :no_match(DeadEnd { point, wanted: some(wanted) }) = outcome else panic("expected a dead end")
   (
     point,
     wanted.map(each => match each.next {
@@ -120,9 +120,10 @@ test "explaining the answer is paid for" {
   expect search(misses, "x ".repeat(100)) is :out_of_budget(:status)
 
   wanting = `"{a}" one-of { ` + `"<{a}>"`.repeat(10) + " }"
-  expect search(printing(wanting), long) is :no_match(_)
+  expect search(printing(wanting), long) is :no_match(DeadEnd { wanted: some(_), .. })
   wanting_more = `"{a}" one-of { ` + `"<{a}>"`.repeat(100) + " }"
-  expect search(printing(wanting_more), long) is :out_of_budget(:end(:stdout))
+  expect search(printing(wanting_more), long)
+    == :no_match(DeadEnd { point: :end(:stdout), wanted: none })
 }
 
 // README.md gives about 1 GB for the default budget of a hundred million steps.

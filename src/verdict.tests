@@ -1,6 +1,7 @@
 // Compares `judge` with a slow model, which writes out every sequence of patterns that a random
 // expectation permits, and tries every value for each name.
 import random
+import ./samples
 import ./syntax
 
 table Leaf | source: Str {
@@ -224,8 +225,9 @@ fn check_against_model(endings: [ModelEnding], stdout: [Text], stderr: [Text], c
     :conforms(_) => expected.misses == 0
     :missed_recommendation(reading) =>
       expected.misses == reading.misses.size and expected.misses != 0
-    :violation(dead_end) =>
-      expected.misses is none and dead_end.point == observed.point_at(expected.furthest)
+    :violation(dead_end) => expected.misses is none
+      and dead_end.point == observed.point_at(expected.furthest)
+      and dead_end.wanted is not none
     :undecided(_) => false
   }
 
@@ -269,13 +271,12 @@ test "several endings agree with the model on both streams and the status" (seed
   }
 }
 
-test "a smaller budget gives undecided, and never another verdict" (seed: u32) {
+test "a smaller budget gives undecided or explains less, and never gives another verdict" (
+  seed: u32,
+) {
   var rng = random.new(seed)
   endings = syntax.parse(source_of(random_endings(edit rng)))
   outputs = all_outputs(2)
   observed = run_of(outputs[rng.below(outputs.size)], [], rng.below(2))
-  var steps = 0
-  while judge(endings, observed, steps) is :undecided(_) { steps += 7 }
-  expect steps > 0
-  expect judge(endings, observed, steps) == judge(endings, observed, 10_000_000)
+  samples.check_smaller_budgets(endings, observed, _ => 7)
 }
