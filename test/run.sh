@@ -156,6 +156,14 @@ done
 echo 'ending "exits" { exit 0.. }' > exits.ways
 for code in 0 9 137; do spares_orphan exits.ways "exit $code"; done
 
+# Someone else's orphan survives a timeout too, and the verdict stands.
+code=0
+sh -c '(sleep 60 & echo $! > orphan.pid; sleep 0.3) & exec "$@"' sh \
+  "$PROGRAM" -e test.ways --timeout 1s sleep 60 > out 2>&1 || code=$?
+[ "$code" = 1 ] || { echo "a timeout beside an orphan gave $code: $(cat out)"; exit 1; }
+grep -q '^State:.[RSD]' "/proc/$(cat orphan.pid)/status" || { echo "the orphan was killed"; exit 1; }
+kill "$(cat orphan.pid)"
+
 # No other signal kills the watcher, so it can't pass for the program's own.
 for signal in $(seq 64); do
   case $(kill -l "$signal") in KILL | STOP) continue ;; esac
