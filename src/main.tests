@@ -1,6 +1,7 @@
 // These tests run the real main on a simulated machine. test/run.sh uses real processes.
-import exec { Script }
-import server/scenarios { CommandResult, run_command }
+import exec { Orphan, Script }
+import tasks
+import server/scenarios { CommandResult, run_command, start_command }
 
 with scenarios
 
@@ -74,6 +75,23 @@ test "a permitted status is undecided with no budget" {
     stdout: "undecided: the search budget ran out\nstatus: exit 0\n"
       + "furthest point: stdout line 1\n  found:  \"hi\"\n",
   }
+}
+
+test "a stopped run is a violation beside any orphan, which is killed only if it must be the run's" {
+  own_children: List<Orphan> = each([], [Orphan { pid: 7 }], [Orphan { pid: 7, is_running: true }])
+  orphan = Orphan { pid: 8, is_running: each(true, false) }
+  limit = each("--timeout 3s", "--max-output 1")
+  scenarios.run(main, autostart: false, files: [("test", greeting)], () => {
+    Exec.register("impl", Script { steps: [:sleep(2s), :stdout("hi ann\n"), :sleep(1h)] })
+    Exec.orphans = own_children
+    tool = start_command("-e test {limit} impl")
+    _ = tasks.sleep(1s)
+    Exec.orphans.push(orphan)
+
+    expect tool.wait_for_exit(1m) == 1
+    killed = Exec.orphans.filter(child => child.killed_by is not none).map(child => child.pid)
+    expect killed == if own_children.is_empty() and orphan.is_running { [8] } else { [] }
+  })
 }
 
 test "a mistake of the user's gives no verdict" {

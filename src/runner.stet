@@ -23,6 +23,18 @@ pub fn observe(program: Setting, arguments: [Text], input: Path?, limits: Limits
     }
   }
 
+  // A run that had to be stopped is always recorded as that, whatever else happens.
+  claim every exec.run(_, _, _, _, _, _) failed problem {
+    if problem.result.status is :timed_out | :too_large | :needs_terminal {
+      succeeds and result.finish is :stopped(_)
+    }
+  }
+
+  // An orphan is only killed if it can't have come from a child that the tool was started with.
+  claim before Exec.signal_adopted(_, _) {
+    any Strays.adopt() returned strays { strays.inherited.is_empty() }
+  }
+
   claim exec.run.calls.size <= 1
   claim never uses Exec.spawn except [exec.run]
 

@@ -7,7 +7,7 @@ import tasks
 pub data LostTrack { reason: Text }
 
 // `inherited` has the children that the tool was started with, as after `server & exec everyway`.
-pub type Strays { inherited: Set<Int> }
+pub type Strays { pub readonly inherited: Set<Int> }
 
 const poll_interval = 5ms
 const max_kill_time = 5s

@@ -137,16 +137,25 @@ exec "$PROGRAM" -e "$1" --timeout 1m sh -c \
   ': > started; until [ -s orphan.pid ]; do sleep 0.05; done; '"$2"
 EOF2
 
-# spares_orphan TEST COMMAND checks that COMMAND conforms, and that the orphan outlives it.
+# spares_orphan TEST COMMAND [CODE] checks that judging COMMAND gives CODE, which is 0 by default, and
+# that the orphan outlives it.
 spares_orphan() {
-  sh beside_orphan "$@" > out 2>&1 || { echo "$2, beside an orphan: $(cat out)"; exit 1; }
+  code=0
+  sh beside_orphan "$1" "$2" > out 2>&1 || code=$?
+  [ "$code" = "${3-0}" ] || { echo "$2, beside an orphan, gave $code: $(cat out)"; exit 1; }
   grep -q '^State:.[RSD]' "/proc/$(cat orphan.pid)/status" || { echo "$2 lost an orphan"; exit 1; }
   kill "$(cat orphan.pid)"
 }
 
 spares_orphan test.ways 'kill -SEGV $$'
+spares_orphan test.ways 'yes' 1
+spares_orphan test.ways 'yes >&2' 1
 
-# That goes for each way that a run can end by itself, apart from KILL (see NOTES.md).
+# These two look alike, so neither gets a verdict.
+spares_orphan test.ways 'kill -KILL $$' 2
+spares_orphan test.ways 'kill -KILL $PPID' 2
+
+# Each other way that a run can end by itself is judged as usual.
 fatal_signals='HUP INT QUIT ILL TRAP ABRT BUS FPE USR1 SEGV USR2 PIPE ALRM TERM XCPU XFSZ VTALRM
   PROF IO PWR SYS'
 for signal in $fatal_signals; do
@@ -154,7 +163,7 @@ for signal in $fatal_signals; do
   spares_orphan dies.ways "kill -$signal \$\$"
 done
 echo 'ending "exits" { exit 0.. }' > exits.ways
-for code in 0 9 137; do spares_orphan exits.ways "exit $code"; done
+for status in 0 9 137; do spares_orphan exits.ways "exit $status"; done
 
 # Someone else's orphan survives a timeout too, and the verdict stands.
 code=0
