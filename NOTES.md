@@ -1,13 +1,6 @@
 # Notes
 
 ## Open questions
-- **What's the verdict on a program that kills the helper that watches it?** There's none (exit code 2),
-  since its own status is lost with the helper.
-- **Whose is an orphan that turns up during a run that's stopped, or dies of KILL?** It's taken for the
-  run's, so it's killed and there's no verdict, because those runs look just like one that killed its
-  helper. It can be someone else's if the tool was started with children, or is a container's first
-  process. The tool could tell by running a second copy of itself, but the proof of the exit code
-  would then cover only that copy.
 - **Should a stopped run's unfinished last line be searched?** It is, as far as it was read. So after
   `yes hello world`, the furthest point is a line "hell" that the program never meant. Leaving it out
   would hide a prompt that the program hung at, or one endless line.
@@ -28,10 +21,11 @@
 5. If the search for a match runs out of budget, the verdict is undecided. A budget never changes one
    verdict into another. It limits the time and the memory that the search takes.
 6. A run that had to be stopped never passes, and nothing that it started is left running. That holds
-   even if it kills its helper, but not if the tool is killed as well, or for a process that the tool
-   has no right to kill. README.md has those limits.
+   even if it kills its helper, but not if the tool is killed as well or was started with children of
+   its own, or for a process that the tool has no right to kill. README.md has those limits.
 7. A run that was stopped, or whose status no ending permits, is a violation at every budget. So is one
    for which the search has ruled out every ending that permits its status.
+8. A tool that was started with children of its own kills none of them, and no orphan.
 
 ## Other rules
 - A last line with no line feed is the same as one that has it. A carriage return is part of its line.
@@ -47,8 +41,11 @@
 - The program is stopped if it reads from the terminal or changes its modes, even if `--input` names
   the terminal. What it writes to /dev/tty or to another descriptor isn't judged.
 - If the tool is interrupted or killed, it kills the run and gives no verdict.
-- Children that the tool was started with, as after `server & exec everyway`, are left alone. So are
-  their orphans, apart from the case in the open questions.
+- A program that kills its helper gets no verdict, since its status is lost. But if its processes reach
+  a limit in the moment before the tool notices, it's a stopped run, and so a violation.
+- If the tool can't list or kill what a stopped run left behind, it says so on stderr beside the verdict.
+- A child that had ended but wasn't reaped still counts as one that the tool was started with. A tool
+  that had none takes every orphan for the run's, even as a container's first process.
 - A report shows the first 400 bytes of a line or a value. Beside a wanted pattern, it shows the values
   from one of the readings that got there, and the first 400 bytes of its ending's name and statuses.
 - A test has to be UTF-8, and its shapes can be nested 500 deep. An ending's name and a

@@ -81,6 +81,11 @@ If it kills that helper, the tool kills the run and gives no verdict. But proces
 running if the helper and the tool are both killed, if they become another user, as under sudo, or if
 a service such as cron starts them. While the tool is paused, nothing enforces `--timeout`.
 
+If the tool is started with children of its own, as after `server & exec everyway ...`, it can't tell
+whose an orphan is, and kills none. In that setting, a program that kills its helper can leave processes
+running. A run that seems to die of KILL beside an orphan gets no verdict, since it may have killed its
+helper. A stopped run is a violation whatever orphans turn up.
+
 ## Writing a test
 A test is one ending or more, each with its own name. Layout is free, and `#` starts a comment. An
 ending has each of these clauses at most once, and needs `exit` or `signal`.
@@ -142,6 +147,8 @@ These are proved to follow, so they rest on that check too (src/verdict.stet and
 - A run that isn't recorded as stopped has the status and the two streams that the library's `exec.run`
   gave for a complete run. Splitting them into lines loses no byte.
 - A run that's recorded as stopped, or whose status no ending permits, is a violation at every budget.
+- A run that `exec.run` stopped at a limit is recorded as stopped, whatever orphans turn up.
+- The tool signals an orphan only if it found no children of its own before the run.
 - The verdict is undecided exactly when the search reports that it ran out of budget, and is a violation
   exactly when it reports no match.
 - The implementation is run at most once, and only after the test has been read.

@@ -94,6 +94,18 @@ test "a stopped run is a violation beside any orphan, which is killed only if it
   })
 }
 
+test "a stopped run is a violation even if what it left behind can't be found" {
+  scenarios.run(main, autostart: false, files: [("test", greeting)], () => {
+    Exec.register("impl", Script { steps: [:sleep(1h)] })
+    Exec.adopted.answer_next(:ok([]))
+    Exec.adopted.answer_next(:failed(:denied))
+    outcome = run_command("-e test impl")
+    expect summary(outcome) == "1 violation: the run had to be stopped"
+    expect outcome.stderr
+      == "everyway: after stopping the run, its processes can't be listed: access is denied\n"
+  })
+}
+
 test "a mistake of the user's gives no verdict" {
   (options, message): (Str, Str) = each(
     ("-e gone", "gone: no such file or folder"),

@@ -1,5 +1,6 @@
 // Runs the implementation under limits, and records what it does.
 import exec
+import io
 import system
 import unix
 import ./run { Finish, Run, are_lines_of }
@@ -56,11 +57,17 @@ pub fn observe(program: Setting, arguments: [Text], input: Path?, limits: Limits
     e.result
   }
 
-  // Only KILL can kill the watcher. The run then seems to have died of it, and the real status is
-  // lost. Any other complete run was watched to its end, so an orphan is someone else's.
-  if result.status == :killed(unix.SignalKind.kill.number) or not result.complete {
-    had_strays = orphans.kill_all() catch e { fail NoRun { reason: e.reason } }
-    if had_strays {
+  if result.status is :timed_out | :too_large | :needs_terminal {
+    // A stopped run is a violation, whatever it has left behind.
+    orphans.kill_if_ours() catch e {
+      io.print_error("everyway: after stopping the run, {e.reason}")
+    }
+  } else if result.status == :killed(unix.SignalKind.kill.number) or not result.complete {
+    // Only KILL can kill the watcher. The run then seems to have died of it, and the real status is
+    // lost. Any other complete run was watched to its end, so an orphan is someone else's.
+    orphans.kill_if_ours() catch e { fail NoRun { reason: e.reason } }
+    has_strays = orphans.have_appeared() catch e { fail NoRun { reason: e.reason } }
+    if has_strays {
       fail NoRun { reason: "the process that was watching it was killed" }
     }
   }

@@ -21,13 +21,20 @@ pub fn Strays.adopt() -> Strays {
   Strays { inherited: Set.of(running() + ended()) }
 }
 
-// Returns whether there were any, even ones that had already ended.
-pub fn Strays.kill_all(self) -> Bool {
+// Returns whether any orphan has turned up, even one that has ended or been killed. Nothing reaps
+// them, so each is still listed.
+pub fn Strays.have_appeared(self) -> Bool {
+  (running() + ended()).any(pid => not @inherited.has(pid))
+}
+
+// Whose an orphan is can't be told, so this kills none if the tool was started with children.
+pub fn Strays.kill_if_ours(self) {
+  if not @inherited.is_empty() { return }
   deadline = Clock.monotonic() + max_kill_time
 
   // Killing a process hands its own children to the tool, so this can take several rounds.
   loop {
-    pids = running().filter(pid => not @inherited.has(pid))
+    pids = running()
     if pids.is_empty() { break }
     if Clock.monotonic() > deadline {
       fail LostTrack { reason: "some of its processes couldn't be killed" }
@@ -35,11 +42,8 @@ pub fn Strays.kill_all(self) -> Bool {
 
     // One that this fails to kill is listed again.
     for pid in pids { _ = Exec.signal_adopted(pid, :kill) }
-    _ = tasks.sleep(poll_interval)
+    if tasks.sleep(poll_interval) is not :woke { fail LostTrack { reason: "interrupted" } }
   }
-
-  // Nothing reaps them, so each is still listed.
-  ended().any(pid => not @inherited.has(pid))
 }
 
 fn running() -> List<Int> {
