@@ -20,6 +20,10 @@ echo 'ending "e" { exit 0 stdout repeat "{_}" stderr repeat "" }' > test.ways
 seq 100000 > lines
 judge 0 "$(sed 's/.*/"&"/' lines)"
 
+# Every round leaves out a hundred optional lines.
+seq -f 'r %.0f' 110000 > lines
+judge 0 "repeat { \"r {_:digits}\" $(seq -f 'optional "f%.0f {_}"' 0 99) }"
+
 seq 2000 | tac > lines
 judge 0 "unordered { $(seq 2000 | sed 's/.*/"&"/') }"
 
