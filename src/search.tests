@@ -126,6 +126,45 @@ test "explaining the answer is paid for" {
     == :no_match(DeadEnd { point: :end(:stdout), wanted: none })
 }
 
+// Returns `count` shapes that can each be left out, and that take no line "r".
+fn random_padding(edit rng: random.Rng, count: Int, depth: Int) -> Text {
+  List
+    .filled_by(count, _ => {
+      line = "\"f{rng.below(1_000_000)}\""
+      match rng.below(if depth == 0 { 3 } else { 6 }) {
+        0 => "optional {line}"
+        1 => "repeat {line}"
+        2 => "one-of \{ {line} \{} }"
+        else => {
+          keyword = rng.choice(["", "unordered", "interleaved", "one-of", "repeat 2"]) else ""
+          "{keyword} \{ {random_padding(edit rng, 2 + rng.below(3), depth - 1)} }"
+        }
+      }
+    })
+    .join(" ")
+}
+
+test "a budget that finds a match can write it out, however much is left out" (seed: u32) {
+  var rng = random.new(seed)
+  var shape: Text = `"r"`
+  for _ in 0..=rng.below(2) {
+    keyword = rng.choice(["", "unordered", "interleaved"]) else ""
+    before = random_padding(edit rng, rng.below(20), 2)
+    after = random_padding(edit rng, rng.below(20), 2)
+    shape = "{keyword} \{ {before} {shape} {after} }"
+  }
+
+  endings = syntax.parse(printing("repeat {shape}"))
+  observed = Run("r\n".repeat(20), "", :exited(0))
+  var steps = 1000
+  while find_reading(endings, observed, steps) is :out_of_budget(furthest) {
+    expect furthest is not :status
+    steps += steps / 4
+  }
+
+  expect audit.is_sound(reading_of(find_reading(endings, observed, steps)), endings, observed)
+}
+
 // README.md gives about 1 GB for the default budget of a hundred million steps.
 const max_bytes_per_step = 12
 
