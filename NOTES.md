@@ -35,7 +35,9 @@
 - When nothing matches, the endings with other statuses are searched for the furthest point with what
   the search for a match left of its budget. Listing what was wanted there gets the second budget.
 - A run that matches is still undecided if its reading is too large to write out for the audit. By
-  default that's about eight million shapes passed, counting each again in every round of a `repeat`.
+  default that's about eight million shapes that take a line or miss a recommendation, counting each
+  again in every round of a `repeat`. One that's left out costs a step or two, which is less than the
+  search pays to try a pattern.
 - The program gets the tool's folder, the descriptors above 2 that the tool was started with, and its
   environment, apart from variables that begin with `STET_`. It can't write a core file.
 - The program is stopped if it reads from the terminal or changes its modes, even if `--input` names

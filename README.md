@@ -129,8 +129,8 @@ the tool panics and gives no verdict. The audit is proved to say exactly this, o
 (src/audit.stet and src/arrangement.stet):
 - It permits the run's status.
 - Each line fits one of its patterns, on the right stream, with one value for each name.
-- Its shapes permit those lines, in that order and number. Each line is used once, and none that's
-  required is missing.
+- Its shapes permit those lines, in that order and number. Each line is used once, and a shape is only
+  left out if it can be empty without missing a recommendation.
 - The reading lists as many missed recommendations as it passes.
 
 These are proved to follow, so they rest on that check too (src/verdict.stet and src/harms.stet):
@@ -164,6 +164,7 @@ right, or how long it takes.
   runs. Fitting a line to a pattern has a model too. Where a miss was noticed only has examples.
 - That a smaller budget gives undecided or a shorter explanation, and never another verdict. Also that
   endings with other statuses never make a violation undecided.
+- That the optional lines which a run leaves out cost no more to audit than to search past.
 - That the budget limits the time, which test/budget.sh tries on tests that are made to be slow, and
   the memory, which src/search.tests tries with a small budget. The 1 GB was measured by hand.
 - Reading a test, and the report's wording and size.

@@ -12,6 +12,7 @@ pub spec fn follows(layout: Layout, shape: Shape, fits: [Fit]) -> Bool {
   match layout {
     :line(at) => 0 <= at < fits.size and shape is :line(pattern) and fits[at].pattern == pattern
     :miss => shape is :miss(_)
+    :left_out => can_be_left_out(shape)
     :parts(parts) => has_right_members(parts, shape)
       and (shape is :interleaved(_) or are_in_order(parts))
       and every part in parts {
@@ -23,14 +24,32 @@ pub spec fn follows(layout: Layout, shape: Shape, fits: [Fit]) -> Bool {
 pub spec fn has_right_members(parts: [Part], shape: Shape) -> Bool {
   match shape {
     :line(_) | :miss(_) => false
-    :sequence(members) => parts.size == members.size
-      and every at, part in parts { part.member == at }
+    :sequence(members) => covers(parts.map(part => part.member), members)
+      and every at in 1..parts.size { parts[at - 1].member < parts[at].member }
     :one_of(_) => parts.size == 1
     // A last round that takes no lines stands for all the rounds that are still owed.
     :repeat(_, least, most) => (if most is some(limit) { parts.size <= limit })
       and (parts.size >= least or (parts.last() is some(last) and lines_in(last.layout).size == 0))
-    :unordered(members) | :interleaved(members) =>
-      has_each_once(parts.map(part => part.member), members.size)
+    :unordered(members) | :interleaved(members) => covers(parts.map(part => part.member), members)
+  }
+}
+
+// The numbers have each member's index once, except for members that can be left out.
+pub spec fn covers(numbers: [Int], members: [Shape]) -> Bool {
+  (every number in numbers { 0 <= number < members.size }) and every at, member in members {
+    numbers.count_of(at) == 1 or (numbers.count_of(at) == 0 and can_be_left_out(member))
+  }
+}
+
+// The shape can take no lines without missing a recommendation.
+pub spec fn can_be_left_out(shape: Shape) -> Bool {
+  match shape {
+    :line(_) | :miss(_) => false
+    :one_of(choices) => any choice in choices { can_be_left_out(choice) }
+    :repeat(body, least, _) => least <= 0 or can_be_left_out(body)
+    :sequence(members) | :unordered(members) | :interleaved(members) => every member in members {
+      can_be_left_out(member)
+    }
   }
 }
 
@@ -57,7 +76,7 @@ pub spec fn are_in_order(parts: [Part]) -> Bool {
 pub spec fn lines_in(layout: Layout) -> [Int] {
   match layout {
     :line(at) => [at]
-    :miss => []
+    :miss | :left_out => []
     :parts(parts) => parts.flat_map(part => lines_in(part.layout))
   }
 }
@@ -98,6 +117,7 @@ fn end_of(layout: Layout, shape: Shape, fits: [Fit], start: Int) -> Int? {
       if shape is :line(pattern) and fit.pattern == pattern and at >= start { at + 1 } else { none }
     }
     :miss => if shape is :miss(_) { start } else { none }
+    :left_out => if is_optional(shape) { start } else { none }
     :parts(parts) => {
       var end = start, is_last_empty = false
       for at, part in parts {
@@ -137,13 +157,33 @@ fn check_members(parts: [Part], shape: Shape, is_last_empty: Bool) -> Bool {
 
   match shape {
     :line(_) | :miss(_) => false
-    :sequence(members) => parts.size == members.size
-      and every at, part in parts { part.member == at }
+    :sequence(members) => check_covers(parts.map(part => part.member), members)
+      and every at in 1..parts.size { parts[at - 1].member < parts[at].member }
     :one_of(_) => parts.size == 1
     :repeat(_, least, most) =>
       parts.size <= (most else parts.size) and (parts.size >= least or is_last_empty)
     :unordered(members) | :interleaved(members) =>
-      check_each_once(parts.map(part => part.member), members.size)
+      check_covers(parts.map(part => part.member), members)
+  }
+}
+
+fn check_covers(numbers: [Int], members: [Shape]) -> Bool {
+  claim result == covers(numbers, members)
+
+  times = tally(numbers, members.size) else return false
+  every at, member in members { times[at] == 1 or (times[at] == 0 and is_optional(member)) }
+}
+
+// retracing.stet pays for this walk.
+fn is_optional(shape: Shape) -> Bool {
+  claim result == can_be_left_out(shape)
+
+  match shape {
+    :line(_) | :miss(_) => false
+    :one_of(choices) => choices.any(choice => is_optional(choice))
+    :repeat(body, least, _) => least <= 0 or is_optional(body)
+    :sequence(members) | :unordered(members) | :interleaved(members) =>
+      members.all(member => is_optional(member))
   }
 }
 
@@ -152,7 +192,7 @@ fn collect_lines(layout: Layout, edit lines: List<Int>) {
 
   match layout {
     :line(at) => lines.push(at)
-    :miss => {}
+    :miss | :left_out => {}
     :parts(parts) => for part in parts { collect_lines(part.layout, edit lines) }
   }
 }
@@ -160,24 +200,33 @@ fn collect_lines(layout: Layout, edit lines: List<Int>) {
 fn check_each_once(numbers: [Int], count: Size) -> Bool {
   claim result == has_each_once(numbers, count)
 
-  if numbers.size != count { return false }
+  numbers.size == count and tally(numbers, count) is some(times) and times.all(seen => seen == 1)
+}
+
+// Returns how often each number below `count` occurs, or none if there's any other number.
+fn tally(numbers: [Int], count: Size) -> List<Int>? {
+  claim (result is not none) == every number in numbers { 0 <= number < count }
+  claim if result is some(times) {
+    times.size == count and every each in 0..count { times[each] == numbers.count_of(each) }
+  }
+
   var times = List.filled(count, 0)
   for at, number in numbers {
     invariant times.size == count
       and every each in 0..count { times[each] == numbers[..at].count_of(each) }
 
-    if not 0 <= number < count { return false }
+    if not 0 <= number < count { return none }
     times[number] += 1
   }
 
-  times.all(seen => seen == 1)
+  times
 }
 
 pub spec fn misses_in(layout: Layout) -> Int {
   claim result >= 0
 
   match layout {
-    :line(_) => 0
+    :line(_) | :left_out => 0
     :miss => 1
     :parts(parts) => parts.sum(part => misses_in(part.layout))
   }
@@ -187,7 +236,7 @@ pub fn count_misses(layout: Layout) -> Int {
   claim result == misses_in(layout)
 
   match layout {
-    :line(_) => 0
+    :line(_) | :left_out => 0
     :miss => 1
     :parts(parts) => parts.sum(part => count_misses(part.layout))
   }

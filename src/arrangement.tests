@@ -24,6 +24,38 @@ test "a sequence needs each of its members, in order" {
   expect not accepts(source, [0, 0], flat([(0, 0), (1, 1)]))
 }
 
+test "only a shape that can be empty, and then misses nothing, may be left out" {
+  (member, can_be): (Str, Bool) = each(
+    (`optional "b"`, true),
+    (`repeat 2 optional "b"`, true),
+    (`one-of { "b" {} }`, true),
+    (`unordered { repeat "b" interleaved { optional "c" {} } }`, true),
+    (`"b"`, false),
+    (`repeat 1.. "b"`, false),
+    (`one-of { "b" "c" }`, false),
+    (`{ optional "b" "c" }`, false),
+    (`recommended ("r") "b"`, false),
+    (`discouraged ("d") optional "b"`, false),
+  )
+  expect accepts(member, [], :left_out) == can_be
+
+  source = each("", "unordered", "interleaved") + " \{ \"a\" {member} }"
+  layout = each(flat([(0, 0)]), parts_of([(0, :line(0)), (1, :left_out)]))
+  expect accepts(source, [0], layout) == can_be
+}
+
+test "members that may be left out still come at most once, and in order" {
+  source = `{ optional "a" optional "b" }`
+  (first, second) = (flat([(0, 0)]), flat([(0, 1)]))
+  expect accepts(source, [1], parts_of([(1, first)]))
+  expect accepts(source, [0, 1], parts_of([(0, first), (1, second)]))
+  expect not accepts(source, [1, 0], parts_of([(1, first), (0, second)]))
+  expect not accepts(source, [0], :left_out)
+
+  twice = parts_of([(0, first), (0, second)])
+  expect not accepts(each("", "unordered", "interleaved") + source, [0, 0], twice)
+}
+
 test "each line is used exactly once" {
   expect not accepts(`"a"`, [0, 0], :line(each(0, 1)))
   expect not accepts(`"a"`, [0], :line(each(-1, 1)))

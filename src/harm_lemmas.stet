@@ -5,6 +5,7 @@ proof fn count_is_in_range(layout: Layout, shape: Shape, fits: [Fit]) {
   require follows(layout, shape, fits)
   claim has_room_for(shape, lines_in(layout).size)
 
+  if layout is :left_out { left_out_needs_no_line(shape) }
   :parts(parts) = layout else return
   prove every part in parts { part_is_in_range(part, shape) } by {
     if member_of(shape, part.member) is some(member) {
@@ -17,9 +18,23 @@ proof fn count_is_in_range(layout: Layout, shape: Shape, fits: [Fit]) {
     :line(_) | :miss(_) => {}
     :one_of(_) => choice_is_in_range(parts, shape)
     :repeat(_, _, _) => rounds_are_in_range(parts, shape)
-    :sequence(members) | :unordered(members) | :interleaved(members) => {
-      has_each_member(parts, shape, members)
+    :sequence(members) | :unordered(members) | :interleaved(members) =>
       members_are_in_range(parts, members)
+  }
+}
+
+proof fn left_out_needs_no_line(shape: Shape) {
+  claim if can_be_left_out(shape) { fewest_lines(shape) == 0 }
+
+  match shape {
+    :line(_) | :miss(_) => {}
+    :repeat(body, _, _) => left_out_needs_no_line(body)
+    :sequence(members) | :one_of(members) | :unordered(members) | :interleaved(members) => {
+      prove every member in members {
+        if can_be_left_out(member) { fewest_lines(member) == 0 }
+      } by {
+        left_out_needs_no_line(member)
+      }
     }
   }
 }
@@ -51,25 +66,8 @@ proof fn rounds_are_in_range(parts: [Part], shape: Shape) {
   prove if is_bounded(body) { line_count_of(parts) <= parts.size * most_lines(body) }
 }
 
-proof fn has_each_member(parts: [Part], shape: Shape, members: [Shape]) {
-  require shape is :sequence(own) | :unordered(own) | :interleaved(own) and own == members
-  require has_right_members(parts, shape)
-  claim is_permutation(parts.map(part => part.member), range_list(0, members.size))
-
-  if shape is not :sequence(_) {
-    is_a_permutation(parts.map(part => part.member), members.size)
-  }
-}
-
-proof fn is_a_permutation(numbers: [Int], count: Int) {
-  require has_each_once(numbers, count)
-  claim is_permutation(numbers, range_list(0, count))
-
-  prove every number in 0..count { range_list(0, count).count_of(number) == 1 }
-}
-
 proof fn members_are_in_range(parts: [Part], members: [Shape]) {
-  require is_permutation(parts.map(part => part.member), range_list(0, members.size))
+  require covers(parts.map(part => part.member), members)
   require every part in parts {
     members.get(part.member) is some(member) and has_room_for(member, lines_in(part.layout).size)
   }
@@ -79,25 +77,88 @@ proof fn members_are_in_range(parts: [Part], members: [Shape]) {
     line_count_of(parts) <= members.sum(member => most_lines(member))
   }
 
+  prove every member in members {
+    if can_be_left_out(member) { fewest_lines(member) == 0 }
+  } by {
+    left_out_needs_no_line(member)
+  }
+
   sum_by_parts(parts, members, member => fewest_lines(member))
   sum_by_parts(parts, members, member => most_lines(member))
 }
 
-proof fn sum_by_parts(parts: [Part], members: [Shape], f: fn(Shape) -> Int) {
-  require is_permutation(parts.map(part => part.member), range_list(0, members.size))
-  claim members.sum(f)
-    == parts.sum(part => if members.get(part.member) is some(member) { f(member) } else { 0 })
+spec fn value_at(members: [Shape], at: Int, f: fn(Shape) -> Int) -> Int {
+  if members.get(at) is some(member) { f(member) } else { 0 }
+}
 
-  permutation_sum(parts.map(part => part.member), range_list(0, members.size), at => {
-    if members.get(at) is some(member) { f(member) } else { 0 }
-  })
+// The parts add up to all that the members do, apart from those that are left out.
+proof fn sum_by_parts(parts: [Part], members: [Shape], f: fn(Shape) -> Int) {
+  require covers(parts.map(part => part.member), members)
+  require every member in members { f(member) >= 0 }
+  claim parts.sum(part => value_at(members, part.member, f)) <= members.sum(f)
+  claim if every member in members {
+    if can_be_left_out(member) { f(member) == 0 }
+  } {
+    parts.sum(part => value_at(members, part.member, f)) == members.sum(f)
+  }
+
+  numbers = parts.map(part => part.member)
+  sum_by_counts(numbers, members, f)
+}
+
+proof fn sum_by_counts(numbers: [Int], members: [Shape], f: fn(Shape) -> Int) {
+  require every at, member in members { f(member) >= 0 and numbers.count_of(at) <= 1 }
+  claim numbers.sum(at => value_at(members, at, f)) <= members.sum(f)
+  claim if every at, member in members { numbers.count_of(at) == 1 or f(member) == 0 } {
+    numbers.sum(at => value_at(members, at, f)) == members.sum(f)
+  }
+
+  if members.size == 0 { return }
+  sum_by_counts(numbers, members[..members.size - 1], f)
+  last_member_adds_its_share(numbers, members, f)
+}
+
+proof fn last_member_adds_its_share(numbers: [Int], members: [Shape], f: fn(Shape) -> Int) {
+  require members.size > 0
+  claim numbers.sum(at => value_at(members, at, f))
+    == numbers.sum(at => value_at(members[..members.size - 1], at, f))
+      + numbers.count_of(members.size - 1) * f(members[members.size - 1])
+
+  if numbers.size > 0 {
+    last_member_adds_its_share(numbers[..numbers.size - 1], members, f)
+  }
+}
+
+proof fn left_out_asks_for_nothing(shape: Shape, pattern: Int) {
+  claim not (can_be_left_out(shape) and asks_for(shape, pattern))
+
+  match shape {
+    :line(_) | :miss(_) => {}
+    :repeat(body, _, _) => left_out_asks_for_nothing(body, pattern)
+    :sequence(members) | :one_of(members) | :unordered(members) | :interleaved(members) => {
+      prove every member in members {
+        not (can_be_left_out(member) and asks_for(member, pattern))
+      } by {
+        left_out_asks_for_nothing(member, pattern)
+      }
+    }
+  }
 }
 
 proof fn has_what_is_asked_for(layout: Layout, shape: Shape, fits: [Fit], pattern: Int) {
   require follows(layout, shape, fits), misses_in(layout) == 0
   claim includes(fits, shape, pattern)
 
+  left_out_asks_for_nothing(shape, pattern)
   :parts(parts) = layout else return
+  if shape is :sequence(members) | :unordered(members) | :interleaved(members) {
+    prove every member in members {
+      not (can_be_left_out(member) and asks_for(member, pattern))
+    } by {
+      left_out_asks_for_nothing(member, pattern)
+    }
+  }
+
   prove every part in parts {
     member_of(shape, part.member) is some(member) and includes(fits, member, pattern)
   } by {
@@ -113,6 +174,10 @@ proof fn plain_list_keeps_its_order(layout: Layout, shape: Shape, fits: [Fit]) {
 
   if not is_plain_list(shape) { return }
   :parts(parts) = layout else return
+  :sequence(members) = shape else return
+  numbers = parts.map(part => part.member)
+  prove every at, _ in members { numbers.count_of(at) == 1 }
+  ascending_numbers_are_indexes(numbers, members.size)
   prove every at, part in parts {
     part.layout is :line(line) and 0 <= line < fits.size and fits[line].pattern == at
   }
@@ -121,6 +186,18 @@ proof fn plain_list_keeps_its_order(layout: Layout, shape: Shape, fits: [Fit]) {
   prove parts.size == fits.size
   lines = parts.map(part => line_of(part))
   prove every at in 1..lines.size { lines[at - 1] < lines[at] }
+}
+
+proof fn ascending_numbers_are_indexes(numbers: [Int], count: Int) {
+  require count >= 0, every at in 1..numbers.size { numbers[at - 1] < numbers[at] }
+  require every number in numbers { 0 <= number < count }
+  require every number in 0..count { numbers.has(number) }
+  claim numbers.size == count and every at, number in numbers { number == at }
+
+  if count == 0 { return }
+  prove numbers.has(count - 1)
+  prove numbers[numbers.size - 1] == count - 1
+  ascending_numbers_are_indexes(numbers[..numbers.size - 1], count - 1)
 }
 
 spec fn line_of(part: Part) -> Int {

@@ -3,7 +3,7 @@
 part harm_lemmas
 
 import ./arrangement {
-  arranges, follows, has_each_once, has_right_members, lines_in, member_of, misses_in,
+  arranges, can_be_left_out, covers, follows, has_right_members, lines_in, member_of, misses_in,
 }
 import ./audit { lists_status }
 import ./expectation { Ending, Shape }

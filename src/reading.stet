@@ -18,11 +18,13 @@ pub data Account { fits: List<Fit>, layout: Layout }
 // cuts[i + 1].
 pub data Fit { pattern: Int, cuts: List<Int> }
 
-// How some of a stream's lines make up a shape. A line is known by its index in the stream.
-pub type Layout = line(Int) | miss | parts(List<Part>)
+// How some of a stream's lines make up a shape. A line is known by its index in the stream. A shape
+// that's `left_out` takes no lines and misses nothing.
+pub type Layout = line(Int) | miss | left_out | parts(List<Part>)
 
 // `member` is an index into the shape's own list, and is 0 for each round of a repeat. Unless
-// they're interleaved, parts are listed in the order that their lines came.
+// they're interleaved, parts are listed in the order that their lines came. A member of a sequence
+// or a group that has no part is left out.
 pub data Part { member: Int, layout: Layout }
 
 // `noticed_at` is none if the ending as a whole is discouraged.

@@ -3,6 +3,8 @@
 // It goes backward through the lines, and keeps a stack of the decisions that take the current term
 // to the end of the stream. At the first line that term is the whole shape, which is then walked
 // from the top as the decisions are popped.
+//
+// What a reading leaves out can be far larger than the run, so none of it is stored.
 part of terms
 
 // The term that took one line, and the route of its move.
@@ -15,17 +17,21 @@ type Decision =
   | choice(Int)
   | round
   | empty_round  // the last one, which makes up a shortfall
-  | no_more_rounds
   | next_member(Term)
-  | threads(List<Thread>)  // all but one of the interleaved members, whose decisions are below
+  | mixed(Mix)
+  | left_out(times: Int)  // all that remains of a choice, a repeat or a group, this many times over
+
+// The interleaved members that aren't left out. The decisions of `main` are below this one on the
+// stack, and it's `done` if there's no such member.
+type Mix { main: Term = done, threads: List<Thread> = [] }
 
 type Stack = List<Decision>
 
 type Thread { term: Term, stack: Stack }
 
-// What it costs to store a decision, and a part of a layout.
+// What it costs to store a decision, and a part of a layout. Passing a shape costs one step more.
 const decision_steps = 4
-const part_steps = 8
+const part_steps = 7
 
 // `steps` has one for each line, and `left_empty` is the term that remained after them.
 pub fn Terms.retrace(
@@ -43,7 +49,6 @@ pub fn Terms.retrace(
 
 // Pushes the decisions by which a term takes no lines, and misses least.
 fn Terms.push_empty(self, term: Term, edit stack: Stack, edit budget: Budget) {
-  budget.spend(decision_steps)
   match @nodes.key_at(term) {
     :done | :miss(_) => {}
     :line(_) => panic("a line can't be left empty")
@@ -57,32 +62,64 @@ fn Terms.push_empty(self, term: Term, edit stack: Stack, edit budget: Budget) {
 
       for head in reverse heads { @push_empty(head, edit stack, edit budget) }
     }
+    _ if @empty_costs[term] == 0 => push_left_out(edit stack, edit budget)
     :one_of(choices) => {
-      budget.spend(choices.size)
+      budget.spend(decision_steps + choices.size)
       choice = @cheapest(choices, term)
       @push_empty(choices[choice], edit stack, edit budget)
       stack.push(:choice(choice))
     }
-    :repeat(_, 0, _) => stack.push(:no_more_rounds)
     :repeat(body, _, _) => {
+      budget.spend(decision_steps)
       @push_empty(body, edit stack, edit budget)
       stack.push(:empty_round)
     }
-    :group(:unordered, members) => for at, member in reverse members {
-      @push_empty(member, edit stack, edit budget)
-      if at < members.size - 1 { stack.push(:next_member(member)) }
+    :group(:unordered, members) => {
+      // The members that miss something come first.
+      budget.spend(members.size)
+      named_count = members[..members.size - 1].count(member => @empty_costs[member] != 0)
+      if members[named_count..] is [last] {
+        @push_empty(last, edit stack, edit budget)
+      } else {
+        push_left_out(edit stack, edit budget)
+      }
+
+      for member in reverse members[..named_count] {
+        budget.spend(decision_steps)
+        @push_empty(member, edit stack, edit budget)
+        stack.push(:next_member(member))
+      }
     }
     :group(:interleaved, members) => {
-      @push_empty(members[0], edit stack, edit budget)
-      threads = members[1..].map(member => {
-        var thread = Thread { term: member, stack: [] }
-        @push_empty(member, edit thread.stack, edit budget)
-        thread
-      })
-
-      stack.push(:threads(threads))
+      budget.spend(decision_steps + members.size)
+      missing = members.filter(member => @empty_costs[member] != 0)
+      threads = missing.map(member => @empty_thread(member, edit budget))
+      stack.push(:mixed(Mix { threads }))
     }
   }
+}
+
+fn Terms.empty_thread(self, member: Term, edit budget: Budget) -> Thread {
+  var thread = Thread { term: member, stack: [] }
+  @push_empty(member, edit thread.stack, edit budget)
+  thread
+}
+
+fn push_left_out(edit stack: Stack, edit budget: Budget) {
+  if edit stack.last() is some(:left_out(times)) {
+    budget.spend(1)
+    times += 1
+  } else {
+    budget.spend(decision_steps)
+    stack.push(:left_out(1))
+  }
+}
+
+// Returns false, and pops nothing, if the next decision is of another kind.
+fn pop_left_out(edit stack: Stack) -> Bool {
+  some(:left_out(times)) = stack.last() else return false
+  if times == 1 { _ = stack.pop() } else { stack[stack.size - 1] = :left_out(times - 1) }
+  true
 }
 
 // Turns the decisions for what was left after a step into those for the term that took it.
@@ -121,19 +158,26 @@ fn Terms.push_line(self, step: Step, line: Int, edit stack: Stack, edit budget: 
       budget.spend(members.size)
       turn = @first_turn(step)
       inner = turn.step_of(members[turn.member])
-      members_left = members.size - Int(turn.rest == done)
-      var threads: List<Thread> = if members_left > 1 { pop_threads(edit stack) } else { [] }
-      if turn.rest == done { threads.push(Thread { term: done, stack: [] }) }
-
-      // Members with the same future are interchangeable, so any of them will do.
-      if threads.find_last_where(thread => thread.term == turn.rest) is some(at) {
-        threads[at].term = inner.term
-        @push_line(inner, line, edit threads[at].stack, edit budget)
+      var mix = if members.size == 2 and turn.rest == done {
+        Mix { main: members[1 - turn.member] }
+      } else if pop_left_out(edit stack) {
+        Mix {}
       } else {
-        @push_line(inner, line, edit stack, edit budget)
+        pop_mix(edit stack)
       }
 
-      stack.push(:threads(threads))
+      // Members with the same future are interchangeable, so any of them will do.
+      if mix.main == turn.rest {
+        mix.main = inner.term
+        @push_line(inner, line, edit stack, edit budget)
+      } else {
+        at = mix.threads.find_last_where(thread => thread.term == turn.rest) else mix.threads.size
+        if at == mix.threads.size { mix.threads.push(@empty_thread(turn.rest, edit budget)) }
+        mix.threads[at].term = inner.term
+        @push_line(inner, line, edit mix.threads[at].stack, edit budget)
+      }
+
+      stack.push(:mixed(mix))
     }
   }
 }
@@ -144,15 +188,41 @@ fn Terms.first_turn(self, step: Step) -> Turn {
 
 fn Turn.step_of(self, member: Term) -> Step { Step { term: member, route: @onward } }
 
-fn pop_threads(edit stack: Stack) -> List<Thread> {
+fn pop_mix(edit stack: Stack) -> Mix {
   match take stack.pop() {
-    some(:threads(threads)) => threads
-    else => panic("interleaved members have threads")
+    some(:mixed(mix)) => mix
+    else => panic("interleaved members are mixed")
+  }
+}
+
+// The audit doesn't look inside an optional shape, or past a member that has to be there.
+fn Terms.audit_steps(self, shape: Shape, members: [Compiled]) -> Int {
+  if shape is :repeat(_, 0, _) { return 1 }
+  var steps = 1
+  for member in members {
+    steps += member.audit_steps
+    if shape is not :one_of(_) and @empty_costs[member.term] != 0 { break }
+  }
+
+  steps
+}
+
+fn needs_decision(shape: Shape) -> Bool {
+  match shape {
+    :line(_) | :one_of(_) => true
+    :miss(_) | :sequence(_) => false
+    :repeat(_, _, most) => most != 0
+    :unordered(members) | :interleaved(members) => members.size > 1
   }
 }
 
 fn pop_layout(shape: Shape, compiled: Compiled, edit stack: Stack, edit budget: Budget) -> Layout {
-  budget.spend(part_steps)
+  if needs_decision(shape) and pop_left_out(edit stack) {
+    budget.spend(compiled.audit_steps)
+    return :left_out
+  }
+
+  budget.spend(1)
   var parts = List<Part>()
   match shape {
     :miss(_) => return :miss
@@ -160,62 +230,82 @@ fn pop_layout(shape: Shape, compiled: Compiled, edit stack: Stack, edit budget: 
       some(:line(line)) = stack.pop() else panic("a pattern takes a line")
       return :line(line)
     }
-    :sequence(members) => {
-      parts.reserve(members.size)
-      for at in 0..members.size {
-        parts.push(pop_part(members, compiled, at, edit stack, edit budget))
-      }
-    }
     :one_of(choices) => {
       some(:choice(at)) = stack.pop() else panic("one of these is chosen")
-      parts = [pop_part(choices, compiled, at, edit stack, edit budget)]
+      pop_part(choices, compiled, at, edit parts, edit stack, edit budget)
     }
-    :repeat(body, _, most) => while parts.size != most {
+    :repeat(body, least, most) => while parts.size != most {
+      if pop_left_out(edit stack) {
+        if parts.size < least {
+          budget.spend(compiled.members[0].audit_steps)
+          add_part(Part { member: 0, layout: :left_out }, edit parts, edit budget)
+        }
+
+        break
+      }
+
       decision = stack.pop()
-      if decision is some(:no_more_rounds) { break }
       layout = pop_layout(body, compiled.members[0], edit stack, edit budget)
-      parts.push(Part { member: 0, layout })
+      add_part(Part { member: 0, layout }, edit parts, edit budget)
       if decision is some(:empty_round) { break }
     }
-    :unordered(members) => {
+    :unordered(members) if members.size > 1 => {
       var unused = Unused(compiled)
       for _ in 1..members.size {
+        if pop_left_out(edit stack) {
+          budget.spend(unused.audit_steps(compiled))
+          return :parts(parts)
+        }
+
         some(:next_member(term)) = stack.pop() else panic("a member comes next")
-        parts.push(pop_part(members, compiled, unused.take_one(term), edit stack, edit budget))
+        pop_part(members, compiled, unused.take_one(term), edit parts, edit stack, edit budget)
       }
 
       for at in unused.rest() {
-        parts.push(pop_part(members, compiled, at, edit stack, edit budget))
+        pop_part(members, compiled, at, edit parts, edit stack, edit budget)
       }
     }
-    :interleaved(members) => {
-      var unused = Unused(compiled)
-      var threads: List<Thread> = if members.size > 1 { pop_threads(edit stack) } else { [] }
-      for edit thread in threads {
+    :interleaved(members) if members.size > 1 => {
+      var unused = Unused(compiled), mix = pop_mix(edit stack)
+      for edit thread in mix.threads {
         at = unused.take_one(thread.term)
-        parts.push(pop_part(members, compiled, at, edit thread.stack, edit budget))
+        pop_part(members, compiled, at, edit parts, edit thread.stack, edit budget)
       }
 
-      for at in unused.rest() {
-        parts.push(pop_part(members, compiled, at, edit stack, edit budget))
+      if mix.main != done {
+        pop_part(members, compiled, unused.take_one(mix.main), edit parts, edit stack, edit budget)
       }
+
+      budget.spend(unused.audit_steps(compiled))
+    }
+    :sequence(members) | :unordered(members) | :interleaved(members) => for at in 0..members.size {
+      pop_part(members, compiled, at, edit parts, edit stack, edit budget)
     }
   }
 
-  :parts(parts)
+  if parts.is_empty() { :left_out } else { :parts(parts) }
 }
 
+// Adds a part for this member, unless it's left out.
 fn pop_part(
   members: [Shape],
   compiled: Compiled,
   at: Int,
+  edit parts: List<Part>,
   edit stack: Stack,
   edit budget: Budget,
-) -> Part {
-  Part {
-    member: at,
-    layout: pop_layout(members[at], compiled.members[at], edit stack, edit budget),
+) {
+  layout = pop_layout(members[at], compiled.members[at], edit stack, edit budget)
+  if layout is not :left_out {
+    add_part(Part { member: at, layout }, edit parts, edit budget)
   }
+}
+
+fn add_part(take part: Part, edit parts: List<Part>, edit budget: Budget) {
+  budget.spend(part_steps)
+
+  // Most shapes have one part, and room for more would take memory that isn't paid for.
+  if parts.is_empty() { parts = [part] } else { parts.push(part) }
 }
 
 // The indexes of a group's members that have no part yet.
@@ -232,3 +322,7 @@ fn Unused.take_one(edit self, term: Term) -> Int {
 }
 
 fn Unused.rest(self) -> List<Int> { @by_term.values().flat_map(indexes => indexes) }
+
+fn Unused.audit_steps(self, group: Compiled) -> Int {
+  @rest().sum(at => group.members[at].audit_steps)
+}

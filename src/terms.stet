@@ -49,8 +49,9 @@ pub fn Terms.new() -> Terms { Terms { nodes: Set.of([Node.done]), empty_costs: [
 
 pub fn Terms.add_shape(edit self, shape: Shape) -> Term { @compile(shape).term }
 
-// The term for a shape, and for each of the shapes inside it.
-type Compiled { term: Term, members: List<Compiled> }
+// The term for a shape, and for each of the shapes inside it. `audit_steps` is how many shapes the
+// audit may look at to see whether it can be left out.
+type Compiled { term: Term, members: List<Compiled>, audit_steps: Int }
 
 fn Terms.compile(edit self, shape: Shape) -> Compiled {
   members: List<Compiled> = match shape {
@@ -75,7 +76,7 @@ fn Terms.compile(edit self, shape: Shape) -> Compiled {
     :interleaved(_) => @group(:interleaved, inner.sorted_by(member => @rank(member)))
   }
 
-  Compiled { term, members }
+  Compiled { term, members, audit_steps: @audit_steps(shape, members) }
 }
 
 // Members that are owed a line are offered it first, so that a catch-all beside them doesn't lead

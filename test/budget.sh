@@ -41,8 +41,12 @@ judge 4 "repeat \"{$(repeated 1000000 n)}\""
 judge 4 "repeat discouraged (\"$(repeated 1000000 r)\") \"\""
 judge 4 'repeat 0..1000000 "" repeat 0..1000000 "" "x"'
 
-# This matches at once, but its layout would have billions of parts.
+# These match at once, but the audit would have to pass billions of shapes that are left out.
+nothing="{ $(repeated 50000 '{}') }"
 judge 4 "repeat { \"\" $(repeated 50000 '{}') }"
+judge 4 "repeat { \"\" one-of { \"x\" $nothing } }"
+judge 4 "repeat unordered { \"\" $nothing {} }"
+judge 4 "repeat interleaved { \"\" $nothing {} }"
 
 # The audit once tried every offset for each of these wildcards, which the search had ruled out.
 { repeated 700 b; repeated 1000000 a; } > lines
