@@ -179,6 +179,15 @@ for signal in $(seq 64); do
   judge 0 'status: exit 7' -e exits.ways sh -c "kill -$signal \$PPID; sleep 0.02; exit 7"
 done
 
+# at_terminal COMMAND runs a shell's line on a new terminal, and leaves its exit code in `code`.
+at_terminal() {
+  code=0
+  SHELL=/bin/sh script -qec "$1" /dev/null < /dev/null > out || code=$?
+}
+
+at_terminal '"$PROGRAM" -e test.ways --input /dev/stdin head -1'
+[ "$code" = 2 ] || { echo "a terminal as input gave $code: $(cat out)"; exit 1; }
+
 # With no run, or no report, there's no verdict.
 judge 2 "can't run ./missing: no such file" -e test.ways ./missing
 judge 2 "it's a folder" -e test.ways --input . cat
