@@ -188,6 +188,35 @@ at_terminal() {
 at_terminal '"$PROGRAM" -e test.ways --input /dev/stdin head -1'
 [ "$code" = 2 ] || { echo "a terminal as input gave $code: $(cat out)"; exit 1; }
 
+# By whatever name, and whoever's it is, a terminal is refused before the program starts.
+ln -s /dev/tty link
+for name in /dev/stdin /dev/stderr /dev/tty '"$(tty)"' link '/dev/fd/7 7< /dev/tty' /dev/ptmx; do
+  at_terminal "\"\$PROGRAM\" -e test.ways --input $name touch ran"
+  if [ "$code" != 2 ] || [ -e ran ] || ! grep -q "it's a terminal" out; then
+    echo "--input $name gave $code: $(cat out)"
+    exit 1
+  fi
+done
+
+# Any other input reaches the program there, even a device or a named pipe.
+mkfifo fifo
+exec 7<> fifo
+echo named >&7
+while IFS='|' read -r name expected; do
+  at_terminal "echo piped | \"\$PROGRAM\" -e test.ways --input $name head -c 2"
+  [ "$code" = 0 ] && grep -qF -- "$expected" out && continue
+  echo "--input $name gave $code: $(cat out)"
+  exit 1
+done <<'EOF2'
+/dev/stdin|text = "pi"
+/dev/null|ending "silent"
+/dev/zero|text = "\x00\x00"
+input|text = "x\xff"
+/dev/stdin < input|text = "x\xff"
+fifo|text = "na"
+EOF2
+exec 7>&-
+
 # With no run, or no report, there's no verdict.
 judge 2 "can't run ./missing: no such file" -e test.ways ./missing
 judge 2 "it's a folder" -e test.ways --input . cat
