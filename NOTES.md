@@ -40,8 +40,8 @@
   search pays to try a pattern.
 - The program gets the tool's folder, the descriptors above 2 that the tool was started with, and its
   environment, apart from variables that begin with `STET_`. It can't write a core file.
-- The program is stopped if it reads from the terminal or changes its modes, even if `--input` names
-  the terminal. What it writes to /dev/tty or to another descriptor isn't judged.
+- The program is stopped if it reads from the terminal or changes its modes. What it writes to /dev/tty
+  or to another descriptor isn't judged.
 - If the tool is interrupted or killed, it kills the run and gives no verdict.
 - A program that kills its helper gets no verdict, since its status is lost. But if its processes reach
   a limit in the moment before the tool notices, it's a stopped run, and so a violation.

@@ -73,10 +73,18 @@ fn read_expectation(file: cli.File) -> List<Ending> {
   }
 }
 
-// If starting the program were the first to find a bad input, it would look like the program's
-// fault. A pipe is left alone, since opening one twice could lose what's in it.
-fn check_input(path: Path) {
-  if io.stat(path)?.kind is none | some(:file) | some(:folder) { _ = io.open(path) }
+// If the program were the first to find a bad input, it would look like the program's fault. A pipe
+// is left alone, since opening one twice could lose what's in it.
+fn check_input(input: cli.File) {
+  {
+    kind = io.stat(input.path())?.kind
+    if kind is none | some(:file) | some(:folder) { _ = io.open(input.path()) }
+    if kind is some(:char_device) and runner.is_terminal(io.open(input.path())) {
+      fail NoVerdict { message: "--input can't be {input.text()}, since it's a terminal" }
+    }
+  } catch io.Error(e) {
+    fail NoVerdict { message: e.unquoted() }
+  }
 }
 
 // The code is that of the verdict on the run that was observed, by the test that was read.
@@ -97,14 +105,11 @@ fn run_test(options: Options) -> u8 {
   // The program isn't started unless there's an expectation to judge it by.
   claim before runner.observe(_, _, _, _) { read_expectation returned _ }
   claim runner.observe.calls.size <= 1 and read_expectation.calls.size <= 1
-  claim never uses programs except [runner.observe]
+  claim never uses programs except [runner.observe, runner.is_terminal]
   claim if succeeds { is_code_of_verdict(result, options.budget) }
 
   endings = read_expectation(options.expectation)
-  input = options.input?.path()
-  if input is some(path) {
-    check_input(path) catch e { fail NoVerdict { message: e.unquoted() } }
-  }
+  if options.input is some(input) { check_input(input) }
 
   limits = runner.Limits {
     time: options.timeout,
@@ -116,7 +121,7 @@ fn run_test(options: Options) -> u8 {
   observed = runner.observe(
     options.program.setting(),
     options.arguments.texts(),
-    input,
+    options.input?.path(),
     limits,
   ) catch e {
     fail NoVerdict { message: "can't run {options.program.text()}: {e.reason}" }

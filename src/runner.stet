@@ -75,6 +75,13 @@ pub fn observe(program: Setting, arguments: [Text], input: Path?, limits: Limits
   Run(result.unchecked_output, result.error, finish_of(result, limits))
 }
 
+// The program runs in the background, where reading a terminal would stop it.
+pub fn is_terminal(device: io.File) -> Bool {
+  claim never uses programs except [Exec.from_file, Exec.modes]
+
+  Exec.from_file(device.handle, 0) is :ok(stream) and Exec.modes(stream) is :ok(_)
+}
+
 spec fn is_status_of(finish: Finish, status: exec.ExitStatus) -> Bool {
   match finish {
     :exited(code) => status == :exited(code)
