@@ -85,6 +85,28 @@ test "a violation whose explanation is cut short shows how far that got" {
   ]
 }
 
+// Returns the report on a run that should have printed nothing but "hello world".
+fn report_on_greetings(stdout: Str, finish: Finish) -> Text {
+  endings = syntax.parse(`ending "ok" { exit 0 stdout repeat "hello world" }`)
+  observed = Run(stdout, "", finish)
+  describe(verdict.judge(endings, observed, 100_000), endings, observed)
+}
+
+test "a line that was cut off isn't shown as the program's own" {
+  expect report_on_greetings("hello world\nhell", :stopped(:output(16))).lines() == [
+    "violation: the run had to be stopped",
+    "status: stopped, since it wrote more than 16 bytes to one stream",
+    "furthest point: stdout line 2",
+    `  found:  "hell" (unfinished when the run was stopped)`,
+    `  wanted: "hello world" (line 1, ending "ok", which needs exit 0)`,
+    `  wanted: no more lines (ending "ok", which needs exit 0)`,
+  ]
+  expect report_on_greetings("hello\nhello\nhell", :stopped(:output(16))).lines()[2..4]
+    == ["furthest point: stdout line 1", `  found:  "hello"`]
+  expect report_on_greetings("hell", :exited(0)).lines()[2..4]
+    == ["furthest point: stdout line 1", `  found:  "hell"`]
+}
+
 test "odd bytes are escaped, and a long line is cut short" {
   expect quoted(concat(["é\t\r\"\\\{", [27, 255]])) == `"é\t\r\"\\\{\x1b\xff"`
   expect quoted("a".repeat(402)) == "\"" + "a".repeat(400) + "\" and 2 more bytes"
