@@ -1,5 +1,6 @@
 import scan
 import ./pattern
+import ./run { Stream }
 import ./syntax
 import ./verdict
 
@@ -105,6 +106,27 @@ test "a line that was cut off isn't shown as the program's own" {
     == ["furthest point: stdout line 1", `  found:  "hello"`]
   expect report_on_greetings("hell", :exited(0)).lines()[2..4]
     == ["furthest point: stdout line 1", `  found:  "hell"`]
+}
+
+test "a found line is called unfinished just when a stopped run's stream ends inside it" {
+  finish: Finish =
+    each(:exited(0), :killed(9), :stopped(:time(1s)), :stopped(:output(9)), :stopped(:terminal))
+  stream = each(Stream.all)
+  wrong_line = each("x", "x\r", "x".repeat(max_shown_bytes + 1))
+  (before, after): (Str, Str) = (each("", "ok\n"), each("", "\n", "\nok", "\nok\n"))
+  (written, other) = (before + wrong_line + after, each("", "ok", "ok\n"))
+  observed = match stream {
+    :stdout => Run(written, other, finish)
+    :stderr => Run(other, written, finish)
+  }
+
+  endings = syntax.parse(`ending "e" { exit 0 stdout repeat "ok" stderr repeat "ok" }`)
+  :violation(dead_end) = verdict.judge(endings, observed, 100_000) else panic("a line is wrong")
+  shown = each(dead_end, DeadEnd { ..dead_end, wanted: none })
+  is_cut_off = finish is :stopped(_) and after.is_empty()
+  expect describe(:violation(shown), endings, observed).lines()[3]
+    == "  found:  {quoted(wrong_line)}"
+      + (if is_cut_off { " (unfinished when the run was stopped)" } else { "" })
 }
 
 test "odd bytes are escaped, and a long line is cut short" {
