@@ -1,9 +1,6 @@
 # Notes
 
 ## Open questions
-- **Should a stopped run's unfinished last line be searched?** It is, as far as it was read. So after
-  `yes hello world`, the furthest point is a line "hell" that the program never meant. Leaving it out
-  would hide a prompt that the program hung at, or one endless line.
 - **What if the tool is paused, as by Ctrl-Z?** The program runs on. If it has ended when the tool
   resumes, it's judged as usual, even if it took longer than `--timeout`. The tool can't tell how long
   it took, and could give no verdict instead.
@@ -28,7 +25,7 @@
 8. A tool that was started with children of its own kills none of them, and no orphan.
 
 ## Other rules
-- A last line with no line feed is the same as one that has it. A carriage return is part of its line.
+- A last line with no line feed is matched like one that has it. A carriage return is part of its line.
 - The order between stdout's lines and stderr's isn't judged, since two pipes don't show it.
 - Readings that miss fewer recommendations are searched first. So the budget can run out among those,
   even if one that misses more would be easy to find.

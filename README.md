@@ -57,6 +57,9 @@ Only the endings that permit the run's status can match. If there are none, as f
 the search rules them all out, it's a violation. If the budget then runs out while that's being
 explained, the report says `furthest point: at least` and the furthest so far, with no `wanted:` lines.
 
+A stopped run's last line is searched as far as it was read. If it has no line feed and is the line
+that's shown, the `found:` line ends with `(unfinished when the run was stopped)`.
+
 ## Options
 Options go before the program. All that follows its name is passed to it.
 

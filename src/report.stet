@@ -71,7 +71,11 @@ fn violation_lines(dead_end: DeadEnd, endings: [Ending], run: Run) -> List<Text>
 
 fn furthest_lines(point: Point, run: Run, qualifier: Str = "") -> List<Text> {
   var lines: List<Text> = ["furthest point: {qualifier}{point_text(point)}"]
-  if point is :line(stream, index) { lines.push("  found:  {quoted(run.lines(stream)[index])}") }
+  if point is :line(stream, index) {
+    note = if run.is_cut_off(stream, index) { " (unfinished when the run was stopped)" } else { "" }
+    lines.push("  found:  {quoted(run.lines(stream)[index])}{note}")
+  }
+
   lines
 }
 

@@ -1,6 +1,7 @@
 // What an implementation did in one run.
 
-pub data Run { stdout: List<Line>, stderr: List<Line>, finish: Finish }
+// `unterminated` has the streams whose last line had no line feed.
+pub data Run { stdout: List<Line>, stderr: List<Line>, finish: Finish, unterminated: List<Stream> }
 
 // A line has no line feed, and needn't be UTF-8.
 pub type Line = List<u8>
@@ -16,7 +17,10 @@ pub fn Run.new(stdout: [u8], stderr: [u8], finish: Finish) -> Run {
   claim are_lines_of(result.stdout, stdout) and are_lines_of(result.stderr, stderr)
   claim result.finish == finish
 
-  Run { stdout: split_lines(stdout), stderr: split_lines(stderr), finish }
+  var unterminated = List<Stream>()
+  if stdout.last() is some(byte) and byte != '\n' { unterminated.push(:stdout) }
+  if stderr.last() is some(byte) and byte != '\n' { unterminated.push(:stderr) }
+  Run { stdout: split_lines(stdout), stderr: split_lines(stderr), finish, unterminated }
 }
 
 spec fn joined(lines: [Line]) -> [u8] { lines.flat_map(line => line + ['\n']) }
@@ -48,6 +52,11 @@ pub fn Run.lines(self, stream: Stream) -> [Line] {
     :stdout => @stdout
     :stderr => @stderr
   }
+}
+
+// Returns whether the run was stopped partway through this line.
+pub fn Run.is_cut_off(self, stream: Stream, index: Int) -> Bool {
+  @finish is :stopped(_) and @unterminated.has(stream) and index == @lines(stream).size - 1
 }
 
 // A reading goes through stdout's lines and its end, then stderr's, and comes last to the status.

@@ -83,6 +83,7 @@ judge 1 'found:  "late"' -e test.ways sh -c 'echo early; (sleep 0.3; echo late) 
 judge 1 'still running after 300ms' -e test.ways --timeout 300ms sleep 60
 judge 1 'still running' -e test.ways --timeout 300ms sh -c 'trap "exit 0" TERM; sleep 60 & wait'
 judge 1 'more than 1048576 bytes' -e test.ways yes
+judge 1 'found:  "hell" (unfinished when' -e test.ways --max-output 16 yes 'hello world'
 judge 0 '"echoes"' -e test.ways --max-output 4 echo abc
 judge 1 'more than 3 bytes' -e test.ways --max-output 3 sh -c 'echo abc >&2; exit 1'
 
