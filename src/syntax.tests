@@ -76,3 +76,7 @@ test "damaged text is read or refused, and never causes a panic" (position: u8, 
   if new is some(char) { chars[at] = char } else { chars.truncate(at) }
   _ = error_in(chars.map(char => "{char}").join(""))
 }
+
+test "a byte order mark at the start is ignored" {
+  expect parse("\u{feff}" + every_feature) == parse(every_feature)
+}
