@@ -80,3 +80,14 @@ test "damaged text is read or refused, and never causes a panic" (position: u8, 
 test "a byte order mark at the start is ignored" {
   expect parse("\u{feff}" + every_feature) == parse(every_feature)
 }
+
+test "a byte order mark doesn't change a mistake or its place" {
+  text = every_feature.first_bytes(each(0..every_feature.size))
+  expect error_in("\u{feff}" + text) == error_in(text)
+}
+
+test "a byte order mark anywhere else is an ordinary character" {
+  expect error_in(" \u{feff}" + every_feature) == "1:2: expected an ending"
+  expect parse("ending \"e\" \{ exit 0 stdout \"\u{feff}\" }")[0].stdout.patterns[0].pieces
+    == [:literal([0xef, 0xbb, 0xbf])]
+}
