@@ -47,6 +47,6 @@
   that had none takes every orphan for the run's, even as a container's first process.
 - A report shows the first 400 bytes of a line or a value. Beside a wanted pattern, it shows the values
   from one of the readings that got there, and the first 400 bytes of its ending's name and statuses.
-- A test has to be UTF-8, and its shapes can be nested 500 deep. An ending's name and a
-  recommendation's reason have no escapes.
+- A test has to be UTF-8, and is read as if a byte order mark at its start weren't there. Its shapes can
+  be nested 500 deep. An ending's name and a recommendation's reason have no escapes.
 - Members of one `unordered` or `interleaved` that are written alike are reported by the first one's line.

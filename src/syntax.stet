@@ -7,11 +7,13 @@ import ./pattern { Pattern }
 const keyword_bytes = ascii_set_where(c => c is 'a'..='z' | 'A'..='Z' | '0'..='9' | '_' | '-')
 const digit_bytes = ascii_set("0123456789")
 const label_ends = ascii_set("\"\n")
+const byte_order_mark = "\u{feff}"
 
 // `patterns` has those of the stream that's being read.
 type Parser { input: scan.Scanner, lines: scan.LineIndex, patterns: List<Pattern> = [] }
 
-pub fn parse(text: Str) -> List<Ending> {
+pub fn parse(contents: Str) -> List<Ending> {
+  text = contents.trim_prefix(byte_order_mark)
   var parser = Parser {
     input: scan.new(text, scan.Comments { line: "#" }),
     lines: scan.LineIndex.new(text),
