@@ -91,6 +91,14 @@ judge 1 'more than 3 bytes' -e test.ways --max-output 3 sh -c 'echo abc >&2; exi
 judge 0 '"disk full"' -e test.ways --max-file-size 1K dd if=/dev/zero of=big count=8
 judge 0 'text = "65536 0"' -e test.ways --max-memory 64M sh -c 'echo $(ulimit -d) $(ulimit -Hc)'
 
+# Only a privileged user can raise a hard limit. Anyone else is told which option asks for too much.
+(
+  ulimit -f 2048
+  (ulimit -f 2049) 2> /dev/null && exit
+  judge 2 '--max-file-size is above the hard limit of 1048576 bytes' \
+    -e test.ways --max-file-size 2M true
+)
+
 # Nothing outlives a timeout, or the tool itself, even in a session of its own.
 daemon='setsid sleep 60 > /dev/null 2>&1 & echo $! > "$0"'
 judge 1 'still running' -e test.ways --timeout 2s sh -c "$daemon" timed.pid
