@@ -99,6 +99,30 @@ judge 0 'text = "65536 0"' -e test.ways --max-memory 64M sh -c 'echo $(ulimit -d
     -e test.ways --max-file-size 2M true
 )
 
+# For each option, the program gets just the limit that was asked for, or else that option is blamed.
+hard=1099511627776
+echo 'ending "e" { exit 0 stdout "Max {_} size {_} {soft:digits} {_} {soft} {_}" }' > limit.ways
+while read -r option flag unit name; do
+  (
+    ulimit "$flag" $((hard / unit))
+    ulimit -S "$flag" $((hard / unit / 2))
+    for size in $((hard / 4)) $((hard - 1)) $hard $((hard + 1)) $((hard * 2)); do
+      set -- -e limit.ways "$option" "$size" grep "Max $name size" /proc/self/limits
+      if [ "$size" -le "$hard" ] || (ulimit -H "$flag" unlimited) 2> /dev/null; then
+        judge 0 "soft = \"$size\"" "$@"
+      else
+        judge 2 "grep: $option is above the hard limit of $hard bytes" "$@"
+      fi
+    done
+
+    # A limit that's allowed isn't blamed for something else.
+    judge 2 "can't run ./test.ways: access is denied" -e test.ways "$option" "$hard" ./test.ways
+  )
+done <<'EOF2'
+--max-memory -d 1024 data
+--max-file-size -f 512 file
+EOF2
+
 # Nothing outlives a timeout, or the tool itself, even in a session of its own.
 daemon='setsid sleep 60 > /dev/null 2>&1 & echo $! > "$0"'
 judge 1 'still running' -e test.ways --timeout 2s sh -c "$daemon" timed.pid
