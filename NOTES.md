@@ -37,6 +37,8 @@
   search pays to try a pattern.
 - The program gets the tool's folder, the descriptors above 2 that the tool was started with, and its
   environment, apart from variables that begin with `STET_`. It can't write a core file.
+- A `--max-memory` or `--max-file-size` above the hard limit gives no verdict, and the message names the
+  option and that limit. A user who has the right to raise the limit gets what they asked for.
 - The program is stopped if it reads from the terminal or changes its modes. What it writes to /dev/tty
   or to another descriptor isn't judged.
 - If the tool is interrupted or killed, it kills the run and gives no verdict.

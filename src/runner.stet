@@ -2,7 +2,7 @@
 import exec
 import io
 import system
-import unix
+import unix { Process }
 import ./run { Finish, Run, are_lines_of }
 import ./strays { Strays }
 
@@ -105,8 +105,24 @@ fn finish_of(outcome: exec.RunResult, limits: Limits) -> Finish {
     :needs_terminal => :stopped(:terminal)
     :canceled => fail NoRun { reason: "interrupted" }
     :not_runnable => fail NoRun { reason: "it isn't a program" }
+    :failed(:denied) if excessive_limits(limits) is some(reason) => fail NoRun { reason }
     :failed(cause) => fail NoRun { reason: "{cause}" }
   }
+}
+
+// A privileged user can raise a hard limit, so this is only asked once a start has been denied.
+fn excessive_limits(limits: Limits) -> Text? {
+  caps: List<(Str, unix.Resource, Int?)> = [
+    ("--max-memory", :heap, limits.memory_bytes),
+    ("--max-file-size", :file_size, limits.file_bytes),
+  ]
+  complaints = caps.filter_map(((option, resource, cap)) => {
+    :ok(_, hard) = Process.resource_limit(resource) else return none
+    if hard == unix.unlimited or (try cap) <= hard { return none }
+    "{option} is above the hard limit of {hard} bytes"
+  })
+
+  if complaints.is_empty() { none } else { complaints.join(", and ") }
 }
 
 fn resource_limits(limits: Limits) -> List<exec.ResourceLimit> {
