@@ -50,3 +50,18 @@ judge 0 "\"$(repeated 100000 '{_:digits},')\""
 # The deepest nesting that's allowed fits on the stack.
 printf 'a\n' > lines
 judge 0 "$(repeated 497 'interleaved { optional "b" ') \"a\" $(repeated 497 '}')"
+
+# A test can have 64 MiB, and with one byte more the program isn't started.
+{ echo 'ending "e" { exit 0 }'; yes '# padding'; } | head -c 67108864 > test.ways
+"$PROGRAM" -e test.ways true > out
+
+refuses_as_too_large() {
+  code=0
+  timeout 20 "$PROGRAM" -e "$1" touch ran > out 2>&1 || code=$?
+  [ "$code" = 2 ] && [ ! -e ran ] && grep -q 'too large' out && return
+  echo "-e $1 gave $code: $(cat out)"
+  exit 1
+}
+
+echo >> test.ways
+refuses_as_too_large test.ways
