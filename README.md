@@ -65,7 +65,7 @@ Options go before the program. All that follows its name is passed to it.
 
 | Option | Default | |
 |-|-|-|
-| `-e`, `--expect FILE` | required | The test |
+| `-e`, `--expect FILE` | required | The test, of up to 64 MiB |
 | `--input FILE` | /dev/null | The program's standard input. It can be a pipe, but not a terminal |
 | `--timeout DURATION` | 10s | Stops the run. It lasts until every process that it started has ended |
 | `--max-output SIZE` | 1M | Stops the run if either stream has more |

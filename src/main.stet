@@ -66,8 +66,13 @@ const no_verdict_code: u8 = 2
 
 data NoVerdict { message: Text }
 
+const max_expectation_bytes = 64 << 20
+
 fn read_expectation(file: cli.File) -> List<Ending> {
-  text = io.read_text(file.path()) catch e { fail NoVerdict { message: e.unquoted() } }
+  text = io.read_text(file.path(), max_expectation_bytes) catch e {
+    fail NoVerdict { message: e.unquoted() }
+  }
+
   syntax.parse(text) catch e {
     fail NoVerdict { message: "{file.text()}:{e.line}:{e.column}: {e.message}" }
   }

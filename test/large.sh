@@ -65,3 +65,5 @@ refuses_as_too_large() {
 
 echo >> test.ways
 refuses_as_too_large test.ways
+refuses_as_too_large /dev/zero
+yes '' | refuses_as_too_large /dev/stdin
