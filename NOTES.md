@@ -1,12 +1,7 @@
 # Notes
 
 ## Open questions
-- **What if the tool is paused, as by Ctrl-Z?** The program runs on. If it has ended when the tool
-  resumes, it's judged as usual, even if it took longer than `--timeout`. The tool can't tell how long
-  it took, and could give no verdict instead.
-- **Does `repeat 3 recommended ("why") "a"` with no lines miss once, or three times?** Once: the rounds
-  that take no lines miss their recommendations once between them. This never changes the verdict,
-  only the count and which reading misses fewest.
+None.
 
 ## Rules that always hold
 1. A run passes only if every line that it printed, on either stream, is accounted for, in an order and
@@ -27,6 +22,8 @@
 ## Other rules
 - A last line with no line feed is matched like one that has it. A carriage return is part of its line.
 - The order between stdout's lines and stderr's isn't judged, since two pipes don't show it.
+- The rounds of a `repeat` that take no lines miss their recommendations once between them. So
+  `repeat 3 recommended ("why") "a"` with no lines misses once.
 - Readings that miss fewer recommendations are searched first. So the budget can run out among those,
   even if one that misses more would be easy to find.
 - When nothing matches, the endings with other statuses are searched for the furthest point with what
@@ -41,6 +38,8 @@
   option and that limit. A user who has the right to raise the limit gets what they asked for.
 - The program is stopped if it reads from the terminal or changes its modes. What it writes to /dev/tty
   or to another descriptor isn't judged.
+- If the tool is paused, as by Ctrl-Z, the program runs on. A run that has ended when the tool resumes is
+  judged as usual, even if it took longer than `--timeout`.
 - If the tool is interrupted or killed, it kills the run and gives no verdict.
 - A program that kills its helper gets no verdict, since its status is lost. But if its processes reach
   a limit in the moment before the tool notices, it's a stopped run, and so a violation.

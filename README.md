@@ -171,6 +171,6 @@ right, or how long it takes.
 - That the budget limits the time, which test/budget.sh tries on tests that are made to be slow, and
   the memory, which src/search.tests tries with a small budget. The 1 GB was measured by hand.
 - Reading a test, and the report's wording and size.
-- That the program gets its arguments, input, descriptors and limits, noticing that a limit was reached,
-  and which processes are killed, which test/run.sh tries on real ones. test/large.sh tries the largest
-  inputs.
+- That the program gets its arguments, input, descriptors and limits, refusing a terminal or a size above
+  the hard limit, noticing that a limit was reached, finding the tool's own children, and that a run's
+  processes are killed, which test/run.sh tries on real ones. test/large.sh tries the largest inputs.
