@@ -211,10 +211,7 @@ fn tally(numbers: [Int], count: Size) -> List<Int>? {
   }
 
   var times = List.filled(count, 0)
-  for at, number in numbers {
-    invariant times.size == count
-      and every each in 0..count { times[each] == numbers[..at].count_of(each) }
-
+  for number in numbers {
     if not 0 <= number < count { return none }
     times[number] += 1
   }

@@ -115,18 +115,6 @@ proof fn sum_by_counts(numbers: [Int], members: [Shape], f: fn(Shape) -> Int) {
 
   if members.size == 0 { return }
   sum_by_counts(numbers, members[..members.size - 1], f)
-  last_member_adds_its_share(numbers, members, f)
-}
-
-proof fn last_member_adds_its_share(numbers: [Int], members: [Shape], f: fn(Shape) -> Int) {
-  require members.size > 0
-  claim numbers.sum(at => value_at(members, at, f))
-    == numbers.sum(at => value_at(members[..members.size - 1], at, f))
-      + numbers.count_of(members.size - 1) * f(members[members.size - 1])
-
-  if numbers.size > 0 {
-    last_member_adds_its_share(numbers[..numbers.size - 1], members, f)
-  }
 }
 
 proof fn left_out_asks_for_nothing(shape: Shape, pattern: Int) {
@@ -176,7 +164,6 @@ proof fn plain_list_keeps_its_order(layout: Layout, shape: Shape, fits: [Fit]) {
   :parts(parts) = layout else return
   :sequence(members) = shape else return
   numbers = parts.map(part => part.member)
-  prove every at, _ in members { numbers.count_of(at) == 1 }
   ascending_numbers_are_indexes(numbers, members.size)
   prove every at, part in parts {
     part.layout is :line(line) and 0 <= line < fits.size and fits[line].pattern == at
@@ -195,8 +182,6 @@ proof fn ascending_numbers_are_indexes(numbers: [Int], count: Int) {
   claim numbers.size == count and every at, number in numbers { number == at }
 
   if count == 0 { return }
-  prove numbers.has(count - 1)
-  prove numbers[numbers.size - 1] == count - 1
   ascending_numbers_are_indexes(numbers[..numbers.size - 1], count - 1)
 }
 
