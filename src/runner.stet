@@ -36,6 +36,14 @@ pub fn observe(program: Setting, arguments: [Text], input: Path?, limits: Limits
     any Strays.adopt() returned strays { strays.inherited.is_empty() }
   }
 
+  claim never uses programs except [
+    exec.run,
+    Exec.adopt_orphans,
+    Exec.adopted,
+    Exec.unreaped,
+    Exec.signal_adopted,
+  ]
+
   claim exec.run.calls.size <= 1
   claim never uses Exec.spawn except [exec.run]
 
