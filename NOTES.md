@@ -17,7 +17,8 @@ None.
    its own, or for a process that the tool has no right to kill. README.md has those limits.
 7. A run that was stopped, or whose status no ending permits, is a violation at every budget. So is one
    for which the search has ruled out every ending that permits its status.
-8. A tool that was started with children of its own kills none of them, and no orphan.
+8. A tool that was started with children of its own kills none of them, and no orphan that it
+   adopts.
 
 ## Other rules
 - A last line with no line feed is matched like one that has it. A carriage return is part of its line.

@@ -48,7 +48,7 @@ And one that closes the right one:
 | 0 | Conforms: some reading of the run matches an ending, and misses no recommendation |
 | 1 | Violation: no reading matches, or the run had to be stopped |
 | 3 | Missed recommendation: every reading that matches misses one. The report has one that misses fewest |
-| 4 | Undecided: the search for a match ran out of budget |
+| 4 | Undecided: the budget ran out in the search for a match, or in writing one out for the audit |
 | 2 | None: the command line or the test has a mistake, the program couldn't be run or watched, or the report was lost |
 
 A reading goes through stdout, then stderr, and then the status. The furthest point is in that order.
@@ -167,7 +167,7 @@ right, or how long it takes.
   runs. Fitting a line to a pattern has a model too. Where a miss was noticed only has examples.
 - That a smaller budget gives undecided or a shorter explanation, and never another verdict. Also that
   endings with other statuses never make a violation undecided.
-- That the optional lines which a run leaves out cost no more to audit than to search past.
+- That a budget which finds a match also pays for auditing the optional lines that it leaves out.
 - That the budget limits the time, which test/budget.sh tries on tests that are made to be slow, and
   the memory, which src/search.tests tries with a small budget. The 1 GB was measured by hand.
 - Reading a test, and the report's wording and size.
