@@ -6,10 +6,12 @@ None.
 ## Rules that always hold
 1. A run passes only if every line that it printed, on either stream, is accounted for, in an order and
    a number that its ending permits. It conforms only if that reading misses no recommendation.
-2. A name has one value throughout a match.
+2. A name that no `each` lists has one value throughout a match. A listed name has one value throughout
+   each round, and no two rounds give a `distinct` name the same one. The audit checks all three.
 3. One ending's output is never accepted with another ending's exit status.
 4. A permitted run that keeps within the limits is never called a violation, and nobody is told that
-   they missed a recommendation if some reading of their run misses none.
+   they missed a recommendation if some reading of their run misses none. Every way of dealing lines
+   to overlapping rounds is a reading.
 5. If the search for a match runs out of budget, the verdict is undecided. A budget never changes one
    verdict into another. It limits the time and the memory that the search takes.
 6. A run that had to be stopped never passes, and nothing that it started is left running. That holds
@@ -23,8 +25,13 @@ None.
 ## Other rules
 - A last line with no line feed is matched like one that has it. A carriage return is part of its line.
 - The order between stdout's lines and stderr's isn't judged, since two pipes don't show it.
-- The rounds of a `repeat` that take no lines miss their recommendations once between them. So
-  `repeat 3 recommended ("why") "a"` with no lines misses once.
+- The rounds of a `repeat` or an `overlapping` that take no lines miss their recommendations once between
+  them. So `repeat 3 recommended ("why") "a"` with no lines misses once.
+- What an overlapping round leaves out after its last line is noticed where the whole shape ends.
+- The patterns that open rounds want are listed before those that would begin a round.
+- A mistake in an `each` is reported at the listed name. If the ending also uses that name where no `each`
+  lists it, the message gives that pattern's line too.
+- In an `each`, `distinct` is itself a name unless another name follows it.
 - Readings that miss fewer recommendations are searched first. So the budget can run out among those,
   even if one that misses more would be easy to find.
 - When nothing matches, the endings with other statuses are searched for the furthest point with what
