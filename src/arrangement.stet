@@ -14,10 +14,18 @@ pub spec fn follows(layout: Layout, shape: Shape, fits: [Fit]) -> Bool {
     :miss => shape is :miss(_)
     :left_out => can_be_left_out(shape)
     :parts(parts) => has_right_members(parts, shape)
-      and (shape is :interleaved(_) or are_in_order(parts))
+      and (mixes_parts(shape) or are_in_order(parts))
       and every part in parts {
         member_of(shape, part.member) is some(member) and follows(part.layout, member, fits)
       }
+  }
+}
+
+spec fn mixes_parts(shape: Shape) -> Bool {
+  match shape {
+    :interleaved(_) => true
+    :repeat(_, _, _, rounds) => rounds.can_overlap
+    :line(_) | :miss(_) | :sequence(_) | :one_of(_) | :unordered(_) => false
   }
 }
 
@@ -28,7 +36,7 @@ pub spec fn has_right_members(parts: [Part], shape: Shape) -> Bool {
       and every at in 1..parts.size { parts[at - 1].member < parts[at].member }
     :one_of(_) => parts.size == 1
     // A last round that takes no lines stands for all the rounds that are still owed.
-    :repeat(_, least, most) => (if most is some(limit) { parts.size <= limit })
+    :repeat(_, least, most, _) => (if most is some(limit) { parts.size <= limit })
       and (parts.size >= least or (parts.last() is some(last) and lines_in(last.layout).size == 0))
     :unordered(members) | :interleaved(members) => covers(parts.map(part => part.member), members)
   }
@@ -46,7 +54,7 @@ pub spec fn can_be_left_out(shape: Shape) -> Bool {
   match shape {
     :line(_) | :miss(_) => false
     :one_of(choices) => any choice in choices { can_be_left_out(choice) }
-    :repeat(body, least, _) => least <= 0 or can_be_left_out(body)
+    :repeat(body, least, _, _) => least <= 0 or can_be_left_out(body)
     :sequence(members) | :unordered(members) | :interleaved(members) => every member in members {
       can_be_left_out(member)
     }
@@ -56,7 +64,7 @@ pub spec fn can_be_left_out(shape: Shape) -> Bool {
 pub spec fn member_of(shape: Shape, at: Int) -> Shape? {
   match shape {
     :line(_) | :miss(_) => none
-    :repeat(body, _, _) => if at == 0 { body } else { none }
+    :repeat(body, _, _, _) => if at == 0 { body } else { none }
     :sequence(members) | :one_of(members) | :unordered(members) | :interleaved(members) =>
       members.get(at)
   }
@@ -119,17 +127,19 @@ fn end_of(layout: Layout, shape: Shape, fits: [Fit], start: Int) -> Int? {
     :miss => if shape is :miss(_) { start } else { none }
     :left_out => if is_optional(shape) { start } else { none }
     :parts(parts) => {
+      is_mixed =
+        shape is :interleaved(_) or (shape is :repeat(_, _, _, rounds) and rounds.can_overlap)
       var end = start, is_last_empty = false
       for at, part in parts {
         invariant is_end(end, parts[..at].flat_map(each => lines_in(each.layout)), start)
-        invariant shape is :interleaved(_) or are_in_order(parts[..at])
+        invariant mixes_parts(shape) or are_in_order(parts[..at])
         invariant every done in parts[..at] {
           member_of(shape, done.member) is some(member)
             and follows(done.layout, member, fits)
             and starts_from(done.layout, start)
         }
 
-        part_start = if shape is :interleaved(_) { start } else { end }
+        part_start = if is_mixed { start } else { end }
         part_end = try end_of(part.layout, try find_member(shape, part.member), fits, part_start)
         is_last_empty = part_end == part_start
         end = max(end, part_end)
@@ -145,7 +155,7 @@ fn find_member(shape: Shape, at: Int) -> read Shape? {
 
   match shape {
     :line(_) | :miss(_) => none
-    :repeat(body, _, _) => if at == 0 { body } else { none }
+    :repeat(body, _, _, _) => if at == 0 { body } else { none }
     :sequence(members) | :one_of(members) | :unordered(members) | :interleaved(members) =>
       members.get(at)
   }
@@ -160,7 +170,7 @@ fn check_members(parts: [Part], shape: Shape, is_last_empty: Bool) -> Bool {
     :sequence(members) => check_covers(parts.map(part => part.member), members)
       and every at in 1..parts.size { parts[at - 1].member < parts[at].member }
     :one_of(_) => parts.size == 1
-    :repeat(_, least, most) =>
+    :repeat(_, least, most, _) =>
       parts.size <= (most else parts.size) and (parts.size >= least or is_last_empty)
     :unordered(members) | :interleaved(members) =>
       check_covers(parts.map(part => part.member), members)
@@ -181,7 +191,7 @@ fn is_optional(shape: Shape) -> Bool {
   match shape {
     :line(_) | :miss(_) => false
     :one_of(choices) => choices.any(choice => is_optional(choice))
-    :repeat(body, least, _) => least <= 0 or is_optional(body)
+    :repeat(body, least, _, _) => least <= 0 or is_optional(body)
     :sequence(members) | :unordered(members) | :interleaved(members) =>
       members.all(member => is_optional(member))
   }

@@ -81,10 +81,23 @@ test "only an interleaved member can be split" {
   expect not accepts(`unordered { { "a" "b" } "c" }`, [0, 2, 1], layout)
 }
 
+test "only overlapping rounds can be mixed, and each keeps its own order" {
+  mixed = parts_of([(0, flat([(0, 0), (1, 2)])), (0, flat([(0, 1), (1, 3)]))])
+  expect accepts(`overlapping { "a" "b" }`, [0, 0, 1, 1], mixed)
+  expect not accepts(`repeat { "a" "b" }`, [0, 0, 1, 1], mixed)
+
+  backward = parts_of([(0, flat([(0, 0), (1, 1)])), (0, flat([(0, 3), (1, 2)]))])
+  expect not accepts(`overlapping { "a" "b" }`, [0, 1, 1, 0], backward)
+
+  sharing = parts_of([(0, flat([(0, 0), (1, 2)])), (0, flat([(0, 1), (1, 2)]))])
+  expect not accepts(`overlapping { "a" "b" }`, [0, 0, 1], sharing)
+}
+
 test "a repeat's rounds are counted" {
   count = each(0..5)
   layout = flat(List.filled_by(count, at => (0, at)))
-  expect accepts(`repeat 2..3 "a"`, List.filled(count, 0), layout) == (2 <= count <= 3)
+  source = each("repeat", "overlapping") + ` 2..3 "a"`
+  expect accepts(source, List.filled(count, 0), layout) == (2 <= count <= 3)
 }
 
 test "an empty round makes up a repeat's shortfall, and its miss is counted" {

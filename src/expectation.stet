@@ -35,12 +35,16 @@ pub data Recommendation { reason: Text, source_line: Int }
 // What one stream may hold. By default, that's nothing.
 pub data Output { shape: Shape = :sequence([]), patterns: List<Pattern> = [] }
 
-// How lines may be arranged. `optional` and `recommended` are written with these too.
+// How lines may be arranged. `optional`, `overlapping` and `recommended` are written with these
+// too.
 pub type Shape =
   | line(Int)  // a line that fits this one of the Output's patterns
   | sequence(List<Shape>)
   | one_of(List<Shape>)
-  | repeat(Shape, least: Int, most: Int?)
+  | repeat(Shape, least: Int, most: Int?, Frozen<Rounds>)
   | unordered(List<Shape>)    // all members in any order, each in one piece
   | interleaved(List<Shape>)  // all members, with their lines mixed
   | miss(Recommendation)      // no lines, but passing here misses a recommendation
+
+// How the rounds of a repeat relate to each other. It's behind a pointer to keep every Shape small.
+pub data Rounds { can_overlap: Bool = false }

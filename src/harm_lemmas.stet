@@ -17,7 +17,7 @@ proof fn count_is_in_range(layout: Layout, shape: Shape, fits: [Fit]) {
   match shape {
     :line(_) | :miss(_) => {}
     :one_of(_) => choice_is_in_range(parts, shape)
-    :repeat(_, _, _) => rounds_are_in_range(parts, shape)
+    :repeat(_, _, _, _) => rounds_are_in_range(parts, shape)
     :sequence(members) | :unordered(members) | :interleaved(members) =>
       members_are_in_range(parts, members)
   }
@@ -28,7 +28,7 @@ proof fn left_out_needs_no_line(shape: Shape) {
 
   match shape {
     :line(_) | :miss(_) => {}
-    :repeat(body, _, _) => left_out_needs_no_line(body)
+    :repeat(body, _, _, _) => left_out_needs_no_line(body)
     :sequence(members) | :one_of(members) | :unordered(members) | :interleaved(members) => {
       prove every member in members {
         if can_be_left_out(member) { fewest_lines(member) == 0 }
@@ -57,11 +57,11 @@ proof fn choice_is_in_range(parts: [Part], shape: Shape) {
 }
 
 proof fn rounds_are_in_range(parts: [Part], shape: Shape) {
-  require shape is :repeat(_, _, _), has_right_members(parts, shape)
+  require shape is :repeat(_, _, _, _), has_right_members(parts, shape)
   require every part in parts { part_is_in_range(part, shape) }
   claim has_room_for(shape, line_count_of(parts))
 
-  :repeat(body, _, _) = shape else return
+  :repeat(body, _, _, _) = shape else return
   prove parts.size * fewest_lines(body) <= line_count_of(parts)
   prove if is_bounded(body) { line_count_of(parts) <= parts.size * most_lines(body) }
 }
@@ -122,7 +122,7 @@ proof fn left_out_asks_for_nothing(shape: Shape, pattern: Int) {
 
   match shape {
     :line(_) | :miss(_) => {}
-    :repeat(body, _, _) => left_out_asks_for_nothing(body, pattern)
+    :repeat(body, _, _, _) => left_out_asks_for_nothing(body, pattern)
     :sequence(members) | :one_of(members) | :unordered(members) | :interleaved(members) => {
       prove every member in members {
         not (can_be_left_out(member) and asks_for(member, pattern))

@@ -68,7 +68,7 @@ spec fn fewest_lines(shape: Shape) -> Int {
     :line(_) => 1
     :miss(_) => 0
     :one_of(choices) => smallest(choices.map(choice => fewest_lines(choice)))
-    :repeat(body, least, _) => max(least, 0) * fewest_lines(body)
+    :repeat(body, least, _, _) => max(least, 0) * fewest_lines(body)
     :sequence(members) | :unordered(members) | :interleaved(members) =>
       members.sum(member => fewest_lines(member))
   }
@@ -78,7 +78,7 @@ spec fn fewest_lines(shape: Shape) -> Int {
 spec fn is_bounded(shape: Shape) -> Bool {
   match shape {
     :line(_) | :miss(_) => true
-    :repeat(body, _, most) => most is not none and is_bounded(body)
+    :repeat(body, _, most, _) => most is not none and is_bounded(body)
     :sequence(members)
       | :one_of(members)
       | :unordered(members)
@@ -94,7 +94,7 @@ spec fn most_lines(shape: Shape) -> Int {
     :line(_) => 1
     :miss(_) => 0
     :one_of(choices) => largest(choices.map(choice => most_lines(choice)))
-    :repeat(body, _, most) => max(most else 0, 0) * most_lines(body)
+    :repeat(body, _, most, _) => max(most else 0, 0) * most_lines(body)
     :sequence(members) | :unordered(members) | :interleaved(members) =>
       members.sum(member => most_lines(member))
   }
@@ -135,7 +135,7 @@ spec fn asks_for(shape: Shape, pattern: Int) -> Bool {
     :line(own) => own == pattern
     :miss(_) => true
     :one_of(choices) => every choice in choices { asks_for(choice, pattern) }
-    :repeat(body, least, _) => least > 0 and asks_for(body, pattern)
+    :repeat(body, least, _, _) => least > 0 and asks_for(body, pattern)
     :sequence(members) | :unordered(members) | :interleaved(members) => any member in members {
       asks_for(member, pattern)
     }

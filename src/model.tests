@@ -3,7 +3,9 @@
 // at one run, so that run can be longer.
 import random
 import ./reading { Reading }
-import ./samples { Case, Leaf, Reason, Sample, SampleEnding, Values, unbound, value_texts }
+import ./samples {
+  Case, Leaf, Reason, Repetition, Sample, SampleEnding, Values, unbound, value_texts,
+}
 import ./search { DeadEnd, Wanted }
 import ./syntax
 import ./verdict { judge }
@@ -23,7 +25,8 @@ fn joined(left: Way, right: Way, next: Leaf?) -> Way {
   Way { taken: left.taken | right.taken, next, misses }
 }
 
-// `is_mixed` is true inside `interleaved`, where other lines can come between a shape's own.
+// `is_mixed` is true inside `interleaved` or `overlapping`, where other lines can come between a
+// shape's own.
 type Context { lines: [Text], values: Values, is_mixed: Bool = false }
 
 fn Context.then(self, lefts: Ways, rights: Ways) -> Ways {
@@ -73,13 +76,19 @@ fn Context.in_any_order(self, members: [Ways]) -> Ways {
 }
 
 // Rounds that take no lines make up any shortfall, and what they miss is counted once.
-fn Context.repeated(self, body: Ways, least: Int, most: Int?) -> Ways {
+fn Context.repeated(self, inner: Sample, repetition: Repetition) -> Ways {
+  Repetition { least, most, can_overlap } = repetition
+  body = Context { ..self, is_mixed: @is_mixed or can_overlap }.ways(inner)
   round = Set.of(body.keys().filter(way => way.taken != 0 or way.next is not none))
   padding = body.difference(round)
   var ways = Ways(), rounds = only(Way {})
   for count in 0..=(most else least + @lines.size + 1) {
     ways.add_all(if count < least { @then(rounds, padding) } else { rounds })
-    rounds = @then(Set.of(rounds.keys().filter(way => way.next is none)), round)
+    rounds = if can_overlap {
+      mix(rounds, round)
+    } else {
+      @then(Set.of(rounds.keys().filter(way => way.next is none)), round)
+    }
   }
 
   ways
@@ -101,7 +110,7 @@ fn Context.ways(self, sample: Sample) -> Ways {
       ways = mix(ways, Context { ..self, is_mixed: true }.ways(member))
     }
     :optional(inner) => ways.add_all(@ways(inner))
-    :repeat(inner, least, most) => ways = @repeated(@ways(inner), least, most)
+    :repeat(inner, repetition) => ways = @repeated(inner, repetition)
     :recommended(reason, inner) => ways = @ways(inner).union(missing(reason))
     :discouraged(reason, inner) => ways = @then(missing(reason), @ways(inner))
   }

@@ -23,8 +23,8 @@ pub data Fit { pattern: Int, cuts: List<Int> }
 pub type Layout = line(Int) | miss | left_out | parts(List<Part>)
 
 // `member` is an index into the shape's own list, and is 0 for each round of a repeat. Unless
-// they're interleaved, parts are listed in the order that their lines came. A member of a sequence
-// or a group that has no part is left out.
+// they're interleaved or overlap, parts are listed in the order that their lines came. A member of
+// a sequence or a group that has no part is left out.
 pub data Part { member: Int, layout: Layout }
 
 // `noticed_at` is none if the ending as a whole is discouraged.

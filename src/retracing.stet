@@ -21,8 +21,8 @@ type Decision =
   | mixed(Mix)
   | left_out(times: Int)  // all that remains of a choice, a repeat or a group, this many times over
 
-// The interleaved members that aren't left out. The decisions of `main` are below this one on the
-// stack, and it's `done` if there's no such member.
+// The interleaved members, or the open rounds of a repetition, that aren't left out. The decisions
+// of `main` are below this one on the stack, and it's `done` if there's no such member.
 type Mix { main: Term = done, threads: List<Thread> = [] }
 
 type Stack = List<Decision>
@@ -62,6 +62,12 @@ fn Terms.push_empty(self, term: Term, edit stack: Stack, edit budget: Budget) {
 
       for head in reverse heads { @push_empty(head, edit stack, edit budget) }
     }
+    :repetition(repetition) => {
+      @push_empty(repetition.later, edit stack, edit budget)
+      if not repetition.open.is_empty() {
+        @push_empty_mix(repetition.open, edit stack, edit budget)
+      }
+    }
     _ if @empty_costs[term] == 0 => push_left_out(edit stack, edit budget)
     :one_of(choices) => {
       budget.spend(decision_steps + choices.size)
@@ -90,13 +96,15 @@ fn Terms.push_empty(self, term: Term, edit stack: Stack, edit budget: Budget) {
         stack.push(:next_member(member))
       }
     }
-    :group(:interleaved, members) => {
-      budget.spend(decision_steps + members.size)
-      missing = members.filter(member => @empty_costs[member] != 0)
-      threads = missing.map(member => @empty_thread(member, edit budget))
-      stack.push(:mixed(Mix { threads }))
-    }
+    :group(:interleaved, members) => @push_empty_mix(members, edit stack, edit budget)
   }
+}
+
+fn Terms.push_empty_mix(self, members: [Term], edit stack: Stack, edit budget: Budget) {
+  budget.spend(decision_steps + members.size)
+  missing = members.filter(member => @empty_costs[member] != 0)
+  threads = missing.map(member => @empty_thread(member, edit budget))
+  stack.push(:mixed(Mix { threads }))
 }
 
 fn Terms.empty_thread(self, member: Term, edit budget: Budget) -> Thread {
@@ -166,20 +174,58 @@ fn Terms.push_line(self, step: Step, line: Int, edit stack: Stack, edit budget: 
         pop_mix(edit stack)
       }
 
-      // Members with the same future are interchangeable, so any of them will do.
       if mix.main == turn.rest {
         mix.main = inner.term
         @push_line(inner, line, edit stack, edit budget)
       } else {
-        at = mix.threads.find_last_where(thread => thread.term == turn.rest) else mix.threads.size
-        if at == mix.threads.size { mix.threads.push(@empty_thread(turn.rest, edit budget)) }
+        at = @find_thread(turn.rest, edit mix, edit budget)
         mix.threads[at].term = inner.term
         @push_line(inner, line, edit mix.threads[at].stack, edit budget)
       }
 
       stack.push(:mixed(mix))
     }
+    :repetition(repetition) => @push_round_line(repetition, step, line, edit stack, edit budget)
   }
+}
+
+// Each open round has a thread. At its first line, that thread joins the stack, which then reads as
+// if the rounds had come one after another.
+fn Terms.push_round_line(
+  self,
+  repetition: Repetition,
+  step: Step,
+  line: Int,
+  edit stack: Stack,
+  edit budget: Budget,
+) {
+  open = repetition.open
+  budget.spend(open.size)
+  turn = @first_turn(step)
+  inner = turn.step_of(@round_at(repetition, turn.member) else panic("a round took this line"))
+  is_new = turn.member == open.size
+  is_any_left_open = open.size > Int(not is_new) or turn.rest != done
+  var mix = if is_any_left_open { pop_mix(edit stack) } else { Mix {} }
+
+  at = @find_thread(turn.rest, edit mix, edit budget)
+  mix.threads[at].term = inner.term
+  @push_line(inner, line, edit mix.threads[at].stack, edit budget)
+  if is_new {
+    thread = mix.threads.swap_remove(at)
+    budget.spend(thread.stack.size)
+    stack.append(take thread.stack)
+    stack.push(:round)
+  }
+
+  if not open.is_empty() { stack.push(:mixed(mix)) }
+}
+
+// Members with the same future are interchangeable, so any of them will do. One that has no thread
+// yet is left out from here on.
+fn Terms.find_thread(self, rest: Term, edit mix: Mix, edit budget: Budget) -> Int {
+  if mix.threads.find_last_where(thread => thread.term == rest) is some(at) { return at }
+  mix.threads.push(@empty_thread(rest, edit budget))
+  mix.threads.size - 1
 }
 
 fn Terms.first_turn(self, step: Step) -> Turn {
@@ -197,7 +243,7 @@ fn pop_mix(edit stack: Stack) -> Mix {
 
 // The audit doesn't look inside an optional shape, or past a member that has to be there.
 fn Terms.audit_steps(self, shape: Shape, members: [Compiled]) -> Int {
-  if shape is :repeat(_, 0, _) { return 1 }
+  if shape is :repeat(_, 0, _, _) { return 1 }
   var steps = 1
   for member in members {
     steps += member.audit_steps
@@ -211,7 +257,7 @@ fn needs_decision(shape: Shape) -> Bool {
   match shape {
     :line(_) | :one_of(_) => true
     :miss(_) | :sequence(_) => false
-    :repeat(_, _, most) => most != 0
+    :repeat(_, _, most, _) => most != 0
     :unordered(members) | :interleaved(members) => members.size > 1
   }
 }
@@ -234,7 +280,7 @@ fn pop_layout(shape: Shape, compiled: Compiled, edit stack: Stack, edit budget: 
       some(:choice(at)) = stack.pop() else panic("one of these is chosen")
       pop_part(choices, compiled, at, edit parts, edit stack, edit budget)
     }
-    :repeat(body, least, most) => while parts.size != most {
+    :repeat(body, least, most, _) => while parts.size != most {
       if pop_left_out(edit stack) {
         if parts.size < least {
           budget.spend(compiled.members[0].audit_steps)

@@ -50,9 +50,11 @@ pub type Sample =
   | unordered(List<Sample>)
   | interleaved(List<Sample>)
   | optional(Sample)
-  | repeat(Sample, least: Int, most: Int?)
+  | repeat(Sample, Repetition)
   | recommended(Reason, Sample)
   | discouraged(Reason, Sample)
+
+pub data Repetition { least: Int, most: Int?, can_overlap: Bool }
 
 fn pick<T: Copy>(edit rng: random.Rng, choices: [T]) -> T { choices[rng.below(choices.size)] }
 
@@ -63,10 +65,11 @@ fn random_sample(edit rng: random.Rng, size: Int) -> Sample {
   if size == 1 or rng.below(3) == 0 {
     inner = random_sample(edit rng, size)
     least = rng.below(4)
+    can_overlap = rng.below(2) == 0
     return match rng.below(5) {
       0 => :optional(inner)
-      1 => :repeat(inner, least, none)
-      2 => :repeat(inner, least, least + rng.below(3))
+      1 => :repeat(inner, Repetition { least, most: none, can_overlap })
+      2 => :repeat(inner, Repetition { least, most: least + rng.below(3), can_overlap })
       3 => :recommended(pick(edit rng, Reason.all), inner)
       else => :discouraged(pick(edit rng, Reason.all), inner)
     }
@@ -99,11 +102,16 @@ pub fn Sample.source(self) -> Text {
     :unordered(members) => "unordered {block(members)}"
     :interleaved(members) => "interleaved {block(members)}"
     :optional(inner) => "optional {inner.source()}"
-    :repeat(inner, least, none) => "repeat {least}.. {inner.source()}"
-    :repeat(inner, least, some(most)) => "repeat {least}..{most} {inner.source()}"
+    :repeat(inner, repetition) => "{repetition.source()} {inner.source()}"
     :recommended(reason, inner) => "recommended (\"{reason.name}\") {inner.source()}"
     :discouraged(reason, inner) => "discouraged (\"{reason.name}\") {inner.source()}"
   }
+}
+
+fn Repetition.source(self) -> Text {
+  var source = "{if @can_overlap { "overlapping" } else { "repeat" }} {@least}.."
+  if @most is some(most) { source.add("{most}") }
+  source
 }
 
 fn block(members: [Sample]) -> Text { "\{ {members.map(member => member.source()).join(" ")} }" }
@@ -122,26 +130,29 @@ fn Sample.print(self, values: Values, edit rng: random.Rng) -> List<Text> {
       rng.shuffle(edit pieces)
       pieces.flat_map(piece => piece)
     }
-    :interleaved(members) => {
-      var pieces = members.map(member => member.print(values, edit rng)), lines = List<Text>()
-      while pieces.any(piece => not piece.is_empty()) {
-        edit piece = pieces[rng.below(pieces.size)]
-        if not piece.is_empty() { lines.push(piece.remove(0)) }
-      }
-
-      lines
-    }
+    :interleaved(members) => mixed(members.map(member => member.print(values, edit rng)), edit rng)
     :optional(inner) | :recommended(_, inner) => if rng.below(3) == 0 {
       []
     } else {
       inner.print(values, edit rng)
     }
-    :repeat(inner, least, most) => {
-      rounds = min(least + rng.below(3), most else Int.max_value())
-      List.filled_by(rounds, _ => inner.print(values, edit rng)).flat_map(round => round)
+    :repeat(inner, repetition) => {
+      count = min(repetition.least + rng.below(3), repetition.most else Int.max_value())
+      rounds = List.filled_by(count, _ => inner.print(values, edit rng))
+      if repetition.can_overlap { mixed(rounds, edit rng) } else { rounds.flat_map(round => round) }
     }
     :discouraged(_, inner) => inner.print(values, edit rng)
   }
+}
+
+fn mixed(take pieces: List<List<Text>>, edit rng: random.Rng) -> List<Text> {
+  var lines = List<Text>()
+  while pieces.any(piece => not piece.is_empty()) {
+    edit piece = pieces[rng.below(pieces.size)]
+    if not piece.is_empty() { lines.push(piece.remove(0)) }
+  }
+
+  lines
 }
 
 // Exit code 6 is among these so that it can be mistaken for signal 6.

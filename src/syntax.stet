@@ -1,7 +1,7 @@
 // Reads an expectation file. README.md describes the language.
 import scan
 import unix
-import ./expectation { Ending, Output, Recommendation, Shape, StatusRule }
+import ./expectation { Ending, Output, Recommendation, Rounds, Shape, StatusRule }
 import ./pattern { Pattern }
 
 const keyword_bytes = ascii_set_where(c => c is 'a'..='z' | 'A'..='Z' | '0'..='9' | '_' | '-')
@@ -155,11 +155,9 @@ fn Parser.shape(edit self) -> Shape {
   if @input.peek_byte() == '{' { return :sequence(@block()) }
 
   match @input.eat_word(keyword_bytes) {
-    "optional" => :repeat(@shape(), 0, 1)
-    "repeat" => {
-      (least, most) = @range() else (0, none)
-      :repeat(@shape(), least, most)
-    }
+    "optional" => :repeat(@shape(), 0, 1, Frozen.of(Rounds {}))
+    "repeat" => @repetition(can_overlap: false)
+    "overlapping" => @repetition(can_overlap: true)
     "one-of" => {
       choices = @block()
       if choices.is_empty() {
@@ -182,8 +180,14 @@ fn Parser.shape(edit self) -> Shape {
   }
 }
 
-const expected_shape = "expected a quoted line, a block, optional, repeat, one-of, unordered, "
-  + "interleaved, recommended or discouraged"
+const expected_shape = "expected a quoted line, a block, optional, repeat, overlapping, one-of, "
+  + "unordered, interleaved, recommended or discouraged"
+
+// Reads what follows `repeat` or `overlapping`.
+fn Parser.repetition(edit self, can_overlap: Bool) -> Shape {
+  (least, most) = @range() else (0, none)
+  :repeat(@shape(), least, most, Frozen.of(Rounds { can_overlap }))
+}
 
 fn Parser.block(edit self) -> List<Shape> { @written_block().map(((_, shape)) => shape) }
 

@@ -34,11 +34,7 @@ test "each ending has its own statuses and streams" {
 
 test "each way to arrange lines" {
   expect shape_of(`{ "a" {} "b" }`) == :sequence([:line(0), :sequence([]), :line(1)])
-  expect shape_of(`optional "a"`) == :repeat(:line(0), 0, 1)
-  expect shape_of(`repeat "a"`) == :repeat(:line(0), 0, none)
-  expect shape_of(`repeat 3 "a"`) == :repeat(:line(0), 3, 3)
-  expect shape_of(`repeat 1.. "a"`) == :repeat(:line(0), 1, none)
-  expect shape_of(`repeat 2..5 "a"`) == :repeat(:line(0), 2, 5)
+  expect shape_of(`optional "a"`) == :repeat(:line(0), 0, 1, Frozen.of(Rounds {}))
   expect shape_of(`one-of { "a" "b" }`) == :one_of([:line(0), :line(1)])
   expect shape_of(`unordered { "a" "b" "a" }`) == :unordered([:line(0), :line(1), :line(0)])
   expect shape_of(`interleaved { "a" "b" }`) == :interleaved([:line(0), :line(1)])
@@ -46,6 +42,15 @@ test "each way to arrange lines" {
   miss = Shape.miss(Recommendation { reason: "why", source_line: 1 })
   expect shape_of(`recommended ("why") "a"`) == :one_of([:line(0), miss])
   expect shape_of(`discouraged ("why") "a"`) == :sequence([miss, :line(0)])
+}
+
+test "`repeat` and `overlapping` take the same counts" {
+  keyword = each("repeat", "overlapping")
+  rounds = Frozen.of(Rounds { can_overlap: keyword == "overlapping" })
+  expect shape_of(keyword + ` "a"`) == :repeat(:line(0), 0, none, rounds)
+  expect shape_of(keyword + ` 3 "a"`) == :repeat(:line(0), 3, 3, rounds)
+  expect shape_of(keyword + ` 1.. "a"`) == :repeat(:line(0), 1, none, rounds)
+  expect shape_of(keyword + ` 2..5 "a"`) == :repeat(:line(0), 2, 5, rounds)
 }
 
 test "a mistake is reported with its place" {

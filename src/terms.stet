@@ -1,10 +1,10 @@
 // A term says what may still come on a stream. Taking one line turns it into other terms, which are
 // its partial derivatives. Each distinct term is stored once and known by its number, so the search
 // can tell at a glance that two readings have the same future.
-part retracing
+part repetition, retracing
 
 import ./budget { Budget, OutOfBudget }
-import ./expectation { Recommendation, Shape }
+import ./expectation { Recommendation, Rounds, Shape }
 import ./reading { Layout, Part }
 
 pub type Term = Int
@@ -17,6 +17,7 @@ type Node =
   | one_of(List<Term>)
   | repeat(Term, least: Int, most: Int?)
   | group(Mixing, List<Term>)  // The members are sorted by `rank`, so equal ones are neighbors.
+  | repetition(Frozen<Repetition>)
 
 type Mixing = unordered | interleaved
 
@@ -31,7 +32,8 @@ pub data Move { pattern: Int, outcome: Int, skipped: Term, rest: Term, route: Ro
 // The way from a term down to the pattern that took a line, as the index of its first turn.
 pub type Route = Int
 
-// Which member of a sequence, a choice or a group took the line, and what was left of that member.
+// Which member of a sequence, a choice, a group or a repetition took the line, and what was left of
+// that member.
 type Turn { member: Int, rest: Term, onward: Route? }
 
 // The term that takes no lines and misses nothing.
@@ -56,7 +58,7 @@ type Compiled { term: Term, members: List<Compiled>, audit_steps: Int }
 fn Terms.compile(edit self, shape: Shape) -> Compiled {
   members: List<Compiled> = match shape {
     :line(_) | :miss(_) => []
-    :repeat(body, _, _) => [@compile(body)]
+    :repeat(body, _, _, _) => [@compile(body)]
     :sequence(shapes) | :one_of(shapes) | :unordered(shapes) | :interleaved(shapes) =>
       shapes.map(member => @compile(member))
   }
@@ -71,7 +73,7 @@ fn Terms.compile(edit self, shape: Shape) -> Compiled {
       tail
     }
     :one_of(_) => @intern(:one_of(inner))
-    :repeat(_, least, most) => @repeat(inner[0], least, most)
+    :repeat(_, least, most, rounds) => @with_rounds(@repeat(inner[0], least, most), rounds)
     :unordered(_) => @group(:unordered, inner.sorted_by(member => @rank(member)))
     :interleaved(_) => @group(:interleaved, inner.sorted_by(member => @rank(member)))
   }
@@ -91,12 +93,21 @@ fn Terms.rank(self, member: Term) -> (Int, Term) {
   (urgency, member)
 }
 
+fn Terms.insert_by_rank(self, member: Term, edit members: List<Term>) {
+  members.insert(members.partition_point(other => @rank(other) < @rank(member)), member)
+}
+
 fn Terms.then(edit self, head: Term, tail: Term) -> Term {
   if head == done { tail } else if tail == done { head } else { @intern(:then(head, tail)) }
 }
 
 fn Terms.repeat(edit self, body: Term, least: Int, most: Int?) -> Term {
   if most == 0 { done } else { @intern(:repeat(body, least, most)) }
+}
+
+// Returns the rounds of a repeat that may follow its first.
+fn Terms.after_round(edit self, body: Term, least: Int, most: Int?) -> Term {
+  @repeat(body, max(least - 1, 0), most.map(rounds => rounds - 1))
 }
 
 fn Terms.group(edit self, mixing: Mixing, take members: List<Term>) -> Term {
@@ -125,12 +136,16 @@ fn Terms.find_empty_cost(self, node: Node) -> Int? {
     :one_of(choices) => choices.filter_map(choice => @empty_costs[choice]).min()
     // However many rounds are still owed, what they miss is counted once.
     :repeat(body, least, _) => if least == 0 { 0 } else { @empty_costs[body] }
-    :group(_, members) => {
-      var total = 0
-      for member in members { total += try @empty_costs[member] }
-      total
-    }
+    :group(_, members) => @total_empty_cost(members)
+    :repetition(repetition) =>
+      (try @empty_costs[repetition.later]) + (try @total_empty_cost(repetition.open))
   }
+}
+
+fn Terms.total_empty_cost(self, members: [Term]) -> Int? {
+  var total = 0
+  for member in members { total += try @empty_costs[member] }
+  total
 }
 
 // Returns the recommendations that `empty_cost` counts.
@@ -154,6 +169,10 @@ pub fn Terms.misses_if_empty(self, term: Term, edit budget: Budget) -> List<Reco
       }
       :repeat(body, _, _) => pending.push(body)
       :group(_, members) => pending.extend(members.reversed())
+      :repetition(repetition) => {
+        pending.push(repetition.later)
+        pending.extend(repetition.open.reversed())
+      }
       :done | :line(_) => panic("this term can't be empty at a cost")
     }
   }
@@ -192,10 +211,10 @@ pub fn Terms.moves(
     }
     :repeat(body, least, most) => for move in @moves(body, edit budget, outcomes_of) {
       budget.spend(term_steps)
-      later_rounds = @repeat(body, max(least - 1, 0), most.map(rounds => rounds - 1))
-      moves.push(Move { ..move, rest: @then(move.rest, later_rounds) })
+      moves.push(Move { ..move, rest: @then(move.rest, @after_round(body, least, most)) })
     }
     :group(mixing, members) => return @group_moves(mixing, copy members, edit budget, outcomes_of)
+    :repetition(repetition) => return @repetition_moves(copy repetition, edit budget, outcomes_of)
   }
 
   moves
@@ -275,13 +294,7 @@ fn Terms.group_moves(
       rest = match mixing {
         :unordered => @then(move.rest, @group(mixing, others))
         :interleaved => {
-          if move.rest != done {
-            others.insert(
-              others.partition_point(other => @rank(other) < @rank(move.rest)),
-              move.rest,
-            )
-          }
-
+          if move.rest != done { @insert_by_rank(move.rest, edit others) }
           @group(mixing, others)
         }
       }

@@ -40,6 +40,17 @@ test "an unordered member stays in one piece, and an interleaved one needn't" {
   expect misses("interleaved {members}", each("bac", "ab", "abcc")) is none
 }
 
+test "overlapping rounds may be mixed, and each has to be complete when the shape ends" {
+  source = `overlapping 2..3 { "a" "b" } "c"`
+  expect misses(source, each("ababc", "aabbc", "aababbc")) == ""
+  expect misses(source, each("abc", "abbac", "aabc", "aabcb", "aaaabbbbc")) is none
+}
+
+test "overlapping rounds each miss their own, and those that take no lines miss once" {
+  expect misses(`overlapping { "a" recommended ("r") "b" }`, "aaab") == "r r"
+  expect misses(`overlapping 3 recommended ("all") "a"`, each("", "a")) == "all"
+}
+
 test "a repeat of something that may be empty ends" {
   expect misses(`repeat 1000000000 repeat optional "a"`, each("", "aaa")) == ""
 }

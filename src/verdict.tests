@@ -83,13 +83,13 @@ fn mixed(members: [Words]) -> Words {
 }
 
 // Rounds that take no lines make up any shortfall, and what they miss is counted once.
-fn repeated(body: Words, least: Int, most: Int) -> Words {
+fn repeated(body: Words, least: Int, most: Int, can_overlap: Bool) -> Words {
   round = body.filter((word, _) => not word.is_empty())
   padding = body.filter((word, _) => word.is_empty())
   var words = Words(), rounds = only_empty(0)
   for count in 0..=most {
     words = either(words, if count < least { in_order([rounds, padding]) } else { rounds })
-    rounds = in_order([rounds, round])
+    rounds = if can_overlap { mixed([rounds, round]) } else { in_order([rounds, round]) }
   }
 
   words
@@ -116,10 +116,12 @@ fn random_wrapper(edit rng: random.Rng, size: Int) -> Sample {
   Sample { source, words } = random_shape(edit rng, size)
   least = rng.below(3)
   most = least + rng.below(2)
+  can_overlap = rng.below(3) == 0
+  keyword = if can_overlap { "overlapping" } else { "repeat" }
   (prefix, wrapped): (Text, Words) = match rng.below(5) {
     0 => ("optional", either(words, only_empty(0)))
-    1 => ("repeat {least}..", repeated(words, least, word_limit))
-    2 => ("repeat {least}..{most}", repeated(words, least, most))
+    1 => ("{keyword} {least}..", repeated(words, least, word_limit, can_overlap))
+    2 => ("{keyword} {least}..{most}", repeated(words, least, most, can_overlap))
     3 => (`recommended ("r")`, either(words, only_empty(1)))
     else => (`discouraged ("d")`, in_order([only_empty(1), words]))
   }
