@@ -47,4 +47,8 @@ pub type Shape =
   | miss(Recommendation)      // no lines, but passing here misses a recommendation
 
 // How the rounds of a repeat relate to each other. It's behind a pointer to keep every Shape small.
-pub data Rounds { can_overlap: Bool = false }
+pub data Rounds { can_overlap: Bool = false, own_names: List<OwnName> = [] }
+
+// A name that `each` lists, and that's a separate name in each round. A list of these is sorted by
+// name.
+pub data OwnName { name: Text, is_distinct: Bool }

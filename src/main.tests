@@ -122,6 +122,25 @@ test "a mistake of the user's gives no verdict" {
     == CommandResult { exit_code: 2, stderr: "everyway: {message}\n" }
 }
 
+test "a mistake in an `each` is reported before the program starts" {
+  source = [
+    `ending "ok" {`,
+    `  exit 0`,
+    `  stdout {`,
+    `    repeat each (handle) { "open {handle:digits}" "close {handle}" }`,
+    `    "the last was {handle}"`,
+    `  }`,
+    `}`,
+  ].join("\n")
+  scenarios.run(main, autostart: false, files: [("test", source)], () => {
+    expect run_command("-e test impl") == CommandResult {
+      exit_code: 2,
+      stderr: "everyway: test:4:18: `handle` is listed here, "
+        + "but line 5 uses it where no each lists it\n",
+    }
+  })
+}
+
 test "a program that can't start gives no verdict" {
   expect judge_script(Script { runnable: false })
     == CommandResult { exit_code: 2, stderr: "everyway: can't run impl: it isn't a program\n" }

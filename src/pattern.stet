@@ -39,7 +39,7 @@ pub fn Pattern.names(self) -> List<Text> {
   names.keys().sorted()
 }
 
-const name_bytes = ascii_set_where(c => c is 'a'..='z' | 'A'..='Z' | '0'..='9' | '_')
+pub const name_bytes = ascii_set_where(c => c is 'a'..='z' | 'A'..='Z' | '0'..='9' | '_')
 const special_bytes = ascii_set("\"\\\{\n")
 
 // Reads a pattern in double quotes, which starts on the line `source_line`.

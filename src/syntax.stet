@@ -1,7 +1,9 @@
 // Reads an expectation file. README.md describes the language.
+part each_lists
+
 import scan
 import unix
-import ./expectation { Ending, Output, Recommendation, Rounds, Shape, StatusRule }
+import ./expectation { Ending, Output, OwnName, Recommendation, Rounds, Shape, StatusRule }
 import ./pattern { Pattern }
 
 const keyword_bytes = ascii_set_where(c => c is 'a'..='z' | 'A'..='Z' | '0'..='9' | '_' | '-')
@@ -9,8 +11,13 @@ const digit_bytes = ascii_set("0123456789")
 const label_ends = ascii_set("\"\n")
 const byte_order_mark = "\u{feff}"
 
-// `patterns` has those of the stream that's being read.
-type Parser { input: scan.Scanner, lines: scan.LineIndex, patterns: List<Pattern> = [] }
+// `patterns` has those of the stream that's being read, and `names` those of the ending.
+type Parser {
+  input: scan.Scanner,
+  lines: scan.LineIndex,
+  patterns: List<Pattern> = [],
+  names: Names = Names {},
+}
 
 pub fn parse(contents: Str) -> List<Ending> {
   text = contents.trim_prefix(byte_order_mark)
@@ -72,6 +79,7 @@ fn Parser.ending(edit self) -> Ending {
     fail @input.error_at(start, "this ending needs an exit code or a signal")
   }
 
+  @finish_names()
   ending
 }
 
@@ -148,7 +156,9 @@ fn Parser.shape(edit self) -> Shape {
 
   start = @token_start()
   if @input.peek_byte() == '"' {
-    @patterns.push(pattern.parse(edit @input, @lines.line_at(start)))
+    line = pattern.parse(edit @input, @lines.line_at(start))
+    @note_uses(line)
+    @patterns.push(line)
     return :line(@patterns.size - 1)
   }
 
@@ -186,7 +196,13 @@ const expected_shape = "expected a quoted line, a block, optional, repeat, overl
 // Reads what follows `repeat` or `overlapping`.
 fn Parser.repetition(edit self, can_overlap: Bool) -> Shape {
   (least, most) = @range() else (0, none)
-  :repeat(@shape(), least, most, Frozen.of(Rounds { can_overlap }))
+  own_names = @begin_each()
+  body = @shape()
+  @end_each(own_names)
+  :repeat(body, least, most, Frozen.of(Rounds {
+    can_overlap,
+    own_names: own_names.sorted_by(own => own.name),
+  }))
 }
 
 fn Parser.block(edit self) -> List<Shape> { @written_block().map(((_, shape)) => shape) }

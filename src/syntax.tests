@@ -72,8 +72,66 @@ test "a mistake is reported with its place" {
   expect error_in_clause("stdout " + "\{".repeat(9999)).ends_with("this is nested too deeply")
 }
 
+fn own_names_of(source: Str) -> List<Text> {
+  :repeat(_, _, _, rounds) = shape_of(source) else panic("expected a repeat")
+  rounds.own_names.map(own => if own.is_distinct { "{own.name}!" } else { own.name })
+}
+
+test "`each` may follow a repeat's count" {
+  start = each("repeat", "overlapping") + each(" ", " 2 ", " 1.. ", " 1..2 ")
+  expect own_names_of(start + `each (size, distinct id) "{id}{size}"`) == ["id!", "size"]
+  expect own_names_of(start + `each(1,distinct_2)"{1}{distinct_2}"`) == ["1", "distinct_2"]
+}
+
+test "`distinct` is itself a name unless another follows it" {
+  expect own_names_of(`repeat each (distinct, a) "{a}{distinct}"`) == ["a", "distinct"]
+  expect own_names_of(`repeat each (distinct distinct) "{distinct}"`) == ["distinct!"]
+  expect own_names_of("repeat each (distinct # why\n a) \"\{a}\"") == ["a!"]
+}
+
+fn error_in_list(list: Str) -> Text { error_in_clause("stdout repeat each {list} \"\{a}\"") }
+
+test error_in_list {
+  "()"              => "2:20: each needs at least one name"
+  "a"               => "2:20: expected `(`"
+  "(a,)"            => "2:23: expected a name"
+  "(a b)"           => "2:23: expected `)`"
+  "(_)"             => "2:21: `_` isn't a name, so it can't be listed"
+  "(a, distinct _)" => "2:33: `_` isn't a name, so it can't be listed"
+  "(a, distinct a)" => "2:33: `a` is listed twice"
+  "(a, b)"          => "2:24: `b` is listed, but no pattern in this shape uses it"
+}
+
+test "a listed name has to be used in its own shape, and can't be listed again there" {
+  expect error_in_clause(`stdout { repeat each (a) "x" repeat each (a) "{a}" }`)
+    == "2:23: `a` is listed, but no pattern in this shape uses it"
+  expect error_in_clause(`stdout repeat each (a) { "{a}" overlapping each (a) "{a}" }`)
+    == "2:50: `a` is listed by an enclosing each too"
+}
+
+test "an ending can't also use a listed name where no `each` lists it" {
+  listing = `repeat each (a) "{a}"`
+  text = each(
+    "stdout \{\n{listing}\n\"\{a}\" }",
+    "stdout\n{listing}\nstderr repeat \"\{a:hex}\"",
+    "stderr\n{listing}\nstdout repeat each (b) \"\{a}\{b}\"",
+  )
+  expect error_in_clause(text + " exit 0")
+    == "3:14: `a` is listed here, but line 4 uses it where no each lists it"
+  expect error_in_clause("stdout \{ \"\{a}\"\n{listing} } exit 0")
+    == "3:14: `a` is listed here, but line 2 uses it where no each lists it"
+}
+
+test "shapes that aren't inside one another may list a name, and other endings may use it" {
+  listing = `repeat each (a) "{a}"`
+  first = "ending \"1\" \{ exit 0 stdout \{ {listing} {listing} } stderr {listing} }"
+  second = `ending "2" { exit 0 stdout "{a}" }`
+  expect error_in(each(first + second, second + first)) == "no error"
+}
+
 const every_feature = `ending "e" { exit 1..2, 4 signal HUP discouraged ("d") stderr "\x41{_:hex}" `
-  + `stdout { repeat 1..2 one-of { "{a}é" } unordered { recommended ("r") "b" } } } # end`
+  + `stdout { overlapping each (distinct b, c) "{b}{c}" `
+  + `repeat 1..2 one-of { "{a}é" } unordered { recommended ("r") "b" } } } # end`
 
 test "damaged text is read or refused, and never causes a panic" (position: u8, new: Char?) {
   var chars = every_feature.char_list()
