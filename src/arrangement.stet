@@ -150,7 +150,7 @@ fn end_of(layout: Layout, shape: Shape, fits: [Fit], start: Int) -> Int? {
   }
 }
 
-fn find_member(shape: Shape, at: Int) -> read Shape? {
+pub fn find_member(shape: Shape, at: Int) -> read Shape? {
   claim result == member_of(shape, at)
 
   match shape {

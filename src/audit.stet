@@ -1,15 +1,16 @@
 // Checks a reading that the search has proposed, without using any of the search's code. The spec
 // functions say what it means for a reading to account for a run, and the check is proved to agree.
 import ./arrangement { arranges, misses_in }
-import ./expectation { Ending, Output }
-import ./pattern { Kind, Pattern, Piece }
+import ./expectation { Ending, Output, Shape }
+import ./own_names { Evidence, keeps_own_names, lists }
+import ./pattern { Kind, Piece }
 import ./reading { Account, Fit, Reading }
 import ./run { Finish, Line, Run }
 
 type Values = Map<Text, List<u8>>
 
-// One ending permits the run's status and both of its streams, with the same values for the names.
-// The reading lists as many missed recommendations as it passes.
+// One ending permits the run's status and both of its streams, with the same values for the names
+// that no `each` lists. The reading lists as many missed recommendations as it passes.
 pub spec fn accounts_for(reading: Reading, endings: [Ending], run: Run) -> Bool {
   ending = endings.get(reading.ending) else return false
   lists_status(ending, run.finish)
@@ -22,9 +23,12 @@ pub spec fn accounts_for(reading: Reading, endings: [Ending], run: Run) -> Bool 
 }
 
 // Each line fits a pattern, and the patterns come in an order and a number that the shape permits.
+// The lines of a round have that round's values.
 spec fn explains(account: Account, output: Output, lines: [Line], values: Values) -> Bool {
-  takes_every_line(output.patterns, account.fits, lines, values)
+  evidence = Evidence { patterns: output.patterns, fits: account.fits, lines }
+  takes_every_line(output, account.fits, lines, values)
     and arranges(account.layout, output.shape, account.fits)
+    and keeps_own_names(account.layout, output.shape, evidence)
 }
 
 pub spec fn lists_status(ending: Ending, finish: Finish) -> Bool {
@@ -39,30 +43,30 @@ pub spec fn lists_status(ending: Ending, finish: Finish) -> Bool {
   }
 }
 
-spec fn takes_every_line(patterns: [Pattern], fits: [Fit], lines: [Line], values: Values) -> Bool {
+spec fn takes_every_line(output: Output, fits: [Fit], lines: [Line], values: Values) -> Bool {
   fits.size == lines.size and every at, fit in fits {
-    0 <= fit.pattern < patterns.size
-      and spells(patterns[fit.pattern].pieces, lines[at], fit.cuts, values)
+    0 <= fit.pattern < output.patterns.size
+      and spells(output.patterns[fit.pattern].pieces, lines[at], fit.cuts, values, output.shape)
   }
 }
 
 // The cuts divide the whole line into one part for each piece.
-spec fn spells(pieces: [Piece], line: [u8], cuts: [Int], values: Values) -> Bool {
+spec fn spells(pieces: [Piece], line: [u8], cuts: [Int], values: Values, shape: Shape) -> Bool {
   cuts.size == pieces.size + 1
     and cuts[0] == 0
     and cuts[pieces.size] == line.size
     and every at, piece in pieces {
       0 <= cuts[at] <= cuts[at + 1] <= line.size
-        and stands_for(piece, line[cuts[at]..cuts[at + 1]], values)
+        and stands_for(piece, line[cuts[at]..cuts[at + 1]], values, shape)
     }
 }
 
-spec fn stands_for(piece: Piece, part: [u8], values: Values) -> Bool {
+spec fn stands_for(piece: Piece, part: [u8], values: Values, shape: Shape) -> Bool {
   match piece {
     :literal(text) => part == text
     :wildcard(kind) => is_of_kind(part, kind)
-    :named(name, kind) =>
-      values.get(name) is some(value) and part == value and is_of_kind(value, kind)
+    :named(name, kind) => is_of_kind(part, kind)
+      and (lists(shape, name) or (values.get(name) is some(value) and part == value))
   }
 }
 
@@ -95,40 +99,54 @@ pub fn is_sound(reading: Reading, endings: [Ending], run: Run) -> Bool {
 fn check_stream(account: Account, output: Output, lines: [Line], values: Values) -> Bool {
   claim result == explains(account, output, lines, values)
 
-  check_lines(output.patterns, account.fits, lines, values)
+  evidence = Evidence { patterns: output.patterns, fits: account.fits, lines }
+  check_lines(output, account.fits, lines, values)
     and arrangement.is_sound(account.layout, output.shape, account.fits)
+    and own_names.is_sound(account.layout, output.shape, evidence)
 }
 
-fn check_lines(patterns: [Pattern], fits: [Fit], lines: [Line], values: Values) -> Bool {
-  claim result == takes_every_line(patterns, fits, lines, values)
+fn check_lines(output: Output, fits: [Fit], lines: [Line], values: Values) -> Bool {
+  claim result == takes_every_line(output, fits, lines, values)
 
   if fits.size != lines.size { return false }
+  names = Names(values, output.shape)
   for at, fit in fits {
-    pattern = patterns.get(fit.pattern) else return false
-    if not check_line(pattern.pieces, lines[at], fit.cuts, values) { return false }
+    pattern = output.patterns.get(fit.pattern) else return false
+    if not check_line(pattern.pieces, lines[at], fit.cuts, names) { return false }
   }
 
   true
 }
 
-fn check_line(pieces: [Piece], line: [u8], cuts: [Int], values: Values) -> Bool {
-  claim result == spells(pieces, line, cuts, values)
+// The values of an ending's names, and those that one stream's shape lists instead.
+type Names { values: read Values, shape: read Shape, listed: Set<Text> }
+  claim every name: Text { @listed.has(name) == lists(@shape, name) }
+
+fn Names.new(values: Values, shape: Shape) -> Names {
+  var listed = Set<Text>()
+  own_names.collect_listed(shape, edit listed)
+  Names { values, shape, listed }
+}
+
+fn check_line(pieces: [Piece], line: [u8], cuts: [Int], names: Names) -> Bool {
+  claim result == spells(pieces, line, cuts, names.values, names.shape)
 
   if cuts.size != pieces.size + 1 or cuts[0] != 0 or cuts[pieces.size] != line.size { return false }
   for at, piece in pieces {
     part = line.slice(cuts[at], cuts[at + 1]) else return false
-    if not check_part(piece, part, values) { return false }
+    if not check_part(piece, part, names) { return false }
   }
 
   true
 }
 
-fn check_part(piece: Piece, part: [u8], values: Values) -> Bool {
-  claim result == stands_for(piece, part, values)
+fn check_part(piece: Piece, part: [u8], names: Names) -> Bool {
+  claim result == stands_for(piece, part, names.values, names.shape)
 
   match piece {
     :literal(text) => part == text
     :wildcard(kind) => kind.describes(part)
-    :named(name, kind) => values.get(name) is some(value) and part == value and kind.describes(part)
+    :named(name, kind) => kind.describes(part)
+      and ((names.values.get(name) is some(value) and part == value) or names.listed.has(name))
   }
 }

@@ -1,5 +1,5 @@
 import ./expectation { Recommendation }
-import ./reading { Miss, Part }
+import ./reading { Layout, Miss, Part }
 import ./syntax
 
 const source = `ending "ok" { exit 0 stdout { "id {id:digits}" "{_} done" } stderr "bye {id}" } `
@@ -74,4 +74,60 @@ test "a missed recommendation can't be hidden or made up" {
   expect is_sound(missing_one, discouraged, run)
   expect not is_sound(good_reading(), discouraged, run)
   expect not is_sound(missing_one, syntax.parse(source), run)
+}
+
+fn rounds_of(layouts: [Layout]) -> Layout {
+  :parts(layouts.map(layout => Part { member: 0, layout }))
+}
+
+// The rounds of a repeat of one pattern, which took these lines.
+fn lines_at(indexes: [Int]) -> Layout { rounds_of(indexes.map(at => Layout.line(at))) }
+
+// Audits a stream whose lines are the words of `stdout`, and all fit the shape's first pattern with
+// one byte for each hole. The reading gives b the value "x".
+fn accepts(shape: Str, stdout: Str, layout: Layout) -> Bool {
+  run = Run(stdout.replace(" ", "\n"), "", :exited(0))
+  fits = run.stdout.map(line => Fit { pattern: 0, cuts: List.filled_by(line.size + 1, at => at) })
+  reading = Reading {
+    ending: 0,
+    values: Map.of_pairs([("b", copy "x".bytes)]),
+    stdout: Account { fits, layout },
+    stderr: Account { fits: [], layout: :left_out },
+    misses: [],
+  }
+
+  is_sound(reading, syntax.parse(`ending "e" { exit 0 stdout ` + shape + " }"), run)
+}
+
+test "a round's lines have its own values, and the ending's for other names" {
+  shape = each("repeat", "overlapping") + ` each (a) repeat "{a}{b}"`
+  pairs = rounds_of([lines_at([0, 1]), lines_at([2, 3])])
+  expect accepts(shape, each("1x 1x 2x 2x", "1x 1x 1x 1x"), pairs)
+  expect not accepts(shape, each("1x 2x 2x 2x", "1x 1x 2x 1x", "1x 1x 2y 2y"), pairs)
+}
+
+test "a line counts in the round that it was dealt to, with each of its holes" {
+  shape = `overlapping each (a) repeat "{a}"`
+  expect accepts(shape, "1 2 1 2", rounds_of([lines_at([0, 2]), lines_at([1, 3])]))
+  expect not accepts(shape, "1 2 1 2", rounds_of([lines_at([0, 3]), lines_at([1, 2])]))
+  expect accepts(`repeat each (a) "{a}{a}"`, "11 22", lines_at([0, 1]))
+  expect not accepts(`repeat each (a) "{a}{a}"`, "11 21", lines_at([0, 1]))
+}
+
+test "no two rounds share a distinct value, and each name is checked by itself" {
+  shape = each("repeat", "overlapping") + ` each (distinct a, distinct c, d) "{a}{c}{d}"`
+  expect accepts(shape, "120 210 330", lines_at([0, 1, 2]))
+  expect not accepts(shape, each("120 210 130", "120 210 320"), lines_at([0, 1, 2]))
+}
+
+test "a round that never binds a distinct name doesn't count" {
+  layout = rounds_of([:left_out, lines_at([0, 1]), :left_out])
+  expect accepts(`repeat each (distinct a) repeat "{a}"`, "1 1", layout)
+}
+
+test "distinct values start afresh in each outer round, whose own names reach inside" {
+  shape = `repeat each (c) repeat each (distinct a) "{a}{c}"`
+  pairs = rounds_of([lines_at([0, 1]), lines_at([2, 3])])
+  expect accepts(shape, "1p 2p 1q 2q", pairs)
+  expect not accepts(shape, each("1p 2p 1q 1q", "1p 2p 1q 2p"), pairs)
 }
