@@ -21,7 +21,32 @@ pub fn Bindings.bind(edit self, name: Str, value: [u8]) {
   @entries.insert(@place_for(name), Binding { name, value })
 }
 
+// Returns the entries of both, which have no name in common.
+pub fn Bindings.joined(self, other: Bindings) -> Bindings {
+  var entries = List<Binding>(), copied = 0
+  entries.reserve(@entries.size + other.entries.size)
+  for entry in other.entries {
+    if @get(entry.name) is not none { panic("a name is bound only once") }
+    place = @place_for(entry.name)
+    entries.extend(@entries[copied..place])
+    entries.push(entry)
+    copied = place
+  }
+
+  entries.extend(@entries[copied..])
+  Bindings { entries }
+}
+
+pub fn Bindings.filter(self, keeps_name: fn(Str) -> Bool) -> Bindings {
+  Bindings { entries: @entries.filter(entry => keeps_name(entry.name)) }
+}
+
 // About how much memory a copy takes.
 pub fn Bindings.size_in_bytes(self) -> Int {
   @entries.sum(entry => 96 + entry.name.size + entry.value.size)
 }
+
+// The values that a pattern can see: its ending's, and those of the rounds that it's in.
+pub data Known { shared: read Bindings, own: read Bindings }
+
+pub fn Known.get(self, name: Str) -> [u8]? { @shared.get(name) else @own.get(name) }

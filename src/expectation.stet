@@ -52,3 +52,8 @@ pub data Rounds { can_overlap: Bool = false, own_names: List<OwnName> = [] }
 // A name that `each` lists, and that's a separate name in each round. A list of these is sorted by
 // name.
 pub data OwnName { name: Text, is_distinct: Bool }
+
+pub fn Rounds.find(self, name: Str) -> read OwnName? {
+  own = try @own_names.get(@own_names.partition_point(earlier => earlier.name < name))
+  if own.name == name { own } else { none }
+}

@@ -1,6 +1,6 @@
 // Finds every way in which a line fits a pattern. Each is a choice of values for the pattern's new
 // names, and a later line may be what settles the choice.
-import ./bindings { Bindings }
+import ./bindings { Bindings, Known }
 import ./budget { Budget }
 import ./pattern { Kind, Piece }
 
@@ -12,7 +12,7 @@ type Partial { fresh: Bindings, offsets: List<Int> }
 const value_steps = 20
 
 // Returns the values of the names that aren't in `known`, once for each way to fit.
-pub fn fit(pieces: [Piece], line: [u8], known: Bindings, edit budget: Budget) -> List<Bindings> {
+pub fn fit(pieces: [Piece], line: [u8], known: Known, edit budget: Budget) -> List<Bindings> {
   // Most lines that don't fit are turned away here, before anything is allocated.
   if pieces is [:literal(prefix), ..] {
     budget.spend_bytes(min(prefix.size, line.size))
@@ -37,7 +37,7 @@ pub fn fit(pieces: [Piece], line: [u8], known: Bindings, edit budget: Budget) ->
 
 // Returns where each piece begins, and then the line's size. The line has to fit with the values in
 // `known`, which has all of the pattern's names.
-pub fn find_cuts(pieces: [Piece], line: [u8], known: Bindings, edit budget: Budget) -> List<Int> {
+pub fn find_cuts(pieces: [Piece], line: [u8], known: Known, edit budget: Budget) -> List<Int> {
   // With no new names, each piece adds just one Partial.
   var partials: List<Partial> = [Partial { fresh: Bindings(), offsets: [0] }]
   for at, piece in pieces {
@@ -56,7 +56,7 @@ pub fn find_cuts(pieces: [Piece], line: [u8], known: Bindings, edit budget: Budg
   cuts
 }
 
-fn least_size(piece: Piece, known: Bindings) -> Int {
+fn least_size(piece: Piece, known: Known) -> Int {
   match piece {
     :literal(text) => text.size
     :wildcard(kind) => Int(not kind.can_be_empty)
@@ -72,7 +72,7 @@ fn Place.extend(
   self,
   take partial: Partial,
   piece: Piece,
-  known: Bindings,
+  known: Known,
   edit out: List<Partial>,
   edit budget: Budget,
 ) {

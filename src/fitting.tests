@@ -6,7 +6,7 @@ import ./pattern
 fn ways(source: Str, line: [u8], known: Bindings = Bindings(), steps: Int = 100_000) -> List<Text> {
   var input = scan.new(source), allowance = Budget.new(steps)
   pieces = pattern.parse(edit input, 1).pieces
-  fit(pieces, line, known, edit allowance).map(fresh => {
+  fit(pieces, line, Known { shared: known, own: Bindings() }, edit allowance).map(fresh => {
     fresh.entries.map(entry => "{entry.name}={entry.value.utf8_lossy()}").join(" ")
   })
 }
@@ -51,7 +51,12 @@ test "many wildcards are cheap, and many names run out of budget" {
 fn cuts_of(source: Str, line: [u8]) -> List<Int> {
   var input = scan.new(source), allowance = Budget.new(1000), known = Bindings()
   known.bind("x", "ab")
-  find_cuts(pattern.parse(edit input, 1).pieces, line, known, edit allowance)
+  find_cuts(
+    pattern.parse(edit input, 1).pieces,
+    line,
+    Known { shared: known, own: Bindings() },
+    edit allowance,
+  )
 }
 
 test cuts_of {

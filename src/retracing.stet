@@ -64,10 +64,13 @@ fn Terms.push_empty(self, term: Term, edit stack: Stack, edit budget: Budget) {
     }
     :repetition(repetition) => {
       @push_empty(repetition.later, edit stack, edit budget)
-      if not repetition.open.is_empty() {
+      if not @can_overlap(repetition) {
+        for round in repetition.open { @push_empty(round, edit stack, edit budget) }
+      } else if not repetition.open.is_empty() {
         @push_empty_mix(repetition.open, edit stack, edit budget)
       }
     }
+    :round(_, rest) => @push_empty(rest, edit stack, edit budget)
     _ if @empty_costs[term] == 0 => push_left_out(edit stack, edit budget)
     :one_of(choices) => {
       budget.spend(decision_steps + choices.size)
@@ -186,11 +189,12 @@ fn Terms.push_line(self, step: Step, line: Int, edit stack: Stack, edit budget: 
       stack.push(:mixed(mix))
     }
     :repetition(repetition) => @push_round_line(repetition, step, line, edit stack, edit budget)
+    :round(_, rest) => @push_line(Step { ..step, term: rest }, line, edit stack, edit budget)
   }
 }
 
-// Each open round has a thread. At its first line, that thread joins the stack, which then reads as
-// if the rounds had come one after another.
+// If rounds overlap, each open one has a thread. At its first line, that thread joins the stack,
+// which then reads as if the rounds had come one after another.
 fn Terms.push_round_line(
   self,
   repetition: Repetition,
@@ -204,7 +208,15 @@ fn Terms.push_round_line(
   turn = @first_turn(step)
   inner = turn.step_of(@round_at(repetition, turn.member) else panic("a round took this line"))
   is_new = turn.member == open.size
-  is_any_left_open = open.size > Int(not is_new) or turn.rest != done
+  if not @can_overlap(repetition) {
+    @push_line(inner, line, edit stack, edit budget)
+    if not is_new { return }
+    stack.push(:round)
+    for ended in open { @push_empty(ended, edit stack, edit budget) }
+    return
+  }
+
+  is_any_left_open = open.size > Int(not is_new) or @split_round(turn.rest).1 != done
   var mix = if is_any_left_open { pop_mix(edit stack) } else { Mix {} }
 
   at = @find_thread(turn.rest, edit mix, edit budget)

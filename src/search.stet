@@ -1,12 +1,13 @@
 // Searches for the reading of a run that misses the fewest recommendations. It's Dijkstra's
 // algorithm with misses as the cost, and goes depth first among readings that cost the same.
-import ./bindings { Binding, Bindings }
+import ./bindings { Binding, Known }
 import ./budget { Budget, OutOfBudget }
-import ./expectation { Ending }
+import ./expectation { Ending, Output }
 import ./fitting
-import ./pattern { Pattern, Piece }
+import ./pattern { Pattern }
 import ./reading { Account, Fit, Miss, Reading }
 import ./run { Point, Run, Stream }
+import ./scopes { Scope, Scopes }
 import ./terms { Move, Route, Step, Term, Terms }
 
 pub type Outcome = matched(Reading) | no_match(DeadEnd) | out_of_budget(furthest: Point)
@@ -23,8 +24,9 @@ pub data Wanted { ending: Int, next: Next }
 pub type Next = line(Pattern, List<Binding>) | end_of_stream | status
 
 // All that a partial reading's future depends on. `position` is as for `Run.point_at`, `term` is
-// what may still come on the current stream, and `scope` is an index into Scopes.
-type State { ending: Int, position: Int, term: Term, scope: Int }
+// what may still come on the current stream, and `scope` has the values of the names that no
+// `each` lists. Those of a round's own names are part of the term.
+type State { ending: Int, position: Int, term: Term, scope: Scope }
 
 // How a state was reached: from which visit, by which pattern and route, and leaving what empty.
 type Link { from: Int?, pattern: Int? = none, route: Route? = none, skipped: Term = terms.done }
@@ -97,7 +99,7 @@ fn Search.explore(edit self, with_right_status: Bool) -> Int? {
       ending: index,
       position: 0,
       term: @terms.add_shape(ending.stdout.shape),
-      scope: 0,
+      scope: scopes.empty,
     }
 
     @enqueue(state, Link { from: none }, Int(ending.discouraged is not none))
@@ -136,12 +138,14 @@ fn Search.take_line(edit self, visit: Int, cost: Int, stream: Stream, index: Int
   state = @visited.key_at(visit)
   patterns = @endings[state.ending].output(stream).patterns
   line = @run.lines(stream)[index]
-  moves = @terms.moves(state.term, edit @budget, (pattern, edit budget) => {
-    @scopes.after_fitting(state.scope, patterns[pattern].pieces, line, edit budget)
+  moves = @terms.moves(state.term, scopes.empty, edit @budget, (pattern, own, edit budget) => {
+    known = Known { shared: @scopes.at(state.scope), own }
+    fitting.fit(patterns[pattern].pieces, line, known, edit budget)
   })
 
-  for Move { pattern, outcome, skipped, rest, route } in reverse moves {
-    next = State { ..state, position: state.position + 1, term: rest, scope: outcome }
+  for Move { pattern, fresh, skipped, rest, route } in reverse moves {
+    scope = @scopes.extend(state.scope, fresh, edit @budget)
+    next = State { ..state, position: state.position + 1, term: rest, scope }
     @enqueue(next, Link { from: visit, pattern, route, skipped }, cost)
   }
 }
@@ -202,7 +206,9 @@ fn Search.account_for(edit self, stream: Stream, links: [Link], last: State) -> 
     Link { from: some(from), pattern: some(pattern), route, .. } =
       links[index] else panic("a pattern took this line")
     pieces = output.patterns[pattern].pieces
-    cuts = fitting.find_cuts(pieces, line, @scopes.at(last.scope), edit @budget)
+    own = @terms.own_values_along(route, edit @budget)
+    cuts =
+      fitting.find_cuts(pieces, line, Known { shared: @scopes.at(last.scope), own }, edit @budget)
     fits.push(Fit { pattern, cuts })
     steps.push(Step { term: @visited.key_at(from).term, route })
   }
@@ -215,72 +221,44 @@ fn Search.dead_end(edit self) -> DeadEnd {
   point = @run.point_at(@furthest)
 
   // States that differ only in their values want the same patterns, so one of them is enough.
-  var futures = Map<(Int, Term), Int>()
+  var futures = Map<(Int, Term), Scope>()
   for state in @visited {
     if state.position == @furthest {
       _ = futures.get_or_insert((state.ending, state.term), state.scope)
     }
   }
 
-  // For each ending and each pattern, or none for no more lines, this has one scope that wanted it.
-  var scopes = Map<(Int, Int?), Int>()
+  // For each ending, this has each pattern that it wanted, or none for no more lines.
+  var all_next = Map<(Int, Int?), Next>()
   for (ending, term), scope in futures {
-    for pattern in @terms.first_patterns(term, edit @budget) {
-      @budget.spend(1)
-      _ = scopes.get_or_insert((ending, pattern), scope)
-    }
+    @terms.visit_first_patterns(term, edit @budget, (pattern, own, edit budget) => {
+      budget.spend(1)
+      if all_next.has((ending, pattern)) { return }
+      :line(stream, _) | :end(stream) = point else panic("no pattern comes after the output")
+      known = Known { shared: @scopes.at(scope), own }
+      all_next[(ending, pattern)] =
+        wanted_line(@endings[ending].output(stream), pattern, known, edit budget)
+    })
 
-    if @terms.empty_cost(term) is not none { scopes[(ending, none)] = scope }
+    if @terms.empty_cost(term) is not none {
+      all_next[(ending, none)] = if point is :status { :status } else { :end_of_stream }
+    }
   }
 
-  wanted = scopes.map(((ending, pattern), scope) => {
-    Wanted { ending, next: @next_at(point, ending, pattern, scope) }
-  })
-
-  DeadEnd { point, wanted: wanted.sorted_by(each => each.ending) }
+  var wanted = List<Wanted>()
+  for ((ending, _), next) in take all_next.into_list() { wanted.push(Wanted { ending, next }) }
+  wanted.sort_by(each => each.ending)
+  DeadEnd { point, wanted }
 }
 
-fn Search.next_at(edit self, point: Point, ending: Int, index: Int?, scope: Int) -> Next {
-  :line(stream, _) | :end(stream) = point else return :status
-  pattern = @endings[ending].output(stream).patterns[index else return :end_of_stream]
+fn wanted_line(output: Output, index: Int, known: Known, edit budget: Budget) -> Next {
+  pattern = output.patterns[index]
   var values = List<Binding>()
   for name in pattern.names() {
-    value = @scopes.at(scope).get(name) else continue
-    @budget.spend_bytes(value.size)
+    value = known.get(name) else continue
+    budget.spend_bytes(value.size)
     values.push(Binding { name, value })
   }
 
   :line(pattern, values)
-}
-
-// Each distinct set of bindings that the search has met. Scope 0 has none.
-type Scopes { all: Set<Bindings> }
-
-fn Scopes.new() -> Scopes { Scopes { all: Set.of([Bindings()]) } }
-
-fn Scopes.at(self, scope: Int) -> read Bindings { @all.key_at(scope) }
-
-// Returns what `scope` becomes, for each way that the line fits.
-fn Scopes.after_fitting(
-  edit self,
-  scope: Int,
-  pieces: [Piece],
-  line: [u8],
-  edit budget: Budget,
-) -> List<Int> {
-  ways = fitting.fit(pieces, line, @at(scope), edit budget)
-  ways.map(fresh => if fresh.entries.is_empty() {
-    scope
-  } else {
-    @extend(scope, fresh, edit budget)
-  })
-}
-
-fn Scopes.extend(edit self, scope: Int, fresh: Bindings, edit budget: Budget) -> Int {
-  var extended = copy @at(scope)
-  for entry in fresh.entries { extended.bind(entry.name, entry.value) }
-  budget.spend_bytes(extended.size_in_bytes())
-  if @all.position(extended) is some(known) { return known }
-  @all.put(extended)
-  @all.size - 1
 }

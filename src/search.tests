@@ -35,6 +35,30 @@ test "a name keeps its value from one round to the next" {
   expect search(printing(`repeat "{a}"`), "1 1 2") is :no_match(_)
 }
 
+test "a listed name starts each round with no value, and keeps it in the shapes nested there" {
+  source = printing(`repeat each (a) { "<{a}" repeat each (b) repeat 2 "{a}{b}" }`)
+  expect search(source, "<1 1x 1x 1y 1y <2 <3 3x 3x") is :matched(_)
+  expect search(source, each("<1 2x 2x", "<1 1x 1y", "<1 <2 1x 1x")) is :no_match(_)
+}
+
+test "a name that isn't listed keeps the value that a round gave it" {
+  source = printing(each("repeat", "overlapping") + ` each (a) "{a}-{b}" "{b}"`)
+  expect reading_of(search(source, "1-x 2-x x")).values.keys() == ["b"]
+  expect search(source, each("1-x 2-y y", "1-x 2-x y")) is :no_match(_)
+}
+
+test "shapes that list the same name are independent" {
+  pair = `repeat 1 each (a) { "<{a}" "{a}>" }`
+  expect search(printing("interleaved \{ {pair} {pair} }"), "<1 <2 1> 2>") is :matched(_)
+  expect search(printing("interleaved \{ {pair} {pair} }"), "<1 <2 1> 1>") is :no_match(_)
+}
+
+test "a later line can settle which round an earlier one belongs to" {
+  source = printing(`overlapping each (a) { "<{a}" one-of { { "lock" "{a}!" } "{a}?" } }`)
+  expect search(source, each("<1 <2 lock 1? 2!", "<1 <2 lock 2? 1!")) is :matched(_)
+  expect search(source, "<1 <2 lock 1! 2!") is :no_match(_)
+}
+
 test "an abandoned choice leaves no value behind" {
   expect search(printing(`one-of { { "{a}" "x" } { "1" "y" } } "{a}"`), "1 y 2") is :matched(_)
 }
@@ -103,6 +127,12 @@ test "the furthest point has all that was wanted there, and nothing from before 
     == (:line(:stdout, 1), [`0 "<{a}>" a=1`, `0 "y"`, "0 end"])
   expect dead_end_of(search(source, "")) == (:end(:stdout), [`0 "x"`, `0 "{a}-{b}"`])
   expect dead_end_of(search(source, "x", "oops")) == (:line(:stderr, 0), ["0 end"])
+}
+
+test "a pattern is wanted once, with the values of one round among the ending's" {
+  source = printing(`overlapping each (a, c) { "{a}-{b}-{c}" "{c}{b}{a}!" }`)
+  expect dead_end_of(search(source, "1-x-2 3-x-4 ?"))
+    == (:line(:stdout, 2), [`0 "{c}{b}{a}!" a=1 b=x c=2`, `0 "{a}-{b}-{c}" b=x`])
 }
 
 test "an ending with another status counts toward the furthest point" {

@@ -3,9 +3,11 @@
 // can tell at a glance that two readings have the same future.
 part repetition, retracing
 
+import ./bindings { Bindings }
 import ./budget { Budget, OutOfBudget }
 import ./expectation { Recommendation, Rounds, Shape }
 import ./reading { Layout, Part }
+import ./scopes { Scope, Scopes }
 
 pub type Term = Int
 
@@ -18,16 +20,25 @@ type Node =
   | repeat(Term, least: Int, most: Int?)
   | group(Mixing, List<Term>)  // The members are sorted by `rank`, so equal ones are neighbors.
   | repetition(Frozen<Repetition>)
+  | round(Scope, Term)  // what remains of a repetition's round, with its own values so far
 
 type Mixing = unordered | interleaved
 
 // For each term, `empty_costs` has the fewest recommendations that it misses if it takes no lines,
-// or none if it has to take some.
-pub type Terms { nodes: Set<Node>, empty_costs: List<Int?>, turns: List<Turn> = [] }
+// or none if it has to take some. `rules` and `own_values` are what repetitions and rounds refer
+// to.
+pub type Terms {
+  nodes: Set<Node>,
+  empty_costs: List<Int?>,
+  turns: List<Turn> = [],
+  rules: Set<Rounds> = Set(),
+  own_values: Scopes = Scopes(),
+}
 
 // One way to take a line. `skipped` is what had to be left empty to reach the pattern, and `rest`
-// is what may follow. `outcome` is one of the numbers that the caller gave for the pattern.
-pub data Move { pattern: Int, outcome: Int, skipped: Term, rest: Term, route: Route? }
+// is what may follow. `fresh` has the values that the line gave to new names, apart from those
+// that a round in `rest` keeps as its own.
+pub data Move { pattern: Int, fresh: Bindings, skipped: Term, rest: Term, route: Route? }
 
 // The way from a term down to the pattern that took a line, as the index of its first turn.
 pub type Route = Int
@@ -139,6 +150,7 @@ fn Terms.find_empty_cost(self, node: Node) -> Int? {
     :group(_, members) => @total_empty_cost(members)
     :repetition(repetition) =>
       (try @empty_costs[repetition.later]) + (try @total_empty_cost(repetition.open))
+    :round(_, rest) => @empty_costs[rest]
   }
 }
 
@@ -167,7 +179,7 @@ pub fn Terms.misses_if_empty(self, term: Term, edit budget: Budget) -> List<Reco
         budget.spend(choices.size)
         pending.push(choices[@cheapest(choices, next)])
       }
-      :repeat(body, _, _) => pending.push(body)
+      :repeat(inner, _, _) | :round(_, inner) => pending.push(inner)
       :group(_, members) => pending.extend(members.reversed())
       :repetition(repetition) => {
         pending.push(repetition.later)
@@ -186,43 +198,48 @@ fn Terms.cheapest(self, choices: [Term], term: Term) -> Int {
     else panic("the cost is that of a choice")
 }
 
-// Returns every way for `term` to take one line, with the most promising first. `outcomes_of` is
-// asked about each pattern that could come next, and gives a number for each way that the line
-// fits.
+// Returns every way for `term` to take one line, with the most promising first. `own` has the
+// values of the rounds that the term is in. `ways_to_fit` is asked about each pattern that could
+// come next, with the values of the rounds that it's in, and answers as `fitting.fit` does.
 pub fn Terms.moves(
   edit self,
   term: Term,
+  own: Scope,
   edit budget: Budget,
-  outcomes_of: fn(Int, edit Budget) -> List<Int> fails OutOfBudget,
+  ways_to_fit: fn(Int, Bindings, edit Budget) -> List<Bindings> fails OutOfBudget,
 ) -> List<Move> {
   budget.spend(1)
   var moves = List<Move>()
   match @nodes.key_at(term) {
     :done | :miss(_) => {}
-    :line(pattern) => for outcome in outcomes_of(pattern, edit budget) {
-      moves.push(Move { pattern, outcome, skipped: done, rest: done, route: none })
+    :line(pattern) => for fresh in take ways_to_fit(pattern, @own_values.at(own), edit budget) {
+      moves.push(Move { pattern, fresh, skipped: done, rest: done, route: none })
     }
-    :then(_, _) => return @sequence_moves(term, edit budget, outcomes_of)
+    :then(_, _) => return @sequence_moves(term, own, edit budget, ways_to_fit)
     :one_of(choices) => for at, choice in copy choices {
-      for move in @moves(choice, edit budget, outcomes_of) {
+      for move in take @moves(choice, own, edit budget, ways_to_fit) {
         budget.spend(turn_steps)
-        moves.push(Move { ..move, route: @turn_to(at, move) })
+        moves.push(Move { ..move, route: @turn_to(at, move.rest, move.route) })
       }
     }
-    :repeat(body, least, most) => for move in @moves(body, edit budget, outcomes_of) {
+    :repeat(body, least, most) => for move in take @moves(body, own, edit budget, ways_to_fit) {
       budget.spend(term_steps)
       moves.push(Move { ..move, rest: @then(move.rest, @after_round(body, least, most)) })
     }
-    :group(mixing, members) => return @group_moves(mixing, copy members, edit budget, outcomes_of)
-    :repetition(repetition) => return @repetition_moves(copy repetition, edit budget, outcomes_of)
+    :group(mixing, members) =>
+      return @group_moves(mixing, copy members, own, edit budget, ways_to_fit)
+    :repetition(repetition) =>
+      return @repetition_moves(copy repetition, own, edit budget, ways_to_fit)
+    :round(values, rest) =>
+      return @moves(rest, @own_values.join(own, values, edit budget), edit budget, ways_to_fit)
   }
 
   moves
 }
 
 // Returns the route that goes to this member, and then as the member's own move did.
-fn Terms.turn_to(edit self, member: Int, move: Move) -> Route {
-  @turns.push(Turn { member, rest: move.rest, onward: move.route })
+fn Terms.turn_to(edit self, member: Int, rest: Term, onward: Route?) -> Route {
+  @turns.push(Turn { member, rest, onward })
   @turns.size - 1
 }
 
@@ -231,34 +248,37 @@ fn Terms.split(self, sequence: Term) -> (Term, Term) {
   if @nodes.key_at(sequence) is :then(head, tail) { (head, tail) } else { (sequence, done) }
 }
 
-// Returns the patterns that could take the next line.
-pub fn Terms.first_patterns(edit self, term: Term, edit budget: Budget) -> List<Int> {
-  var patterns = List<Int>()
-  _ = @moves(term, edit budget, (pattern, edit _budget) => {
-    patterns.push(pattern)
+// Visits each pattern that could take the next line, with the values of the rounds that it's in.
+pub fn Terms.visit_first_patterns(
+  edit self,
+  term: Term,
+  edit budget: Budget,
+  visit: fn(Int, Bindings, edit Budget) fails OutOfBudget,
+) {
+  _ = @moves(term, scopes.empty, edit budget, (pattern, own, edit allowance) => {
+    visit(pattern, own, edit allowance)
     []
   })
-
-  patterns
 }
 
 // This loops along the sequence, since a long one would be too deep for recursion.
 fn Terms.sequence_moves(
   edit self,
   sequence: Term,
+  own: Scope,
   edit budget: Budget,
-  outcomes_of: fn(Int, edit Budget) -> List<Int> fails OutOfBudget,
+  ways_to_fit: fn(Int, Bindings, edit Budget) -> List<Bindings> fails OutOfBudget,
 ) -> List<Move> {
   var moves = List<Move>(), skipped = done, remaining = sequence, at = 0
   while remaining != done {
     (head, tail) = @split(remaining)
-    for move in @moves(head, edit budget, outcomes_of) {
+    for move in take @moves(head, own, edit budget, ways_to_fit) {
       budget.spend(term_steps)
       moves.push(Move {
         ..move,
         skipped: @then(skipped, move.skipped),
         rest: @then(move.rest, tail),
-        route: @turn_to(at, move),
+        route: @turn_to(at, move.rest, move.route),
       })
     }
 
@@ -280,14 +300,15 @@ fn Terms.group_moves(
   edit self,
   mixing: Mixing,
   members: [Term],
+  own: Scope,
   edit budget: Budget,
-  outcomes_of: fn(Int, edit Budget) -> List<Int> fails OutOfBudget,
+  ways_to_fit: fn(Int, Bindings, edit Budget) -> List<Bindings> fails OutOfBudget,
 ) -> List<Move> {
   budget.spend(members.size)
   var moves = List<Move>()
   for at, member in members {
     if at > 0 and members[at - 1] == member { continue }
-    for move in @moves(member, edit budget, outcomes_of) {
+    for move in take @moves(member, own, edit budget, ways_to_fit) {
       budget.spend(term_steps + members.size)
       var others = copy members
       _ = others.remove(at)
@@ -299,7 +320,7 @@ fn Terms.group_moves(
         }
       }
 
-      moves.push(Move { ..move, rest, route: @turn_to(at, move) })
+      moves.push(Move { ..move, rest, route: @turn_to(at, move.rest, move.route) })
     }
   }
 

@@ -9,8 +9,8 @@ fn misses(source: Str, letters: Str) -> Text? {
   for letter in letters.bytes {
     var next = Set<(Term, Term)>()
     for (skipped, term) in readings {
-      moves = store.moves(term, edit allowance, (pattern, edit _budget) => {
-        if output.patterns[pattern].source[1] == letter { [0] } else { [] }
+      moves = store.moves(term, scopes.empty, edit allowance, (pattern, _own, edit _budget) => {
+        if output.patterns[pattern].source[1] == letter { [Bindings()] } else { [] }
       })
 
       for move in moves { next.add((store.then(skipped, move.skipped), move.rest)) }
@@ -73,6 +73,7 @@ test "of the choices that could be empty, the one that misses least is named" {
 test "members that are alike give one move" {
   var store = Terms(), allowance = Budget(1000)
   term = store.add_shape(:unordered([:line(0), :line(1), :line(0)]))
-  moves = store.moves(term, edit allowance, (_pattern, edit _budget) => [0])
+  moves =
+    store.moves(term, scopes.empty, edit allowance, (_pattern, _own, edit _budget) => [Bindings()])
   expect moves.map(move => move.pattern) == [0, 1]
 }
