@@ -8,7 +8,7 @@ type Names {
   first_unlisted_line: Map<Text, Int> = Map(),
 }
 
-type Listing { offset: Size, is_used: Bool = false }
+type Listing { offset: Size, is_distinct: Bool, is_used: Bool = false }
 
 // Reads `each (NAME, ...)`, if it comes next.
 fn Parser.begin_each(edit self) -> List<OwnName> {
@@ -45,16 +45,17 @@ fn Parser.own_name(edit self, opening: Size) -> OwnName {
     fail @input.error_at(offset, "`{name}` is listed {problem}")
   }
 
-  @names.enclosing[name] = Listing { offset }
+  @names.enclosing[name] = Listing { offset, is_distinct }
   _ = @names.first_listed_at.get_or_insert(name, offset)
   OwnName { name, is_distinct }
 }
 
-fn Parser.note_uses(edit self, line: Pattern) {
+fn Parser.note_uses(edit self, line: Pattern, index: Int) {
   for piece in line.pieces {
     :named(name, _) = piece else continue
     if edit @names.enclosing.get(name) is some(listing) {
       listing.is_used = true
+      if listing.is_distinct { @distinct_uses.add((index, name)) }
     } else {
       _ = @names.first_unlisted_line.get_or_insert(name, line.source_line)
     }

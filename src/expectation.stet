@@ -32,8 +32,13 @@ pub type StatusRule = exit(low: u8, high: u8) | signal(unix.SignalKind)
 
 pub data Recommendation { reason: Text, source_line: Int }
 
-// What one stream may hold. By default, that's nothing.
-pub data Output { shape: Shape = :sequence([]), patterns: List<Pattern> = [] }
+// What one stream may hold. By default, that's nothing. For the report, `distinct_uses` has a
+// pattern's index with each of its names that's listed as distinct.
+pub data Output {
+  shape: Shape = :sequence([]),
+  patterns: List<Pattern> = [],
+  distinct_uses: Set<(Int, Text)> = Set(),
+}
 
 // How lines may be arranged. `optional`, `overlapping` and `recommended` are written with these
 // too.

@@ -195,7 +195,7 @@ fn Stop.explains(self, wanted: Wanted) -> Bool {
       :line(pattern, shown) = wanted.next else return true
       binding = shown.first_where(entry => entry.name == name)
       if pattern.source.contains("\{{name}") {
-        value == (binding?.value.utf8_lossy() else unbound)
+        value == (binding?.value?.utf8_lossy() else unbound)
       } else {
         binding is none
       }

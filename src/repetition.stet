@@ -4,7 +4,8 @@ part of terms
 
 // `later` is the rounds that haven't begun, as a plain repeat, or `done` if there can be no more.
 // `open` has what remains of the others, sorted by `rank`. `rules` is an index into those of Terms.
-type Repetition { rules: Int, later: Term, open: List<Term> }
+// `used` has every value that a round, open or not, has given to a distinct name.
+type Repetition { rules: Int, later: Term, open: List<Term>, used: ValueSet }
 
 // What it costs to store all that a repetition becomes after a line, apart from its open rounds and
 // its values.
@@ -15,7 +16,7 @@ fn Terms.with_rounds(edit self, plain: Term, rounds: Rounds) -> Term {
   if not rounds.can_overlap and rounds.own_names.is_empty() { return plain }
   @rules.add(rounds)
   rules = @rules.position(rounds) else panic("they were just added")
-  @repetition(Repetition { rules, later: plain, open: [] })
+  @repetition(Repetition { rules, later: plain, open: [], used: value_sets.empty })
 }
 
 fn Terms.repetition(edit self, take repetition: Repetition) -> Term {
@@ -65,10 +66,12 @@ fn Terms.repetition_moves(
     for move in take @moves(round, own, edit budget, ways_to_fit) {
       budget.spend(round_steps + open.size)
       (bound, fresh) = @split_fresh(repetition, move.fresh, edit budget)
+      used = @use_values(repetition, bound, edit budget) else continue
       values = @own_values.extend(@split_round(round).0, bound, edit budget)
       rest = @round(values, move.rest)
 
       var next = @without_round(repetition, at)
+      next.used = used
       if move.rest != done { @insert_by_rank(rest, edit next.open) }
       moves.push(Move {
         pattern: move.pattern,
@@ -98,6 +101,23 @@ fn Terms.split_fresh(
   )
 }
 
+// Returns what `used` becomes when a round binds these names, or none if that reuses a value.
+fn Terms.use_values(
+  edit self,
+  repetition: Repetition,
+  bound: Bindings,
+  edit budget: Budget,
+) -> ValueSet? {
+  var used = repetition.used
+  for entry in bound.entries {
+    if @rules.key_at(repetition.rules).find(entry.name) is some(own) and own.is_distinct {
+      used = try @used_values.adding(used, entry, edit budget)
+    }
+  }
+
+  used
+}
+
 // Returns all of a repetition apart from one member, with room to put that back. A round
 // that has to end before this member is gone too.
 fn Terms.without_round(edit self, repetition: Repetition, member: Int) -> Repetition {
@@ -113,7 +133,7 @@ fn Terms.without_round(edit self, repetition: Repetition, member: Int) -> Repeti
     later = @after_round(body, least, most)
   }
 
-  Repetition { rules: repetition.rules, later, open }
+  Repetition { rules: repetition.rules, later, open, used: repetition.used }
 }
 
 // Returns the values that the rounds along a route had, once its line was taken.

@@ -1,11 +1,10 @@
 // Words a verdict for the person who ran the test.
 import printf
 import unix
-import ./bindings { Binding }
 import ./expectation { Ending, Recommendation, StatusRule }
 import ./reading { Miss, Reading }
 import ./run { Finish, Point, Run }
-import ./search { DeadEnd, Next }
+import ./search { DeadEnd, Next, WantedValue }
 import ./verdict { Verdict }
 
 // A longer line or value is cut short, and the report says so. So is what each wanted line repeats.
@@ -101,9 +100,14 @@ fn wanted_line(next: Next, ending: Ending, origin: Str) -> Text {
   }
 }
 
-fn values_text(values: [Binding]) -> Text {
+fn values_text(values: [WantedValue]) -> Text {
   if values.is_empty() { return "" }
-  " with " + values.map(entry => "{entry.name} = {quoted(entry.value)}").join(", ")
+  shown = values.map(entry => match entry.value {
+    some(value) => "{entry.name} = {quoted(value)}"
+    none => "{entry.name} = a new value"
+  })
+
+  " with " + shown.join(", ")
 }
 
 fn point_text(point: Point) -> Text {

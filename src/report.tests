@@ -183,3 +183,107 @@ test "doubling a test and its run no more than doubles the report" {
   expect 10 * report_size_at(2000, code, shape, last_line)
     <= 21 * report_size_at(1000, code, shape, last_line)
 }
+
+// Returns the report on a run whose lines are written with commas between them. The clause begins
+// on line 3 of its test.
+fn report_by(clause: [Text], lines: Str) -> List<Text> {
+  endings = syntax.parse("ending \"ok\" \{\nexit 0\n{clause.join("\n")}\n}")
+  observed = Run(lines.replace(", ", "\n"), "", :exited(0))
+  describe(verdict.judge(endings, observed, 100_000), endings, observed)
+    .lines()
+    .map(line => copy line)
+}
+
+const conforming: List<Text> = [
+  `conforms: ending "ok"`,
+  "status: exit 0",
+  "furthest point: the end of the run",
+]
+
+test "a round's own names aren't listed as bound, but are shown beside what's wanted" {
+  clause: List<Text> = [
+    `stdout repeat each (h) {`,
+    `  "open {h:digits} in {db:word}"`,
+    `  "close {h} in {db}"`,
+    `}`,
+  ]
+  expect report_by(
+    clause,
+    "open 1 in main, close 1 in main, open 2 in main, close 2 in main, open 1 in main, close 1 in main",
+  ) == conforming + [`bound: db = "main"`]
+  expect report_by(clause, "open 1 in main, close 1 in main, open 2 in main, close 1 in main") == [
+    `violation: no permitted ending matches`,
+    `status: exit 0`,
+    `furthest point: stdout line 4`,
+    `  found:  "close 1 in main"`,
+    `  wanted: "close {h} in {db}" with db = "main", h = "2" (line 5, ending "ok")`,
+  ]
+}
+
+fn report_on_requests(count: Str, lines: Str) -> List<Text> {
+  clause: List<Text> = [
+    "stdout overlapping {count} each (distinct id, size) \{",
+    `  "request {id:digits} for {size:digits}"`,
+    `  "reply {id} with {size}"`,
+    "}",
+  ]
+  report_by(clause, lines)
+}
+
+test "replies may come in any order, and a reused id is told to be new" {
+  expect report_on_requests(
+    "1..",
+    "request 7 for 10, request 07 for 20, reply 07 with 20, request 8 for 10, "
+      + "reply 7 with 10, reply 8 with 10",
+  ) == conforming
+  expect report_on_requests(
+    "2..",
+    "request 1 for 10, reply 1 with 10, request 1 for 20, reply 1 with 20",
+  )
+    == [
+      `violation: no permitted ending matches`,
+      `status: exit 0`,
+      `furthest point: stdout line 3`,
+      `  found:  "request 1 for 20"`,
+      `  wanted: "request {id:digits} for {size:digits}" with id = a new value (line 4, ending "ok")`,
+    ]
+}
+
+test "a recommendation is missed only if no dealing of the lines avoids it" {
+  clause: List<Text> = [
+    `stdout overlapping each (distinct id) {`,
+    `  "begin {id:digits}"`,
+    `  one-of {`,
+    `    { recommended ("should lock before it commits") "lock" "commit {id}" }`,
+    `    "abort {id}"`,
+    `  }`,
+    `}`,
+  ]
+  expect report_by(
+    clause,
+    "begin 1, begin 2, begin 3, lock, abort 1, commit 2, abort 3, begin 4, commit 4",
+  )
+    == [
+      `missed recommendation: ending "ok"`,
+      `status: exit 0`,
+      `furthest point: the end of the run`,
+      `missed: should lock before it commits (line 6), at stdout line 9`,
+    ]
+}
+
+test "a handle may be reused once it's closed, and afresh in each outer round" {
+  clause: List<Text> = [
+    `stdout repeat each (distinct user) {`,
+    `  "login {user:word}"`,
+    `  overlapping each (distinct fd) repeat 1.. {`,
+    `    "{user} opens {fd:digits}"`,
+    `    "{user} closes {fd}"`,
+    `  }`,
+    `  "logout {user}"`,
+    `}`,
+  ]
+  first = "login ann, ann opens 3, ann opens 4, ann closes 3, ann opens 3, ann closes 4, "
+  second = "ann closes 3, logout ann, login bob, bob opens 3, bob closes 3, logout bob"
+  expect report_by(clause, first + second) == conforming
+  expect report_by(clause, first + "ann opens 3")[2] == "furthest point: stdout line 7"
+}

@@ -1,6 +1,6 @@
 // Searches for the reading of a run that misses the fewest recommendations. It's Dijkstra's
 // algorithm with misses as the cost, and goes depth first among readings that cost the same.
-import ./bindings { Binding, Known }
+import ./bindings { Known }
 import ./budget { Budget, OutOfBudget }
 import ./expectation { Ending, Output }
 import ./fitting
@@ -21,7 +21,10 @@ pub data Wanted { ending: Int, next: Next }
 
 // A line has its pattern, and the values that one of the readings had given to that pattern's
 // names.
-pub type Next = line(Pattern, List<Binding>) | end_of_stream | status
+pub type Next = line(Pattern, List<WantedValue>) | end_of_stream | status
+
+// `value` is none for a distinct name that has no value yet, and so wants a new one.
+pub data WantedValue { name: Text, value: List<u8>? }
 
 // All that a partial reading's future depends on. `position` is as for `Run.point_at`, `term` is
 // what may still come on the current stream, and `scope` has the values of the names that no
@@ -253,11 +256,14 @@ fn Search.dead_end(edit self) -> DeadEnd {
 
 fn wanted_line(output: Output, index: Int, known: Known, edit budget: Budget) -> Next {
   pattern = output.patterns[index]
-  var values = List<Binding>()
+  var values = List<WantedValue>()
   for name in pattern.names() {
-    value = known.get(name) else continue
-    budget.spend_bytes(value.size)
-    values.push(Binding { name, value })
+    if known.get(name) is some(value) {
+      budget.spend_bytes(value.size)
+      values.push(WantedValue { name, value: copy value })
+    } else if output.distinct_uses.has((index, name)) {
+      values.push(WantedValue { name, value: none })
+    }
   }
 
   :line(pattern, values)

@@ -59,6 +59,35 @@ test "a later line can settle which round an earlier one belongs to" {
   expect search(source, "<1 <2 lock 1! 2!") is :no_match(_)
 }
 
+test "no two rounds give a distinct name the same bytes, even once the first is over" {
+  source =
+    printing(each("repeat", "overlapping") + ` each (distinct a, distinct b, c) "{a}-{b}-{c}"`)
+  expect search(source, each("7-1-x 07-2-x", "1-2-x 2-1-x", "1-1-x -2-x")) is :matched(_)
+  expect search(source, each("1-1-x 2-2-x 1-3-x", "1-1-x 2-1-y", "-1-x -2-x")) is :no_match(_)
+}
+
+test "a distinct value is taken when it's bound, and a round that never binds it takes none" {
+  source = printing(`overlapping each (distinct a) { "<" optional "{a:digits}" ">" }`)
+  expect search(source, "< > < < 1 > 2 > < >") is :matched(_)
+  expect dead_end_of(search(source, "< < 1 1 > >")).0 == :line(:stdout, 3)
+}
+
+test "a line is read another way if one would reuse a value" {
+  source = printing(`repeat each (distinct a) "{a:digits}{_}"`)
+  expect search(source, "123 12 1") is :matched(_)
+  expect search(source, "123 12 1 12") is :no_match(_)
+}
+
+test "only a name that's distinct in its own shape wants a new value" {
+  source = printing(
+    `repeat each (distinct a, c) "{c}-{b}-{a}" repeat each (a) "<{a}" `
+      + `repeat each (distinct a) { "x" "{a}!" }`
+  )
+  expect dead_end_of(search(source, "1-2-3 ?")).1
+    == [`0 "{c}-{b}-{a}" a=new b=2`, `0 "<{a}"`, `0 "x"`, "0 end"]
+  expect dead_end_of(search(source, "x ?")).1 == [`0 "{a}!" a=new`]
+}
+
 test "an abandoned choice leaves no value behind" {
   expect search(printing(`one-of { { "{a}" "x" } { "1" "y" } } "{a}"`), "1 y 2") is :matched(_)
 }
@@ -112,7 +141,7 @@ fn dead_end_of(outcome: Outcome) -> (Point, List<Text>) {
     point,
     wanted.map(each => match each.next {
       :line(pattern, values) => {
-        shown = values.map(entry => " {entry.name}={entry.value.utf8_lossy()}").join("")
+        shown = values.map(entry => " {entry.name}={entry.value?.utf8_lossy() else "new"}").join("")
         "{each.ending} {pattern.source}{shown}"
       }
       :end_of_stream => "{each.ending} end"

@@ -11,11 +11,13 @@ const digit_bytes = ascii_set("0123456789")
 const label_ends = ascii_set("\"\n")
 const byte_order_mark = "\u{feff}"
 
-// `patterns` has those of the stream that's being read, and `names` those of the ending.
+// `patterns` and `distinct_uses` are those of the stream that's being read, and `names` are those
+// of its ending.
 type Parser {
   input: scan.Scanner,
   lines: scan.LineIndex,
   patterns: List<Pattern> = [],
+  distinct_uses: Set<(Int, Text)> = Set(),
   names: Names = Names {},
 }
 
@@ -148,7 +150,11 @@ fn Parser.number(edit self) -> Int? {
 
 fn Parser.output(edit self) -> Output {
   shape = @shape() catch TooDeep(_) { fail @input.error("this is nested too deeply") }
-  Output { shape, patterns: replace(edit @patterns, []) }
+  Output {
+    shape,
+    patterns: replace(edit @patterns, []),
+    distinct_uses: replace(edit @distinct_uses, Set()),
+  }
 }
 
 fn Parser.shape(edit self) -> Shape {
@@ -157,7 +163,7 @@ fn Parser.shape(edit self) -> Shape {
   start = @token_start()
   if @input.peek_byte() == '"' {
     line = pattern.parse(edit @input, @lines.line_at(start))
-    @note_uses(line)
+    @note_uses(line, @patterns.size)
     @patterns.push(line)
     return :line(@patterns.size - 1)
   }

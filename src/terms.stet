@@ -8,6 +8,7 @@ import ./budget { Budget, OutOfBudget }
 import ./expectation { Recommendation, Rounds, Shape }
 import ./reading { Layout, Part }
 import ./scopes { Scope, Scopes }
+import ./value_sets { ValueSet, ValueSets }
 
 pub type Term = Int
 
@@ -25,7 +26,7 @@ type Node =
 type Mixing = unordered | interleaved
 
 // For each term, `empty_costs` has the fewest recommendations that it misses if it takes no lines,
-// or none if it has to take some. `rules` and `own_values` are what repetitions and rounds refer
+// or none if it has to take some. The last three fields are what repetitions and rounds refer
 // to.
 pub type Terms {
   nodes: Set<Node>,
@@ -33,6 +34,7 @@ pub type Terms {
   turns: List<Turn> = [],
   rules: Set<Rounds> = Set(),
   own_values: Scopes = Scopes(),
+  used_values: ValueSets = ValueSets(),
 }
 
 // One way to take a line. `skipped` is what had to be left empty to reach the pattern, and `rest`
