@@ -4,15 +4,29 @@
 import random
 import ./reading { Reading }
 import ./samples {
-  Case, Leaf, Reason, Repetition, Sample, SampleEnding, Values, unbound, value_texts,
+  Case, Leaf, Listed, OwnName, Reason, Repetition, Sample, SampleEnding, Values, awaited, unbound,
+  value_texts,
 }
 import ./search { DeadEnd, Wanted }
 import ./syntax
 import ./verdict { judge }
 
-// `taken` has a bit for each line. A way that's unfinished has the pattern that it wants `next`,
-// and its misses don't matter.
-type Way { taken: Int = 0, next: Leaf? = none, misses: List<Text> = [] }
+// `taken` has a bit for each line, and `binds` for each own name that those lines have. A way
+// that's unfinished has the pattern that it wants `next`, and its misses don't matter.
+type Way { taken: Int = 0, binds: Int = 0, next: Want? = none, misses: List<Text> = [] }
+
+fn bit_for(name: OwnName) -> Int { 1 << Int(name) }
+
+// A pattern, with the values that its round has for it.
+type Want { leaf: Leaf, p: Text, q: Text }
+
+fn Want.new(leaf: Leaf, values: Values) -> Want {
+  Want {
+    leaf,
+    p: if OwnName.p.is_in(leaf.source) { values.p } else { unbound },
+    q: if OwnName.q.is_in(leaf.source) { values.q } else { unbound },
+  }
+}
 
 type Ways = Set<Way>
 
@@ -20,9 +34,9 @@ fn only(way: Way) -> Ways { Set.of([way]) }
 
 fn missing(reason: Reason) -> Ways { only(Way { misses: [reason.name] }) }
 
-fn joined(left: Way, right: Way, next: Leaf?) -> Way {
+fn joined(left: Way, right: Way, next: Want?) -> Way {
   misses: List<Text> = if next is none { (left.misses + right.misses).sorted() } else { [] }
-  Way { taken: left.taken | right.taken, next, misses }
+  Way { taken: left.taken | right.taken, binds: left.binds | right.binds, next, misses }
 }
 
 // `is_mixed` is true inside `interleaved` or `overlapping`, where other lines can come between a
@@ -75,20 +89,58 @@ fn Context.in_any_order(self, members: [Ways]) -> Ways {
   ways
 }
 
+// The values that rounds have given to distinct names.
+type Used = List<(Text, Text)>
+
+// Returns the ways for one round to go, by the distinct values that it uses. It has a value for
+// just those of its names that its lines bind.
+fn Context.one_round(self, inner: Sample, own: [Listed]) -> Map<Used, Ways> {
+  [first, ..] = own else return Map.of_pairs([(Used(), @ways(inner))])
+  no_value: Text = if first.is_distinct { awaited } else { unbound }
+  var all_ways = Map<Used, Ways>()
+  for value in first.name.values() + [no_value] {
+    context = Context { ..self, values: @values.setting(first.name, value) }
+    for used, ways in context.one_round(inner, own[1..]) {
+      var now_used = copy used
+      if first.is_distinct and value != no_value { now_used.push((first.name.name, value)) }
+      for way in ways {
+        if ((way.binds & bit_for(first.name)) == 0) != (value == no_value) { continue }
+        all_ways.get_or_insert(now_used, Ways())
+          .add(Way { ..way, binds: way.binds & ~bit_for(first.name) })
+      }
+    }
+  }
+
+  all_ways
+}
+
 // Rounds that take no lines make up any shortfall, and what they miss is counted once.
 fn Context.repeated(self, inner: Sample, repetition: Repetition) -> Ways {
-  Repetition { least, most, can_overlap } = repetition
-  body = Context { ..self, is_mixed: @is_mixed or can_overlap }.ways(inner)
-  round = Set.of(body.keys().filter(way => way.taken != 0 or way.next is not none))
-  padding = body.difference(round)
-  var ways = Ways(), rounds = only(Way {})
-  for count in 0..=(most else least + @lines.size + 1) {
-    ways.add_all(if count < least { @then(rounds, padding) } else { rounds })
-    rounds = if can_overlap {
-      mix(rounds, round)
-    } else {
-      @then(Set.of(rounds.keys().filter(way => way.next is none)), round)
+  context = Context { ..self, is_mixed: @is_mixed or repetition.can_overlap }
+  var round = context.one_round(inner, repetition.own), padding = Ways()
+  for _, edit ways in round {
+    padding.add_all(ways.filter(way => way.taken == 0 and way.next is none))
+    ways.remove_all(padding)
+  }
+
+  var ways = Ways(), so_far = Map.of_pairs([(Used(), only(Way {}))])
+  for count in 0..=(repetition.most else repetition.least + @lines.size + 1) {
+    var longer = Map<Used, Ways>()
+    for used, rounds in so_far {
+      ways.add_all(if count < repetition.least { @then(rounds, padding) } else { rounds })
+      for also_used, next in round {
+        if also_used.any(value => used.has(value)) { continue }
+        longer.get_or_insert((used + also_used).sorted(), Ways()).add_all(
+          if repetition.can_overlap {
+            mix(rounds, next)
+          } else {
+            @then(rounds.filter(way => way.next is none), next)
+          }
+        )
+      }
     }
+
+    so_far = longer.filter((_, rounds) => not rounds.is_empty())
   }
 
   ways
@@ -98,9 +150,10 @@ fn Context.ways(self, sample: Sample) -> Ways {
   var ways = only(Way {})
   match sample {
     :leaf(leaf) => {
-      ways = only(Way { next: leaf })
+      ways = only(Way { next: Want(leaf, @values) })
+      binds = OwnName.all.filter(name => name.is_in(leaf.source)).sum(bit_for)
       for at, line in @lines {
-        if leaf.takes(line, @values) { ways.add(Way { taken: 1 << at }) }
+        if leaf.takes(line, @values) { ways.add(Way { taken: 1 << at, binds }) }
       }
     }
     :sequence(members) => for member in members { ways = @then(ways, @ways(member)) }
@@ -131,8 +184,9 @@ fn stops_of(case: Case, index: Int, values: Values, edit cache: Cache) -> List<S
     var finished = Ways()
     for way in cached_ways(sample, Context { lines, values }, edit cache) {
       count = prefixes.find(way.taken) else continue
-      wants = way.next?.source else "end"
-      stops.push(Stop { ending: index, values, position: start + count, wants, misses: [] })
+      wants = way.next?.leaf.source else "end"
+      seen = Values { ..values, p: way.next?.p else unbound, q: way.next?.q else unbound }
+      stops.push(Stop { ending: index, values: seen, position: start + count, wants, misses: [] })
       if count == lines.size and way.next is none { finished.add(Way { misses: way.misses }) }
     }
 
@@ -151,14 +205,17 @@ fn stops_of(case: Case, index: Int, values: Values, edit cache: Cache) -> List<S
 }
 
 // Most choices of values make no difference to which lines a shape's patterns take.
-type Cache = Map<(Text, List<Bool>), Ways>
+type Cache = Map<(Text, List<Text>, List<Bool>), Ways>
 
 fn cached_ways(sample: Sample, context: Context, edit cache: Cache) -> Ways {
   source = sample.source()
   fitting = Leaf.all
     .filter(leaf => source.contains(leaf.source))
-    .flat_map(leaf => context.lines.map(line => leaf.takes(line, context.values)))
-  cache.get_or_insert_by((source, fitting), () => context.ways(sample))
+    .flat_map(leaf => OwnName.p.values().flat_map(p => {
+      context.lines.map(line => leaf.takes(line, context.values.setting(:p, p)))
+    }))
+
+  cache.get_or_insert_by((source, copy context.lines, fitting), () => context.ways(sample))
 }
 
 fn all_stops(case: Case) -> List<Stop> {
@@ -181,7 +238,8 @@ fn is_best_match(reading: Reading, matches: [Stop]) -> Bool {
   }
 
   misses = reading.misses.map(miss => miss.recommendation.reason).sorted()
-  matches.all(stop => stop.misses.size >= misses.size)
+  reading.values.keys().all(name => name is "x" | "y")
+    and matches.all(stop => stop.misses.size >= misses.size)
     and matches.any(
       stop => (stop.ending, stop.values, stop.misses) == (reading.ending, values, misses)
     )
@@ -191,15 +249,17 @@ fn is_best_match(reading: Reading, matches: [Stop]) -> Bool {
 fn Stop.explains(self, wanted: Wanted) -> Bool {
   @ending == wanted.ending
     and @wants == wants_of(wanted)
-    and [("x", @values.x), ("y", @values.y)].all(((name, value)) => {
-      :line(pattern, shown) = wanted.next else return true
-      binding = shown.first_where(entry => entry.name == name)
-      if pattern.source.contains("\{{name}") {
-        value == (binding?.value?.utf8_lossy() else unbound)
-      } else {
-        binding is none
+    and [("x", @values.x), ("y", @values.y), ("p", @values.p), ("q", @values.q)].all(
+      ((name, value)) => {
+        :line(pattern, shown) = wanted.next else return true
+        binding = shown.first_where(entry => entry.name == name)
+        if pattern.source.contains("\{{name}") {
+          value == (binding.map(entry => entry.value?.utf8_lossy() else awaited) else unbound)
+        } else {
+          binding is none
+        }
       }
-    })
+    )
 }
 
 fn wants_of(wanted: Wanted) -> Text {
@@ -249,17 +309,39 @@ test "a verdict's misses, values and wanted lines are the model's" (seed: u32) {
   for _ in 0..3 { check_against_model(samples.random_case(edit rng)) }
 }
 
+test "so are those of rounds that have their own names" (seed: u32) {
+  set_time_limit(120s)
+  var rng = random.new(seed)
+  for _ in 0..3 { check_against_model(samples.random_rounds_case(edit rng)) }
+}
+
+test "the random rounds reach each verdict with distinct names, overlapping or not" {
+  var rng = random.new(1), seen = Set<(Bool, Text)>()
+  for _ in 0..300 {
+    case = samples.random_rounds_case(edit rng)
+    :repeat(_, repetition) = case.endings[0].stdout else panic("stdout is all rounds")
+    if case.stdout.size > 3 and repetition.own.any(own => own.is_distinct) {
+      seen.add((repetition.can_overlap, verdict_name(case)))
+    }
+  }
+
+  expect seen.has((each(false, true), each("conforms", "missed", "violation")))
+}
+
+fn verdict_name(case: Case) -> Text {
+  match judge(syntax.parse(case.source()), case.run(), ample_steps) {
+    :conforms(_) => "conforms"
+    :missed_recommendation(_) => "missed"
+    :violation(_) => "violation"
+    :undecided(_) => "undecided"
+  }
+}
+
 test "the random cases reach each verdict with long output, signals and stopped runs" {
   var rng = random.new(1), seen = Set<Text>()
   for _ in 0..200 {
     case = samples.random_case(edit rng)
-    name = match judge(syntax.parse(case.source()), case.run(), ample_steps) {
-      :conforms(_) => "conforms"
-      :missed_recommendation(_) => "missed"
-      :violation(_) => "violation"
-      :undecided(_) => "undecided"
-    }
-
+    name = verdict_name(case)
     if case.stdout.size > 5 { seen.add("long {name}") }
     if case.finish is :killed(_) { seen.add("killed {name}") }
     if case.finish is :stopped(_) { seen.add("stopped {name}") }
@@ -277,9 +359,11 @@ test "the random cases reach each verdict with long output, signals and stopped 
 }
 
 test "no budget changes the verdict on a longer run, except to undecided" (seed: u32) {
+  set_time_limit(120s)
   var rng = random.new(seed)
-  case = samples.random_case(edit rng)
-  samples.check_smaller_budgets(syntax.parse(case.source()), case.run(), steps => 1 + steps / 4)
+  for case in [samples.random_case(edit rng), samples.random_rounds_case(edit rng)] {
+    samples.check_smaller_budgets(syntax.parse(case.source()), case.run(), steps => 1 + steps / 4)
+  }
 }
 
 test "endings with other statuses never make a violation undecided" (seed: u32) {

@@ -17,27 +17,60 @@ pub table Leaf | source: Str {
   x_digits     | `"{x:digits}"`
   y_word       | `"{y:word}"`
   y_then_x     | `"{y}{x:hex}"`
+  p            | `"{p:hex}"`
+  z_then_p     | `"z{p:hex}"`
+  y_then_p     | `"{y}{p:hex}"`
+  q            | `"{q:hex}"`
+  q_then_p     | `"{q}{p:hex}"`
 }
 
-const line_texts: List<Text> = ["a", "1", "z1", " ", ""]
+const line_texts: List<Text> = ["a", "1", "z1", "za", " ", ""]
 
 // Every part of a line. No line has the last, so it stands for a name that has no value.
-pub const value_texts: List<Text> = ["a", "1", "z", "z1", " ", "", unbound]
+pub const value_texts: List<Text> = ["a", "1", "z", "z1", "za", " ", "", unbound]
 pub const unbound = "?"
 
-pub data Values { x: Text, y: Text }
+// This stands for no value too, but for a name that's distinct.
+pub const awaited = "!"
+
+// x and y are never listed by an `each`. p and q are only used where they are.
+pub data Values { x: Text, y: Text, p: Text = unbound, q: Text = unbound }
+
+pub type OwnName = p | q
+
+// Every value that a pattern can give to the name.
+pub fn OwnName.values(self) -> List<Text> {
+  match self {
+    :p => ["a", "1"]
+    :q => ["a", "1", "z", ""]
+  }
+}
+
+pub fn OwnName.is_in(self, source: Str) -> Bool { source.contains("\{{@name}") }
+
+pub fn Values.setting(self, name: OwnName, value: Str) -> Values {
+  match name {
+    :p => Values { ..self, p: value }
+    :q => Values { ..self, q: value }
+  }
+}
 
 pub fn Leaf.takes(self, line: Str, values: Values) -> Bool {
   match self {
     :a => line == "a"
     :one | :digits => line == "1"
     :anything => true
-    :word => line is "a" | "1" | "z1"
+    :word => line is "a" | "1" | "z1" | "za"
     :hex => line is "a" | "1"
     :x => line == values.x
     :x_digits => line == values.x and line == "1"
-    :y_word => line == values.y and line is "a" | "1" | "z1"
+    :y_word => line == values.y and line is "a" | "1" | "z1" | "za"
     :y_then_x => line == values.y + values.x and values.x is "a" | "1"
+    :p => line == values.p
+    :z_then_p => line == "z" + values.p
+    :y_then_p => line == values.y + values.p
+    :q => line == values.q and line is "a" | "1"
+    :q_then_p => line == values.q + values.p
   }
 }
 
@@ -54,23 +87,25 @@ pub type Sample =
   | recommended(Reason, Sample)
   | discouraged(Reason, Sample)
 
-pub data Repetition { least: Int, most: Int?, can_overlap: Bool }
+pub data Repetition { least: Int, most: Int?, can_overlap: Bool, own: List<Listed> }
+
+pub data Listed { name: OwnName, is_distinct: Bool }
 
 fn pick<T: Copy>(edit rng: random.Rng, choices: [T]) -> T { choices[rng.below(choices.size)] }
 
-// Makes a shape with `size` patterns.
-fn random_sample(edit rng: random.Rng, size: Int) -> Sample {
+// Makes a shape with `size` patterns, inside rounds that list these names.
+fn random_sample(edit rng: random.Rng, size: Int, listed: [OwnName] = []) -> Sample {
   if size == 0 { return :sequence([]) }
-  if size == 1 and rng.below(2) == 0 { return :leaf(pick(edit rng, Leaf.all)) }
+  if size == 1 and rng.below(2) == 0 { return :leaf(random_leaf(edit rng, listed)) }
   if size == 1 or rng.below(3) == 0 {
-    inner = random_sample(edit rng, size)
-    least = rng.below(4)
-    can_overlap = rng.below(2) == 0
-    return match rng.below(5) {
+    if rng.below(5) < 2 {
+      return random_repeat(edit rng, size, listed, own_percent: 15)
+    }
+
+    inner = random_sample(edit rng, size, listed)
+    return match rng.below(3) {
       0 => :optional(inner)
-      1 => :repeat(inner, Repetition { least, most: none, can_overlap })
-      2 => :repeat(inner, Repetition { least, most: least + rng.below(3), can_overlap })
-      3 => :recommended(pick(edit rng, Reason.all), inner)
+      1 => :recommended(pick(edit rng, Reason.all), inner)
       else => :discouraged(pick(edit rng, Reason.all), inner)
     }
   }
@@ -78,7 +113,7 @@ fn random_sample(edit rng: random.Rng, size: Int) -> Sample {
   var members = List<Sample>(), left = size
   while left > 0 {
     share = if members.is_empty() { rng.below(size) } else { 1 + rng.below(min(left, size - 1)) }
-    member = random_sample(edit rng, share)
+    member = random_sample(edit rng, share, listed)
 
     // The search treats members that are written alike as one, so those are made on purpose.
     copies = if share * 2 <= left and rng.below(3) == 0 { 2 } else { 1 }
@@ -92,6 +127,27 @@ fn random_sample(edit rng: random.Rng, size: Int) -> Sample {
     2 => :unordered(members)
     else => :interleaved(members)
   }
+}
+
+fn random_leaf(edit rng: random.Rng, listed: [OwnName]) -> Leaf {
+  wants_own = not listed.is_empty() and rng.below(3) > 0
+  choices = Leaf.all.filter(leaf => {
+    used = OwnName.all.filter(name => name.is_in(leaf.source))
+    used.is_empty() != wants_own and used.all(name => listed.has(name))
+  })
+
+  pick(edit rng, choices)
+}
+
+fn random_repeat(edit rng: random.Rng, size: Int, listed: [OwnName], own_percent: Int) -> Sample {
+  offered = OwnName.all.filter(name => not listed.has(name) and rng.below(100) < own_percent)
+  inner = random_sample(edit rng, size, offered + listed)
+  own = offered
+    .filter(name => name.is_in(inner.source()))
+    .map(name => Listed { name, is_distinct: rng.below(2) == 0 })
+  least = rng.below(4)
+  most: Int? = if rng.below(2) == 0 { none } else { least + rng.below(3) }
+  :repeat(inner, Repetition { least, most, can_overlap: rng.below(2) == 0, own })
 }
 
 pub fn Sample.source(self) -> Text {
@@ -111,6 +167,8 @@ pub fn Sample.source(self) -> Text {
 fn Repetition.source(self) -> Text {
   var source = "{if @can_overlap { "overlapping" } else { "repeat" }} {@least}.."
   if @most is some(most) { source.add("{most}") }
+  names = @own.map(own => "{if own.is_distinct { "distinct " } else { "" }}{own.name.name}")
+  if not names.is_empty() { source.add(" each ({names.join(", ")})") }
   source
 }
 
@@ -138,7 +196,18 @@ fn Sample.print(self, values: Values, edit rng: random.Rng) -> List<Text> {
     }
     :repeat(inner, repetition) => {
       count = min(repetition.least + rng.below(3), repetition.most else Int.max_value())
-      rounds = List.filled_by(count, _ => inner.print(values, edit rng))
+      first_choice = rng.below(4)
+      rounds = List.filled_by(count, round => {
+        var own_values = values
+        for own in repetition.own {
+          choices = own.name.values()
+          choice = if own.is_distinct { first_choice + round } else { rng.below(4) }
+          own_values = own_values.setting(own.name, choices[choice % choices.size])
+        }
+
+        inner.print(own_values, edit rng)
+      })
+
       if repetition.can_overlap { mixed(rounds, edit rng) } else { rounds.flat_map(round => round) }
     }
     :discouraged(_, inner) => inner.print(values, edit rng)
@@ -193,7 +262,19 @@ pub data Case {
   finish: Finish,
 }
 
-pub const max_lines = 8
+// The ways to deal lines to rounds grow steeply, and README.md lets such a search be undecided.
+table max_lines(overlapping_count: Int) -> Int {
+  0    => 8
+  1    => 6
+  2    => 5
+  else => 4
+}
+
+// Returns as many of the lines as the search can be expected to decide by any of these shapes.
+fn shortened(lines: [Text], shapes: [Sample]) -> List<Text> {
+  counts = shapes.map(shape => shape.source().count("overlapping"))
+  lines.first_items(max_lines(counts.max() else 0))
+}
 
 pub fn random_case(edit rng: random.Rng) -> Case {
   var endings = List.filled_by(1 + rng.below(3), _ => SampleEnding {
@@ -213,12 +294,23 @@ pub fn random_case(edit rng: random.Rng) -> Case {
 
   values = Values { x: pick(edit rng, ["1", "a"]), y: pick(edit rng, ["z", "a", "z1"]) }
   likely_finishes = if rng.below(4) == 0 { finishes } else { played.statuses.permitted() }
+  stdout = maybe_damaged(played.stdout.print(values, edit rng), edit rng)
+  stderr = maybe_damaged(played.stderr.print(values, edit rng), edit rng)
   Case {
     endings,
-    stdout: maybe_damaged(played.stdout.print(values, edit rng), edit rng),
-    stderr: maybe_damaged(played.stderr.print(values, edit rng), edit rng),
+    stdout: shortened(stdout, endings.map(ending => ending.stdout)),
+    stderr: shortened(stderr, endings.map(ending => ending.stderr)),
     finish: pick(edit rng, likely_finishes),
   }
+}
+
+// Makes a case whose stdout is all rounds, which mostly have their own names.
+pub fn random_rounds_case(edit rng: random.Rng) -> Case {
+  stdout = random_repeat(edit rng, 1 + rng.below(4), [], own_percent: 70)
+  values = Values { x: pick(edit rng, ["1", "a"]), y: pick(edit rng, ["z", "a"]) }
+  lines = shortened(maybe_damaged(stdout.print(values, edit rng), edit rng), [stdout])
+  ending = SampleEnding { statuses: :success, stdout, stderr: :sequence([]), discouraged: none }
+  Case { endings: [ending], stdout: lines, stderr: [], finish: :exited(0) }
 }
 
 fn maybe_damaged(take lines: List<Text>, edit rng: random.Rng) -> List<Text> {
@@ -229,7 +321,6 @@ fn maybe_damaged(take lines: List<Text>, edit rng: random.Rng) -> List<Text> {
     else => {}
   }
 
-  lines.truncate(max_lines)
   lines
 }
 
