@@ -26,5 +26,7 @@ pub fn Budget.spend(edit self, steps: Int) {
 pub fn Budget.spend_bytes(edit self, bytes: Int) {
   require bytes >= 0
 
-  @spend(1 + bytes / bytes_per_step)
+  @spend(steps_for_bytes(bytes))
 }
+
+pub fn steps_for_bytes(bytes: Int) -> Int { 1 + bytes / bytes_per_step }

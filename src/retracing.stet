@@ -34,17 +34,44 @@ const decision_steps = 4
 const part_steps = 7
 
 // `steps` has one for each line, and `left_empty` is the term that remained after them.
+// `line_steps` gives what it costs the audit to look for one name in a line.
 pub fn Terms.retrace(
   edit self,
   shape: Shape,
   steps: [Step],
   left_empty: Term,
   edit budget: Budget,
+  line_steps: fn(Int) -> Int,
 ) -> Layout {
   var stack = Stack()
   @push_empty(left_empty, edit stack, edit budget)
   for line, step in reverse steps { @push_line(step, line, edit stack, edit budget) }
-  pop_layout(shape, @compile(shape), edit stack, edit budget)
+  compiled = @compile(shape)
+  layout = pop_layout(shape, compiled, edit stack, edit budget)
+  if not @rules.is_empty() {
+    pay_for_own_names(layout, compiled, 0, edit budget, line_steps)
+  }
+
+  layout
+}
+
+// The audit goes through a layout once more for each name that's listed around it.
+fn pay_for_own_names(
+  layout: Layout,
+  compiled: Compiled,
+  outer_count: Int,
+  edit budget: Budget,
+  line_steps: fn(Int) -> Int,
+) {
+  count = outer_count + compiled.own_name_count
+  match layout {
+    :line(at) => budget.spend(count * line_steps(at))
+    :miss | :left_out => {}
+    :parts(parts) => for part in parts {
+      budget.spend(count)
+      pay_for_own_names(part.layout, compiled.members[part.member], count, edit budget, line_steps)
+    }
+  }
 }
 
 // Pushes the decisions by which a term takes no lines, and misses least.

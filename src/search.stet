@@ -217,7 +217,13 @@ fn Search.account_for(edit self, stream: Stream, links: [Link], last: State) -> 
   }
 
   left_empty = links[fits.size].skipped
-  Account { fits, layout: @terms.retrace(output.shape, steps, left_empty, edit @budget) }
+  lines = @run.lines(stream)
+  layout = @terms.retrace(output.shape, steps, left_empty, edit @budget, index => {
+    pattern = output.patterns[fits[index].pattern]
+    pattern.pieces.size + budget.steps_for_bytes(pattern.source.size + lines[index].size)
+  })
+
+  Account { fits, layout }
 }
 
 fn Search.dead_end(edit self) -> DeadEnd {

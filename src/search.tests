@@ -185,6 +185,16 @@ test "explaining the answer is paid for" {
     == :no_match(DeadEnd { point: :end(:stdout), wanted: none })
 }
 
+test "auditing each own name in every line of a round is paid for" {
+  names = List.filled_by(100, number => "n{number}")
+  unused = "optional \"-" + names.map(name => "\{{name}}").join("") + "\""
+  body = "\{ repeat \"x\" {unused} }"
+  expect search(printing("repeat 1 each ({names.join(", ")}) {body}"), "x ".repeat(1000))
+    is :matched(_)
+  expect search(printing("repeat 1 each ({names.join(", ")}) {body}"), "x ".repeat(5000))
+    is :out_of_budget(:status)
+}
+
 // Returns `count` shapes that can each be left out, and that take no line "r".
 fn random_padding(edit rng: random.Rng, count: Int, depth: Int) -> Text {
   List
@@ -268,6 +278,9 @@ test "no search takes more memory than its budget pays for" {
     `repeat "{_}" @ repeat "{_}" @`,
     `interleaved { repeat "{_}" repeat 9 @ repeat 0..99 @ }`,
     `repeat 99 unordered { "{_}" recommended ("a") @ recommended ("b") @ }`,
+    `overlapping { "{_}" @ }`,
+    `repeat each (distinct v) { "{_}{v}{_}" optional @ }`,
+    `overlapping each (distinct v) { "{v}" overlapping each (w) { @ "{w}{_}" } }`,
   )
   stdout = random_words(each(1, 20, 150), each(" ", "\n"))
   search_within_memory(shape.replace("@", pattern) + ` "never printed"`, stdout)

@@ -66,7 +66,7 @@ pub fn Terms.add_shape(edit self, shape: Shape) -> Term { @compile(shape).term }
 
 // The term for a shape, and for each of the shapes inside it. `audit_steps` is how many shapes the
 // audit may look at to see whether it can be left out.
-type Compiled { term: Term, members: List<Compiled>, audit_steps: Int }
+type Compiled { term: Term, members: List<Compiled>, audit_steps: Int, own_name_count: Int }
 
 fn Terms.compile(edit self, shape: Shape) -> Compiled {
   members: List<Compiled> = match shape {
@@ -91,7 +91,8 @@ fn Terms.compile(edit self, shape: Shape) -> Compiled {
     :interleaved(_) => @group(:interleaved, inner.sorted_by(member => @rank(member)))
   }
 
-  Compiled { term, members, audit_steps: @audit_steps(shape, members) }
+  own_name_count = if shape is :repeat(_, _, _, rounds) { rounds.own_names.size } else { 0 }
+  Compiled { term, members, audit_steps: @audit_steps(shape, members), own_name_count }
 }
 
 // Members that are owed a line are offered it first, so that a catch-all beside them doesn't lead

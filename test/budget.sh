@@ -48,6 +48,20 @@ judge 4 "repeat { \"\" one-of { \"x\" $nothing } }"
 judge 4 "repeat unordered { \"\" $nothing {} }"
 judge 4 "repeat interleaved { \"\" $nothing {} }"
 
+# Each of these lines opens a round that stays open, or may belong to any of the rounds before it.
+judge 4 'overlapping { "" "x" }'
+judge 4 "$(repeated 200 'overlapping ') { \"\" optional \"\" } \"x\""
+seq 100000 > lines
+judge 4 'overlapping each (distinct id) { "{id}" "{_}!{id}" }'
+judge 4 'overlapping each (distinct id) { "{id}" "{_}" } "x"'
+
+# Any part of each line could be its round's distinct value.
+judge 4 'repeat each (distinct id) "{_}{id}{_}" "x"'
+
+# This matches at once, but the audit would look for 50,000 names in every line.
+names=$(seq -f 'n%.0f' 50000 | paste -sd,)
+judge 4 "repeat 1 each ($names) { repeat \"{_}\" optional \"-$(numbered 50000 '{n&}' | tr -d '\n')\" }"
+
 # The audit once tried every offset for each of these wildcards, which the search had ruled out.
 { repeated 700 b; repeated 1000000 a; } > lines
 judge 0 "\"$(repeated 700 '{_}b'){_}\""

@@ -27,6 +27,48 @@ judge 0 "repeat { \"r {_:digits}\" $(seq -f 'optional "f%.0f {_}"' 0 99) }"
 seq 2000 | tac > lines
 judge 0 "unordered { $(seq 2000 | sed 's/.*/"&"/') }"
 
+# 5,000 requests, in batches of 100 whose replies are shuffled, and then with one reply missing.
+requests='each (distinct id, size) { "request {id:digits} for {size:digits}" "reply {id} with {size}" }'
+awk 'BEGIN {
+  for (b = 0; b < 5000; b += 100) {
+    for (i = 1; i <= 100; i++) print "request", b + i, "for", i
+    for (i = 1; i <= 100; i++) { k = i * 37 % 100 + 1; print "reply", b + k, "with", k }
+  }
+}' > all
+cp all lines
+judge 0 "overlapping 5000 $requests"
+grep -v '^reply 4934 ' all > lines
+judge 1 "overlapping 5000 $requests"
+diff out - <<'END'
+violation: no permitted ending matches
+status: exit 0
+furthest point: the end of stdout
+  wanted: "reply {id} with {size}" with id = "4934", size = "34" (line 1, ending "e")
+END
+
+# Here 100 stay open throughout, and the values are long enough to fill the output.
+awk 'function value(n) { return sprintf("%045d", n) }
+BEGIN {
+  for (n = 1; n <= 5100; n++) {
+    slot = n * 37 % 100
+    if (n > 100) print "reply", value(open[slot]), "with", value(open[slot] % 7)
+    if (n <= 5000) print "request", value(n), "for", value(n % 7)
+    open[slot] = n
+  }
+}' > all
+cp all lines
+judge 0 "overlapping 1.. $requests"
+for damage in 101d '$d' '103s/^reply 0/reply 1/' '$s/$/0/'; do
+  sed "$damage" all > lines
+  judge 1 "overlapping 1.. $requests"
+done
+
+# As many distinct values as the output can hold, and then one of them again.
+seq 160000 > lines
+judge 0 'repeat each (distinct id) "{id}"'
+echo 80000 >> lines
+judge 1 'repeat each (distinct id) "{id}"'
+
 # Thirty lines that each fit a catch-all too, of which one is missing.
 seq 29 > lines
 judge 4 "interleaved { repeat \"{_}\" $(seq 30 | sed 's/.*/"&"/') }"
@@ -50,6 +92,8 @@ judge 0 "\"$(repeated 100000 '{_:digits},')\""
 # The deepest nesting that's allowed fits on the stack.
 printf 'a\n' > lines
 judge 0 "$(repeated 497 'interleaved { optional "b" ') \"a\" $(repeated 497 '}')"
+lists=$(seq -f 'overlapping each (distinct n%.0f)' 497)
+judge 0 "$lists \"a$(seq -f '{n%.0f}' 497 | tr -d '\n')\""
 
 # A test can have 64 MiB, and with one byte more the program isn't started.
 { echo 'ending "e" { exit 0 }'; yes '# padding'; } | head -c 67108864 > test.ways
