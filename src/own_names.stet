@@ -91,7 +91,15 @@ pub fn collect_listed(shape: Shape, edit names: Set<Text>) {
   match shape {
     :line(_) | :miss(_) => {}
     :repeat(body, _, _, rounds) => {
-      for own in rounds.own_names { names.add(own.name) }
+      for at, own in rounds.own_names {
+        invariant every name: Text {
+          names.has(name)
+            == ((old names).has(name) or any done in rounds.own_names[..at] { done.name == name })
+        }
+
+        names.add(own.name)
+      }
+
       collect_listed(body, edit names)
     }
     :sequence(members)
@@ -124,7 +132,15 @@ fn check_rounds(rounds: [Part], own: OwnName, evidence: Evidence) -> Bool {
   claim result == agree(rounds, own, evidence)
 
   var taken = Set<List<u8>>()
-  for round in rounds {
+  for at, round in rounds {
+    invariant agree(rounds[..at], own, evidence)
+    invariant if own.is_distinct {
+      every value: List<u8> {
+        taken.has(value)
+          == any done in rounds[..at] { values_in(done.layout, own.name, evidence).has(value) }
+      }
+    }
+
     var values = List<List<u8>>()
     collect_values(round.layout, own.name, evidence, edit values)
     first = values.first() else continue
