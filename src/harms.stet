@@ -1,14 +1,15 @@
 // What an expectation's author would least want to get past. These are worded without layouts, and
 // are proved to follow from arrangement.stet's definition, so a slip there would show up here.
-part harm_lemmas
+part harm_lemmas, round_harms
 
 import ./arrangement {
   arranges, can_be_left_out, covers, follows, has_right_members, lines_in, member_of, misses_in,
 }
 import ./audit { lists_status }
-import ./expectation { Ending, Shape }
-import ./reading { Fit, Layout, Part }
-import ./run { Run }
+import ./expectation { Ending, Output, OwnName, Shape }
+import ./own_names { Evidence, agree, keeps_own_names, values_in }
+import ./reading { Account, Fit, Layout, Part }
+import ./run { Line, Run }
 import ./verdict { judge }
 
 // A run never passes with too few lines or too many for the ending that it's said to match.

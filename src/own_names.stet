@@ -72,6 +72,15 @@ pub spec fn values_on(at: Int, name: Str, evidence: Evidence) -> [List<u8>] {
 }
 
 spec fn holes_of(name: Str, pieces: [Piece], line: [u8], cuts: [Int]) -> [List<u8>] {
+  claim every at, piece in pieces {
+    if piece is :named(used, _)
+        and used == name
+        and at + 1 < cuts.size
+        and 0 <= cuts[at] <= cuts[at + 1] <= line.size {
+      result.has(line[cuts[at]..cuts[at + 1]])
+    }
+  }
+
   last = pieces.last() else return []
   at = pieces.size - 1
   before = holes_of(name, pieces[..at], line, cuts)
