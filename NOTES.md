@@ -39,7 +39,7 @@ None.
 - A run that matches is still undecided if its reading is too large to write out for the audit. By
   default that's about eight million shapes that take a line or miss a recommendation, counting each
   again in every round of a `repeat`. One that's left out costs a step or two, which is less than the
-  search pays to try a pattern.
+  search pays to try a pattern. A line costs a few steps more for each name that's listed around it.
 - The program gets the tool's folder, the descriptors above 2 that the tool was started with, and its
   environment, apart from variables that begin with `STET_`. It can't write a core file.
 - A `--max-memory` or `--max-file-size` above the hard limit gives no verdict, and the message names the

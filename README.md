@@ -108,6 +108,7 @@ A shape says how lines may be arranged. A and B are shapes too.
 | `{ A B }` | Each in turn |
 | `optional A` | A, or nothing |
 | `repeat A` | A any number of times, even none. Or `repeat 3 A`, `repeat 1.. A` or `repeat 2..5 A` |
+| `overlapping A` | The same, with the same counts, but the rounds' lines may be mixed, each round in its own order. Every round that begins has to be complete when the shape ends |
 | `one-of { A B }` | Exactly one of them |
 | `unordered { A B }` | All of them in any order, each in one piece |
 | `interleaved { A B }` | All of them with their lines mixed, each in its own order. Use this for a `repeat` whose lines may fall anywhere |
@@ -120,28 +121,69 @@ A pattern is text with holes in it, and is compared byte for byte. Its escapes a
 | Hole | |
 |-|-|
 | `{_}` | Any text, even none |
-| `{name}` | The same, but with one value throughout the ending: on both streams, and in every round of a `repeat` |
+| `{name}` | The same, but with one value throughout the ending: on both streams, and in every round, unless an `each` lists it |
 | `{name:word}`, `{_:digits}`, `{_:hex}` | One byte or more, with no white space, only digits, or only hex digits |
 
 The search grows quickly when many members of an `unordered` or `interleaved` could take the same
 line, as beside `repeat "{_}"`. If a test is undecided, make its patterns narrower or raise the budget.
 
+### A round's own names
+`each (NAME, ...)` may follow `repeat` or `overlapping`, and its count if it has one. This permits any
+number of requests, each answered under its own id, in any order:
+
+    overlapping 1.. each (distinct id, size) {
+      "request {id:digits} for {size:digits}"
+      "reply {id} with {size}"
+    }
+
+A listed name starts each round with no value, and has one value throughout the round, also in the
+shapes nested there. Any other name has one value throughout the ending, even if a round binds it first.
+
+`distinct` means that no two rounds give that name the same bytes, so `7` and `07` differ. Each distinct
+name is checked by itself, and a round that never binds it doesn't count. Inside another repetition, the
+check starts afresh in each outer round.
+
+To permit a handle that's reused only after it's closed, make one round of all that happens to a handle:
+
+    overlapping each (distinct fd) repeat 1.. {
+      "open {fd:digits}"
+      "close {fd}"
+    }
+
+A report's `bound:` lines leave out listed names. A wanted pattern is shown with the values of one round
+that wants it, and with `id = a new value` for a distinct name that has none yet.
+
+It's a mistake if a list is empty, or has `_` or a name twice. So is a listed name that no pattern in its
+shape uses, that an enclosing `each` lists too, or that the same ending uses where no `each` lists it.
+Shapes that aren't inside one another may list the same name, and are independent.
+
+Each line is tried on every open round, and a round stays open for as long as it could take another line.
+The 10,000 lines of 5,000 requests, with 100 open at a time, take under a fifth of the default budget. But
+they'd be undecided if each round ended with an `optional` line that never came, since none would close.
+The search also grows quickly when many open rounds could take the same line.
+
 ## How sure it is
 **Checked on every run that passes.** The search proposes a reading, and an audit has to accept it, or
 the tool panics and gives no verdict. The audit is proved to say exactly this, of one ending
-(src/audit.stet and src/arrangement.stet):
+(src/audit.stet, src/arrangement.stet and src/own_names.stet):
 - It permits the run's status.
-- Each line fits one of its patterns, on the right stream, with one value for each name.
+- Each line fits one of its patterns, on the right stream. A name that no `each` on that stream lists has
+  the ending's one value.
+- A listed name has one value on all the lines of a round, and no two rounds give a distinct name the same.
 - Its shapes permit those lines, in that order and number. Each line is used once, and a shape is only
   left out if it can be empty without missing a recommendation.
 - The reading lists as many missed recommendations as it passes.
 
-These are proved to follow, so they rest on that check too (src/verdict.stet and src/harms.stet):
+These are proved to follow, so they rest on that check too (src/verdict.stet, src/harms.stet and
+src/round_harms.stet):
 - The reading of a run that conforms misses no recommendation, and one that's reported as missing a
   recommendation does miss one.
 - A run never passes with fewer lines or more than its ending can have, or with lines out of order on
   a stream whose whole shape is a plain list of them.
 - A run never conforms without a line that its ending always requires or recommends.
+- If a stream's whole shape is rounds of a plain list of lines, like the requests above, no line passes
+  without one for each of the list's patterns that has the same own values. No second line for that pattern
+  shares a distinct value with it. So no reply is to nobody, and no request is answered twice or never.
 
 **Proved:**
 - Once the command line has been accepted, the exit code is 2, or else it's the code for the verdict on
@@ -163,14 +205,14 @@ right, or how long it takes.
 - That the search finds a match whenever there is one, and that no other reading misses fewer
   recommendations. Also which ones it names, the furthest point, and the lines and values that were
   wanted there. These are compared with two slow models on random tests: src/verdict.tests tries every
-  short output, and src/model.tests up to eight lines on each stream, with kinds, signals and stopped
-  runs. Fitting a line to a pattern has a model too. Where a miss was noticed only has examples.
+  short output, and src/model.tests up to eight lines on each stream, with kinds, own names, signals and
+  stopped runs. It tries four to six lines if rounds overlap. Fitting a line to a pattern has a model too. Where a miss was noticed only has examples.
 - That a smaller budget gives undecided or a shorter explanation, and never another verdict. Also that
   endings with other statuses never make a violation undecided.
 - That a budget which finds a match also pays for auditing the optional lines that it leaves out.
 - That the budget limits the time, which test/budget.sh tries on tests that are made to be slow, and
   the memory, which src/search.tests tries with a small budget. The 1 GB was measured by hand.
-- Reading a test, and the report's wording and size.
+- Reading a test, which includes refusing the mistakes in an `each`, and the report's wording and size.
 - That the program gets its arguments, input, descriptors and limits, refusing a terminal or a size above
   the hard limit, noticing that a limit was reached, finding the tool's own children, and that a run's
   processes are killed, which test/run.sh tries on real ones. test/large.sh tries the largest inputs.
