@@ -142,6 +142,7 @@ fn check_rounds(rounds: [Part], own: OwnName, evidence: Evidence) -> Bool {
 
   var taken = Set<List<u8>>()
   for at, round in rounds {
+    // The earlier rounds agree, and `taken` has their values.
     invariant agree(rounds[..at], own, evidence)
     invariant if own.is_distinct {
       every value: List<u8> {

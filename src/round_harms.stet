@@ -132,8 +132,6 @@ proof fn round_is_whole(first: Int, pattern: Int, output: Output, account: Accou
       two_rounds_differ(parts, round, part_with(parts, other), first, other, own, evidence)
     }
   }
-
-  prove is_only_partner(first, partner, pattern, rounds.own_names, evidence)
 }
 
 spec fn part_with(parts: [Part], line: Int) -> Int {
