@@ -169,7 +169,7 @@ the tool panics and gives no verdict. The audit is proved to say exactly this, o
 - It permits the run's status.
 - Each line fits one of its patterns, on the right stream. A name that no `each` on that stream lists has
   the ending's one value.
-- A listed name has one value on all the lines of a round, and no two rounds give a distinct name the same.
+- A listed name has one value on all the lines of a round. No two rounds share a distinct name's value.
 - Its shapes permit those lines, in that order and number. Each line is used once, and a shape is only
   left out if it can be empty without missing a recommendation.
 - The reading lists as many missed recommendations as it passes.
@@ -183,7 +183,8 @@ src/round_harms.stet):
 - A run never conforms without a line that its ending always requires or recommends.
 - If a stream's whole shape is rounds of a plain list of lines, like the requests above, no line passes
   without one for each of the list's patterns that has the same own values. No second line for that pattern
-  shares a distinct value with it. So no reply is to nobody, and no request is answered twice or never.
+  shares a distinct value with it. So in that test, no reply is to nobody, and each request is answered
+  exactly once.
 
 **Proved:**
 - Once the command line has been accepted, the exit code is 2, or else it's the code for the verdict on
@@ -206,7 +207,8 @@ right, or how long it takes.
   recommendations. Also which ones it names, the furthest point, and the lines and values that were
   wanted there. These are compared with two slow models on random tests: src/verdict.tests tries every
   short output, and src/model.tests up to eight lines on each stream, with kinds, own names, signals and
-  stopped runs. It tries four to six lines if rounds overlap. Fitting a line to a pattern has a model too. Where a miss was noticed only has examples.
+  stopped runs. It tries at most four to six lines if rounds overlap. Fitting a line to a pattern has a
+  model too. Where a miss was noticed only has examples.
 - That a smaller budget gives undecided or a shorter explanation, and never another verdict. Also that
   endings with other statuses never make a violation undecided.
 - That a budget which finds a match also pays for auditing the optional lines that it leaves out.

@@ -118,8 +118,8 @@ fn Terms.use_values(
   used
 }
 
-// Returns all of a repetition apart from one member, with room to put that back. A round
-// that has to end before this member is gone too.
+// Returns all of a repetition apart from one member, with room to put that back. A round that has
+// to end before this member is gone too.
 fn Terms.without_round(edit self, repetition: Repetition, member: Int) -> Repetition {
   var open = List<Term>(), later = repetition.later
   open.reserve(repetition.open.size + 1)
