@@ -1,13 +1,17 @@
 # Notes
 
 ## Open questions
-None.
+- Should a name's value be compared without regard to case inside `any-case`? That shape permits its lines
+  "in any mix of upper and lower case", but SPEC.md gives a bound name one value throughout a match, which
+  is rule 2 below. They clash on `any-case { "open {id}" "close {id}" }` with `open ab` and `close AB`.
+  Rule 2 is kept, so that's a violation, and `OPEN ab` and `Close ab` conform.
 
 ## Rules that always hold
 1. A run passes only if every line that it printed, on either stream, is accounted for, in an order and
    a number that its ending permits. It conforms only if that reading misses no recommendation.
 2. A name that no `each` lists has one value throughout a match. A listed name has one value throughout
-   each round, and no two rounds give a `distinct` name the same one. The audit checks all three.
+   each round, and no two rounds give a `distinct` name the same one. The audit checks all three. A value
+   is its bytes, also inside `any-case`, so `ab` and `AB` are two values.
 3. One ending's output is never accepted with another ending's exit status.
 4. A permitted run that keeps within the limits is never called a violation, and nobody is told that
    they missed a recommendation if some reading of their run misses none. Every way of dealing lines
@@ -21,6 +25,9 @@ None.
    for which the search has ruled out every ending that permits its status.
 8. A tool that was started with children of its own kills none of them, and no orphan that it
    adopts.
+9. Putting `any-case` before a shape never turns a permitted run into a violation.
+10. A pattern that's outside every `any-case` is compared byte for byte. Inside one, only the 26 ASCII
+    letters have a case.
 
 ## Other rules
 - A last line with no line feed is matched like one that has it. A carriage return is part of its line.
@@ -57,5 +64,7 @@ None.
 - A report shows the first 400 bytes of a line or a value. Beside a wanted pattern, it shows the values
   from one of the readings that got there, and the first 400 bytes of its ending's name and statuses.
 - A test has to be UTF-8, and is read as if a byte order mark at its start weren't there. Its shapes can
-  be nested 500 deep. An ending's name and a recommendation's reason have no escapes.
+  be nested 500 deep, counting each `any-case`. An ending's name and a recommendation's reason have no
+  escapes.
 - Members of one `unordered` or `interleaved` that are written alike are reported by the first one's line.
+  `"a"` and `any-case "a"` aren't written alike, even inside another `any-case`.
