@@ -2,7 +2,7 @@
 // names, and a later line may be what settles the choice.
 import ./bindings { Bindings, Known }
 import ./budget { Budget }
-import ./pattern { Kind, Piece }
+import ./pattern { Kind, Pattern, Piece }
 
 // With these values for the new names, the pieces so far can end at each of these offsets, which
 // ascend. Keeping the offsets together stops several wildcards from multiplying the work.
@@ -12,16 +12,18 @@ type Partial { fresh: Bindings, offsets: List<Int> }
 const value_steps = 20
 
 // Returns the values of the names that aren't in `known`, once for each way to fit.
-pub fn fit(pieces: [Piece], line: [u8], known: Known, edit budget: Budget) -> List<Bindings> {
+pub fn fit(pattern: Pattern, line: [u8], known: Known, edit budget: Budget) -> List<Bindings> {
+  Pattern { pieces, ignores_case, .. } = pattern
+
   // Most lines that don't fit are turned away here, before anything is allocated.
   if pieces is [:literal(prefix), ..] {
     budget.spend_bytes(min(prefix.size, line.size))
-    if not line.starts_with(prefix) { return [] }
+    if not starts_with(line, prefix, ignores_case) { return [] }
   }
 
   var partials: List<Partial> = [Partial { fresh: Bindings(), offsets: [0] }]
   for at, piece in pieces {
-    place = Place { line, following: pieces[at + 1..] }
+    place = Place { line, following: pieces[at + 1..], ignores_case }
     var next = List<Partial>()
     for partial in take partials { place.extend(partial, piece, known, edit next, edit budget) }
     if next.is_empty() { return [] }
@@ -37,11 +39,13 @@ pub fn fit(pieces: [Piece], line: [u8], known: Known, edit budget: Budget) -> Li
 
 // Returns where each piece begins, and then the line's size. The line has to fit with the values in
 // `known`, which has all of the pattern's names.
-pub fn find_cuts(pieces: [Piece], line: [u8], known: Known, edit budget: Budget) -> List<Int> {
+pub fn find_cuts(pattern: Pattern, line: [u8], known: Known, edit budget: Budget) -> List<Int> {
+  Pattern { pieces, ignores_case, .. } = pattern
+
   // With no new names, each piece adds just one Partial.
   var partials: List<Partial> = [Partial { fresh: Bindings(), offsets: [0] }]
   for at, piece in pieces {
-    place = Place { line, following: pieces[at + 1..] }
+    place = Place { line, following: pieces[at + 1..], ignores_case }
     place.extend(partials[at], piece, known, edit partials, edit budget)
   }
 
@@ -64,8 +68,16 @@ fn least_size(piece: Piece, known: Known) -> Int {
   }
 }
 
+fn starts_with(bytes: [u8], text: [u8], ignores_case: Bool) -> Bool {
+  if ignores_case {
+    bytes.first_items(text.size).equals_no_case_ascii(text)
+  } else {
+    bytes.starts_with(text)
+  }
+}
+
 // Where a piece is being tried: on this line, with these pieces still to come.
-type Place { line: [u8], following: [Piece] }
+type Place { line: [u8], following: [Piece], ignores_case: Bool }
 
 // Adds to `out` all that `partial` can become by taking one more piece.
 fn Place.extend(
@@ -77,7 +89,7 @@ fn Place.extend(
   edit budget: Budget,
 ) {
   offsets = match piece {
-    :literal(text) => @text_ends(partial.offsets, text, edit budget)
+    :literal(text) => @text_ends(partial.offsets, text, @ignores_case, edit budget)
     :wildcard(kind) => @hole_ends(partial.offsets, kind, edit budget)
     :named(name, kind) => {
       budget.spend_bytes(name.size)
@@ -86,7 +98,7 @@ fn Place.extend(
         else return @bind(partial, name, kind, edit out, edit budget)
       budget.spend_bytes(value.size)
       if not kind.describes(value) { return }
-      @text_ends(partial.offsets, value, edit budget)
+      @text_ends(partial.offsets, value, ignores_case: false, edit budget)
     }
   }
 
@@ -121,12 +133,18 @@ fn Place.bind(
 }
 
 // Returns the offsets where `text` ends, if it begins at one of `starts`.
-fn Place.text_ends(self, starts: [Int], text: [u8], edit budget: Budget) -> List<Int> {
+fn Place.text_ends(
+  self,
+  starts: [Int],
+  text: [u8],
+  ignores_case: Bool,
+  edit budget: Budget,
+) -> List<Int> {
   var ends = List<Int>()
   for start in starts {
     if text.size > @line.size - start { break }
     budget.spend_bytes(text.size)
-    if @line[start..].starts_with(text) { ends.push(start + text.size) }
+    if starts_with(@line[start..], text, ignores_case) { ends.push(start + text.size) }
   }
 
   ends
@@ -158,6 +176,8 @@ fn Place.hole_ends(self, starts: [Int], kind: Kind, edit budget: Budget) -> List
 fn Place.can_continue_at(self, offset: Int) -> Bool {
   match @following {
     [] => offset == @line.size
+    [:literal(text), ..] if @ignores_case =>
+      @line.get(offset)?.lower_ascii() == text[0].lower_ascii()
     [:literal(text), ..] => @line.get(offset) == text[0]
     else => true
   }

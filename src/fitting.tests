@@ -2,13 +2,28 @@ import scan
 import ./budget { OutOfBudget }
 import ./pattern
 
+fn pattern_of(source: Str, ignores_case: Bool) -> Pattern {
+  var input = scan.new(source)
+  Pattern { ..pattern.parse(edit input, 1), ignores_case }
+}
+
 // Returns each way to fit as text such as "a=1 b=2".
-fn ways(source: Str, line: [u8], known: Bindings = Bindings(), steps: Int = 100_000) -> List<Text> {
-  var input = scan.new(source), allowance = Budget.new(steps)
-  pieces = pattern.parse(edit input, 1).pieces
-  fit(pieces, line, Known { shared: known, own: Bindings() }, edit allowance).map(fresh => {
-    fresh.entries.map(entry => "{entry.name}={entry.value.utf8_lossy()}").join(" ")
-  })
+fn ways(
+  source: Str,
+  line: [u8],
+  known: Bindings = Bindings(),
+  ignores_case: Bool = false,
+) -> List<Text> {
+  var allowance = Budget.new(100_000)
+  fit(
+    pattern_of(source, ignores_case),
+    line,
+    Known { shared: known, own: Bindings() },
+    edit allowance,
+  )
+    .map(fresh => {
+      fresh.entries.map(entry => "{entry.name}={entry.value.utf8_lossy()}").join(" ")
+    })
 }
 
 test "a pattern has to cover the whole line" {
@@ -42,17 +57,50 @@ test "a name that has a value keeps it, and still has to be of the hole's kind" 
   expect ways(`"{a:digits}"`, "x", known).is_empty()
 }
 
+test "a pattern that ignores case does so in each literal, and keeps values as they were printed" {
+  source = `"Id {a:word} of {_}X"`
+  line = each("ID aB of x", "Id aB Of X", "Id aB of x", "id aB OF xX")
+  expect ways(source, line, ignores_case: true) == ["a=aB"]
+  expect ways(source, line).is_empty()
+  expect ways(source, each("I", "ID aB O", "ID aB ON X", "ID aB OF X!"), ignores_case: true)
+    .is_empty()
+}
+
+test "only the 26 ASCII letters have a case, wherever they stand" {
+  letters = "abcdefghijklmnopqrstuvwxyzABCDEFGHIJKLMNOPQRSTUVWXYZ".bytes
+  (hole, padding): (Str, Str) = (each("", `{_}`), each("", "-".repeat(40)))
+  for written in 0..256 {
+    if written == '\n' { continue }
+    other_case = letters.find(u8(written)).map(at => letters[(at + 26) % 52])
+    source = "\"{hole}\\x{written.hex(2)}{padding}\""
+    for printed in 0..256 {
+      fits = not ways(source, concat([[u8(printed)], padding]), ignores_case: true).is_empty()
+      expect fits == (printed == written or other_case == u8(printed))
+    }
+  }
+}
+
+test "a name's value is compared byte for byte, even if its pattern ignores case" {
+  expect ways(`"{a}x{a}"`, "bXb", ignores_case: true) == ["a=b"]
+  expect ways(`"{a}x{a}"`, "bxB", ignores_case: true).is_empty()
+
+  var known = Bindings()
+  known.bind("a", "b")
+  expect ways(`"x{a}"`, "Xb", known, ignores_case: true) == [""]
+  expect ways(`"x{a}"`, "xB", known, ignores_case: true).is_empty()
+}
+
 test "many wildcards are cheap, and many names run out of budget" {
   line = "a".repeat(2000)
   expect ways(`"{_}a{_}a{_}a{_}a{_}a{_}b"`, line).is_empty()
   expect ways(`"{p}a{q}a{r}a{s}a{t}a{u}b"`, line) fails OutOfBudget {}
 }
 
-fn cuts_of(source: Str, line: [u8]) -> List<Int> {
-  var input = scan.new(source), allowance = Budget.new(1000), known = Bindings()
+fn cuts_of(source: Str, line: [u8], ignores_case: Bool = false) -> List<Int> {
+  var allowance = Budget.new(1000), known = Bindings()
   known.bind("x", "ab")
   find_cuts(
-    pattern.parse(edit input, 1).pieces,
+    pattern_of(source, ignores_case),
     line,
     Known { shared: known, own: Bindings() },
     edit allowance,
@@ -65,6 +113,8 @@ test cuts_of {
   `"{_:digits}{_:hex}!"`, "12a3!" => [0, 2, 4, 5]
   `"{_}-{_:word}"`, "a-b-"        => [0, 1, 2, 4]
 }
+
+expect cuts_of(`"{_}a{x}{_}"`, "AabaAB", ignores_case: true) == [0, 0, 1, 3, 6]
 
 table SamplePiece | source: Str {
   letter          | "a"
@@ -79,7 +129,14 @@ table SamplePiece | source: Str {
 }
 
 // Tries every cut of the line for every piece, and adds the values of each way that works.
-fn try_all_cuts(pieces: [SamplePiece], line: Str, x: Str?, y: Str?, edit found: Set<Text>) {
+fn try_all_cuts(
+  pieces: [SamplePiece],
+  line: Str,
+  ignores_case: Bool,
+  x: Str?,
+  y: Str?,
+  edit found: Set<Text>,
+) {
   [piece, ..] = pieces else {
     shown = [x.map(value => "x={value}"), y.map(value => "y={value}")].filter_map(entry => entry)
     if line.is_empty() { found.add(shown.join(" ")) }
@@ -89,9 +146,10 @@ fn try_all_cuts(pieces: [SamplePiece], line: Str, x: Str?, y: Str?, edit found: 
   for cut in 0..=line.size {
     part = line[..cut]
     is_word = part != "" and not part.has(' ')
-    is_number = is_word and not part.has('a')
+    is_number = is_word and not part.has('a') and not part.has('A')
     is_right = match piece {
-      :letter | :two_bytes | :space => part == piece.source
+      :letter | :two_bytes | :space =>
+        part == piece.source or (ignores_case and part.replace("A", "a") == piece.source)
       :any_text => true
       :any_word => is_word
       :any_digits => is_number
@@ -103,22 +161,31 @@ fn try_all_cuts(pieces: [SamplePiece], line: Str, x: Str?, y: Str?, edit found: 
     if not is_right { continue }
     next_x = if piece is :x | :x_digits { part } else { x }
     next_y = if piece is :y_word { part } else { y }
-    try_all_cuts(pieces[1..], line[cut..], next_x, next_y, edit found)
+    try_all_cuts(pieces[1..], line[cut..], ignores_case, next_x, next_y, edit found)
   }
 }
 
 type SamplePieces = List<SamplePiece> where it.size <= 5
 
-test "the ways to fit are those that trying every cut finds" (pieces: SamplePieces) {
+// Tries every line of up to five of these bytes.
+fn check_against_all_cuts(pieces: SamplePieces, alphabet: [Str], ignores_case: Bool) {
   source = "\"" + pieces.map(piece => piece.source).join("") + "\""
   var lines: List<Text> = [""]
   for _ in 0..=5 {
     for line in lines {
       var expected = Set<Text>()
-      try_all_cuts(pieces, line, none, none, edit expected)
-      expect ways(source, line).sorted() == expected.keys().sorted()
+      try_all_cuts(pieces, line, ignores_case, none, none, edit expected)
+      expect ways(source, line, ignores_case: ignores_case).sorted() == expected.keys().sorted()
     }
 
-    lines = lines.flat_map(line => ["a", "1", " "].map(last => "{line}{last}"))
+    lines = lines.flat_map(line => alphabet.map(last => "{line}{last}"))
   }
+}
+
+test "the ways to fit are those that trying every cut finds" (pieces: SamplePieces) {
+  check_against_all_cuts(pieces, ["a", "1", " "], ignores_case: false)
+}
+
+test "so are those of a line in mixed case" (pieces: SamplePieces, ignores_case: Bool) {
+  check_against_all_cuts(pieces, ["a", "A", "1"], ignores_case)
 }

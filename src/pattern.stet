@@ -27,7 +27,8 @@ pub fn Kind.describes(self, value: [u8]) -> Bool {
 pub type Piece = literal(List<u8>) | wildcard(Kind) | named(Text, Kind)
 
 // `source` is the pattern as it was written, with its quotes, on the line `source_line`.
-pub data Pattern { pieces: List<Piece>, source: Text, source_line: Int }
+// `ignores_case` is about its literals. A name's value is always compared byte for byte.
+pub data Pattern { pieces: List<Piece>, source: Text, source_line: Int, ignores_case: Bool = false }
 
 // Returns each of the pattern's names once, in sorted order.
 pub fn Pattern.names(self) -> List<Text> {

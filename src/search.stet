@@ -143,7 +143,7 @@ fn Search.take_line(edit self, visit: Int, cost: Int, stream: Stream, index: Int
   line = @run.lines(stream)[index]
   moves = @terms.moves(state.term, scopes.empty, edit @budget, (pattern, own, edit budget) => {
     known = Known { shared: @scopes.at(state.scope), own }
-    fitting.fit(patterns[pattern].pieces, line, known, edit budget)
+    fitting.fit(patterns[pattern], line, known, edit budget)
   })
 
   for Move { pattern, fresh, skipped, rest, route } in reverse moves {
@@ -208,10 +208,9 @@ fn Search.account_for(edit self, stream: Stream, links: [Link], last: State) -> 
   for index, line in @run.lines(stream) {
     Link { from: some(from), pattern: some(pattern), route, .. } =
       links[index] else panic("a pattern took this line")
-    pieces = output.patterns[pattern].pieces
     own = @terms.own_values_along(route, edit @budget)
-    cuts =
-      fitting.find_cuts(pieces, line, Known { shared: @scopes.at(last.scope), own }, edit @budget)
+    known = Known { shared: @scopes.at(last.scope), own }
+    cuts = fitting.find_cuts(output.patterns[pattern], line, known, edit @budget)
     fits.push(Fit { pattern, cuts })
     steps.push(Step { term: @visited.key_at(from).term, route })
   }
