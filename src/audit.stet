@@ -3,7 +3,7 @@
 import ./arrangement { arranges, misses_in }
 import ./expectation { Ending, Output, Shape }
 import ./own_names { Evidence, keeps_own_names, lists }
-import ./pattern { Kind, Piece }
+import ./pattern { Kind, Pattern, Piece }
 import ./reading { Account, Fit, Reading }
 import ./run { Finish, Line, Run }
 
@@ -46,27 +46,43 @@ pub spec fn lists_status(ending: Ending, finish: Finish) -> Bool {
 spec fn takes_every_line(output: Output, fits: [Fit], lines: [Line], values: Values) -> Bool {
   fits.size == lines.size and every at, fit in fits {
     0 <= fit.pattern < output.patterns.size
-      and spells(output.patterns[fit.pattern].pieces, lines[at], fit.cuts, values, output.shape)
+      and spells(output.patterns[fit.pattern], lines[at], fit.cuts, values, output.shape)
   }
 }
 
 // The cuts divide the whole line into one part for each piece.
-spec fn spells(pieces: [Piece], line: [u8], cuts: [Int], values: Values, shape: Shape) -> Bool {
+spec fn spells(pattern: Pattern, line: [u8], cuts: [Int], values: Values, shape: Shape) -> Bool {
+  pieces = pattern.pieces
   cuts.size == pieces.size + 1
     and cuts[0] == 0
     and cuts[pieces.size] == line.size
     and every at, piece in pieces {
       0 <= cuts[at] <= cuts[at + 1] <= line.size
-        and stands_for(piece, line[cuts[at]..cuts[at + 1]], values, shape)
+        and stands_for(piece, pattern.ignores_case, line[cuts[at]..cuts[at + 1]], values, shape)
     }
 }
 
-spec fn stands_for(piece: Piece, part: [u8], values: Values, shape: Shape) -> Bool {
+spec fn stands_for(
+  piece: Piece,
+  ignores_case: Bool,
+  part: [u8],
+  values: Values,
+  shape: Shape,
+) -> Bool {
   match piece {
-    :literal(text) => part == text
+    :literal(text) => if ignores_case { is_in_some_case(part, text) } else { part == text }
     :wildcard(kind) => is_of_kind(part, kind)
     :named(name, kind) => is_of_kind(part, kind)
       and (lists(shape, name) or (values.get(name) is some(value) and part == value))
+  }
+}
+
+// Each byte is the text's own, or the same ASCII letter in its other case.
+spec fn is_in_some_case(part: [u8], text: [u8]) -> Bool {
+  part.size == text.size and every at, byte in text {
+    part[at] == byte
+      or ('A' <= byte <= 'Z' and part[at] == byte - 'A' + 'a')
+      or ('a' <= byte <= 'z' and part[at] == byte - 'a' + 'A')
   }
 }
 
@@ -112,7 +128,7 @@ fn check_lines(output: Output, fits: [Fit], lines: [Line], values: Values) -> Bo
   names = Names(values, output.shape)
   for at, fit in fits {
     pattern = output.patterns.get(fit.pattern) else return false
-    if not check_line(pattern.pieces, lines[at], fit.cuts, names) { return false }
+    if not check_line(pattern, lines[at], fit.cuts, names) { return false }
   }
 
   true
@@ -128,23 +144,24 @@ fn Names.new(values: Values, shape: Shape) -> Names {
   Names { values, shape, listed }
 }
 
-fn check_line(pieces: [Piece], line: [u8], cuts: [Int], names: Names) -> Bool {
-  claim result == spells(pieces, line, cuts, names.values, names.shape)
+fn check_line(pattern: Pattern, line: [u8], cuts: [Int], names: Names) -> Bool {
+  claim result == spells(pattern, line, cuts, names.values, names.shape)
 
+  pieces = pattern.pieces
   if cuts.size != pieces.size + 1 or cuts[0] != 0 or cuts[pieces.size] != line.size { return false }
   for at, piece in pieces {
     part = line.slice(cuts[at], cuts[at + 1]) else return false
-    if not check_part(piece, part, names) { return false }
+    if not check_part(piece, pattern.ignores_case, part, names) { return false }
   }
 
   true
 }
 
-fn check_part(piece: Piece, part: [u8], names: Names) -> Bool {
-  claim result == stands_for(piece, part, names.values, names.shape)
+fn check_part(piece: Piece, ignores_case: Bool, part: [u8], names: Names) -> Bool {
+  claim result == stands_for(piece, ignores_case, part, names.values, names.shape)
 
   match piece {
-    :literal(text) => part == text
+    :literal(text) => if ignores_case { part.equals_no_case_ascii(text) } else { part == text }
     :wildcard(kind) => kind.describes(part)
     :named(name, kind) => kind.describes(part)
       and ((names.values.get(name) is some(value) and part == value) or names.listed.has(name))

@@ -76,6 +76,16 @@ test "a missed recommendation can't be hidden or made up" {
   expect not is_sound(missing_one, syntax.parse(source), run)
 }
 
+test "a pattern that ignores case does so in its letters, and not in a name's value" {
+  var endings = syntax.parse(source.replace("id:digits", "id"))
+  endings[0].stdout.patterns[0].ignores_case = true
+  reading = Reading { ..good_reading(), values: Map.of_pairs([("id", copy "x".bytes)]) }
+  expect is_sound(reading, endings, Run(each("id", "iD") + " x\nall done\n", "bye x\n", :exited(0)))
+
+  wrong_stdout = each("ID X\nall done\n", "ID\u{0}x\nall done\n", "ID x\nall Done\n")
+  expect not is_sound(reading, endings, Run(wrong_stdout, "bye x\n", :exited(0)))
+}
+
 fn rounds_of(layouts: [Layout]) -> Layout {
   :parts(layouts.map(layout => Part { member: 0, layout }))
 }
