@@ -41,7 +41,7 @@ pub data Output {
 }
 
 // How lines may be arranged. `optional`, `overlapping` and `recommended` are written with these
-// too.
+// too. `any-case` arranges nothing, so it only marks the patterns inside it.
 pub type Shape =
   | line(Int)  // a line that fits this one of the Output's patterns
   | sequence(List<Shape>)

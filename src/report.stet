@@ -93,8 +93,10 @@ fn shortened(text: Str) -> Text {
 
 fn wanted_line(next: Next, ending: Ending, origin: Str) -> Text {
   match next {
-    :line(pattern, values) =>
-      "  wanted: {pattern.source}{values_text(values)} (line {pattern.source_line}, {origin})"
+    :line(pattern, values) => {
+      prefix = if pattern.ignores_case { "any-case " } else { "" }
+      "  wanted: {prefix}{pattern.source}{values_text(values)} (line {pattern.source_line}, {origin})"
+    }
     :end_of_stream => "  wanted: no more lines ({origin})"
     :status => "  wanted: {statuses_text(ending.statuses)} ({origin})"
   }

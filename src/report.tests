@@ -186,9 +186,14 @@ test "doubling a test and its run no more than doubles the report" {
 
 // Returns the report on a run whose lines are written with commas between them. The clause begins
 // on line 3 of its test.
-fn report_by(clause: [Text], lines: Str) -> List<Text> {
+fn report_by(clause: [Text], lines: Str, stream: Stream = :stdout) -> List<Text> {
   endings = syntax.parse("ending \"ok\" \{\nexit 0\n{clause.join("\n")}\n}")
-  observed = Run(lines.replace(", ", "\n"), "", :exited(0))
+  printed = lines.replace(", ", "\n")
+  observed = match stream {
+    :stdout => Run(printed, "", :exited(0))
+    :stderr => Run("", printed, :exited(0))
+  }
+
   describe(verdict.judge(endings, observed, 100_000), endings, observed)
     .lines()
     .map(line => copy line)
@@ -286,4 +291,129 @@ test "a handle may be reused once it's closed, and afresh in each outer round" {
   second = "ann closes 3, logout ann, login bob, bob opens 3, bob closes 3, logout bob"
   expect report_by(clause, first + second) == conforming
   expect report_by(clause, first + "ann opens 3")[2] == "furthest point: stdout line 7"
+}
+
+fn report_on_headers(lines: Str) -> List<Text> {
+  clause: List<Text> = [
+    `stdout {`,
+    `  "HTTP/1.1 200 OK"`,
+    `  any-case unordered {`,
+    `    "Content-Length: {length:digits}"`,
+    `    "Server: {server:word}"`,
+    `    any-case "Connection: close"`,
+    `  }`,
+    `  any-case "Sent {length} bytes"`,
+    `  "done"`,
+    `}`,
+  ]
+  report_by(clause, "HTTP/1.1 200 OK, " + lines)
+}
+
+const violating: List<Text> = ["violation: no permitted ending matches", "status: exit 0"]
+
+test "lines may be in any case inside `any-case`, and values are shown as they were printed" {
+  expect report_on_headers(
+    "SERVER: TinyWeb/1.2, connection: Close, content-LENGTH: 12, sent 12 BYTES, done"
+  ) == conforming + [`bound: length = "12"`, `bound: server = "TinyWeb/1.2"`]
+}
+
+test "a wanted pattern that's covered has `any-case` before it, once" {
+  expect report_on_headers("server: TinyWeb/1.2, Content_Length: 12")
+    == violating + [
+      `furthest point: stdout line 3`,
+      `  found:  "Content_Length: 12"`,
+      `  wanted: any-case "Content-Length: {length:digits}" (line 6, ending "ok")`,
+      `  wanted: any-case "Connection: close" (line 8, ending "ok")`,
+    ]
+}
+
+test "a pattern outside every `any-case` is exact, even if its text is inside one too" {
+  expect report_on_headers(
+    "server: TinyWeb/1.2, content-length: 12, CONNECTION: CLOSE, SENT 12 BYTES, Done"
+  )
+    == violating + [
+      `furthest point: stdout line 6`,
+      `  found:  "Done"`,
+      `  wanted: "done" (line 11, ending "ok")`,
+    ]
+
+  clause: List<Text> = [
+    `stdout unordered {`,
+    `any-case "ready"`,
+    `"ready"`,
+    `any-case "ready"`,
+    `}`,
+  ]
+  expect report_by(clause, "READY, Ready, readY")
+    == violating + [
+      `furthest point: stdout line 3`,
+      `  found:  "readY"`,
+      `  wanted: "ready" (line 5, ending "ok")`,
+    ]
+}
+
+test "an escaped letter has a case, and other bytes have none" {
+  clause: List<Text> = [
+    `stdout repeat one-of {`,
+    `  any-case "é[\x41]"`,
+    `  discouraged ("is another line") "{_}"`,
+    `}`,
+  ]
+  expect report_by(clause, `é[a], é[A], É[a], é{a}, é[a]`) == [
+    `missed recommendation: ending "ok"`,
+    `status: exit 0`,
+    `furthest point: the end of the run`,
+    `missed: is another line (line 5), 2 times, first at stdout line 3`,
+  ]
+}
+
+test "any case can be permitted while one spelling is recommended" {
+  clause: List<Text> = [
+    `stdout repeat one-of {`,
+    `  "Date: {_}"`,
+    `  discouraged ("should be spelled Date") any-case "Date: {_}"`,
+    `}`,
+  ]
+  expect report_by(clause, "Date: Monday, DATE: Tuesday, Date: Friday") == [
+    `missed recommendation: ending "ok"`,
+    `status: exit 0`,
+    `furthest point: the end of the run`,
+    `missed: should be spelled Date (line 5), at stdout line 2`,
+  ]
+}
+
+test "`any-case` covers overlapping rounds, whose values are shown as before" {
+  clause: List<Text> = [
+    `stderr any-case overlapping 1.. each (distinct id) {`,
+    `  "{_}request {id:digits}"`,
+    `  "{_}reply {id} ok"`,
+    `}`,
+  ]
+  expect report_by(clause, "[a] REQUEST 1, [b] Request 2, [b] Reply 2 OK, [a] REPLY 2 OK", :stderr)
+    == violating + [
+      `furthest point: stderr line 4`,
+      `  found:  "[a] REPLY 2 OK"`,
+      `  wanted: any-case "{_}reply {id} ok" with id = "1" (line 5, ending "ok")`,
+      `  wanted: any-case "{_}request {id:digits}" with id = a new value (line 4, ending "ok")`,
+    ]
+}
+
+test "a name has one value inside `any-case` too" {
+  clause: List<Text> = [`stdout any-case { "open {id}" "close {id}" }`]
+  expect report_by(clause, "OPEN aB, Close aB") == conforming + [`bound: id = "aB"`]
+  expect report_by(clause, "open ab, close AB")
+    == violating + [
+      `furthest point: stdout line 2`,
+      `  found:  "close AB"`,
+      `  wanted: any-case "close {id}" with id = "ab" (line 3, ending "ok")`,
+    ]
+}
+
+test "values that differ only in case are distinct inside `any-case` too" {
+  clause: List<Text> = [
+    `stdout any-case overlapping each (distinct id) { "open {id}" "close {id}" }`,
+  ]
+  expect report_by(clause, "open a, OPEN A, Close a, close A") == conforming
+  expect report_by(clause, each("open a, OPEN a", "open a, close A"))[2]
+    == "furthest point: stdout line 2"
 }

@@ -12,13 +12,14 @@ const label_ends = ascii_set("\"\n")
 const byte_order_mark = "\u{feff}"
 
 // `patterns` and `distinct_uses` are those of the stream that's being read, and `names` are those
-// of its ending.
+// of its ending. `ignores_case` is true inside `any-case`.
 type Parser {
   input: scan.Scanner,
   lines: scan.LineIndex,
   patterns: List<Pattern> = [],
   distinct_uses: Set<(Int, Text)> = Set(),
   names: Names = Names {},
+  ignores_case: Bool = false,
 }
 
 pub fn parse(contents: Str) -> List<Ending> {
@@ -164,7 +165,7 @@ fn Parser.shape(edit self) -> Shape {
   if @input.peek_byte() == '"' {
     line = pattern.parse(edit @input, @lines.line_at(start))
     @note_uses(line, @patterns.size)
-    @patterns.push(line)
+    @patterns.push(Pattern { ..line, ignores_case: @ignores_case })
     return :line(@patterns.size - 1)
   }
 
@@ -184,6 +185,12 @@ fn Parser.shape(edit self) -> Shape {
     }
     "unordered" => :unordered(@members())
     "interleaved" => :interleaved(@members())
+    "any-case" => {
+      outer = replace(edit @ignores_case, true)
+      inner = @shape()
+      @ignores_case = outer
+      inner
+    }
     "recommended" => {
       omitted = Shape.miss(@recommendation())
       :one_of([@shape(), omitted])
@@ -197,7 +204,7 @@ fn Parser.shape(edit self) -> Shape {
 }
 
 const expected_shape = "expected a quoted line, a block, optional, repeat, overlapping, one-of, "
-  + "unordered, interleaved, recommended or discouraged"
+  + "unordered, interleaved, any-case, recommended or discouraged"
 
 // Reads what follows `repeat` or `overlapping`.
 fn Parser.repetition(edit self, can_overlap: Bool) -> Shape {

@@ -53,6 +53,35 @@ test "`repeat` and `overlapping` take the same counts" {
   expect shape_of(keyword + ` 2..5 "a"`) == :repeat(:line(0), 2, 5, rounds)
 }
 
+test "`any-case` arranges lines as the shape inside it does" {
+  source =
+    each(`"a"`, `{}`, `repeat 2 each (a) "{a}"`, `unordered { "a" recommended ("r") "b" "a" }`)
+  expect shape_of(each("any-case ", "any-case any-case ") + source) == shape_of(source)
+}
+
+// Returns the letters of the one-letter patterns that ignore case, on both streams.
+fn covered_in(clauses: Str) -> Text {
+  ending = parse(`ending "e" { exit 0 ` + clauses + " }")[0]
+  covered = (ending.stdout.patterns + ending.stderr.patterns).filter(line => line.ignores_case)
+  covered.map(line => line.source[1..2]).join("")
+}
+
+test covered_in {
+  `stdout { "a" any-case "b" "c" }`                    => "b"
+  `stdout any-case { "a" any-case "b" "c" }`           => "abc"
+  `stdout any-case "a" stderr "b"`                     => "a"
+  `stdout { any-case {} "a" repeat any-case"b" }`      => "b"
+  `stderr any-case repeat one-of { "a" optional "b" }` => "ab"
+}
+
+test "the message for a missing or unknown shape names `any-case`" {
+  expect error_in_clause("stdout any-case") == "3:1: {expected_shape}"
+  expect error_in_clause(`stdout any-cases "a"`) == "2:8: {expected_shape}"
+  expect error_in(`ending "ok" { exit 0 stdout { "a" optional } }`).contains(", any-case, ")
+  expect error_in_clause("stdout " + "any-case ".repeat(9999))
+    .ends_with("this is nested too deeply")
+}
+
 test "a mistake is reported with its place" {
   expect error_in("# nothing\n") == "2:1: expected an ending"
   expect error_in(`ending "a" { exit 0 } ending "a" { exit 1 }`)
@@ -131,7 +160,7 @@ test "shapes that aren't inside one another may list a name, and other endings m
 
 const every_feature = `ending "e" { exit 1..2, 4 signal HUP discouraged ("d") stderr "\x41{_:hex}" `
   + `stdout { overlapping each (distinct b, c) "{b}{c}" `
-  + `repeat 1..2 one-of { "{a}é" } unordered { recommended ("r") "b" } } } # end`
+  + `repeat 1..2 one-of { any-case "{a}é" } unordered { recommended ("r") "b" } } } # end`
 
 test "damaged text is read or refused, and never causes a panic" (position: u8, new: Char?) {
   var chars = every_feature.char_list()
