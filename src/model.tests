@@ -5,7 +5,6 @@ import random
 import ./reading { Reading }
 import ./samples {
   Case, Leaf, Listed, OwnName, Reason, Repetition, Sample, SampleEnding, Values, awaited, unbound,
-  value_texts,
 }
 import ./search { DeadEnd, Wanted }
 import ./syntax
@@ -17,12 +16,16 @@ type Way { taken: Int = 0, binds: Int = 0, next: Want? = none, misses: List<Text
 
 fn bit_for(name: OwnName) -> Int { 1 << Int(name) }
 
-// A pattern, with the values that its round has for it.
-type Want { leaf: Leaf, p: Text, q: Text }
+// A pattern as a report shows it, with the values that its round has for it.
+type Want { shown: Text, p: Text, q: Text }
 
-fn Want.new(leaf: Leaf, values: Values) -> Want {
+fn shown(source: Str, is_covered: Bool) -> Text {
+  if is_covered { "any-case {source}" } else { source }
+}
+
+fn Want.new(leaf: Leaf, values: Values, is_covered: Bool) -> Want {
   Want {
-    leaf,
+    shown: shown(leaf.source, is_covered),
     p: if OwnName.p.is_in(leaf.source) { values.p } else { unbound },
     q: if OwnName.q.is_in(leaf.source) { values.q } else { unbound },
   }
@@ -40,8 +43,8 @@ fn joined(left: Way, right: Way, next: Want?) -> Way {
 }
 
 // `is_mixed` is true inside `interleaved` or `overlapping`, where other lines can come between a
-// shape's own.
-type Context { lines: [Text], values: Values, is_mixed: Bool = false }
+// shape's own. `is_covered` is true inside `any-case`.
+type Context { lines: [Text], values: Values, is_mixed: Bool = false, is_covered: Bool = false }
 
 fn Context.then(self, lefts: Ways, rights: Ways) -> Ways {
   var ways = Ways()
@@ -98,7 +101,7 @@ fn Context.one_round(self, inner: Sample, own: [Listed]) -> Map<Used, Ways> {
   [first, ..] = own else return Map.of_pairs([(Used(), @ways(inner))])
   no_value: Text = if first.is_distinct { awaited } else { unbound }
   var all_ways = Map<Used, Ways>()
-  for value in first.name.values() + [no_value] {
+  for value in first.name.values(@lines) + [no_value] {
     context = Context { ..self, values: @values.setting(first.name, value) }
     for used, ways in context.one_round(inner, own[1..]) {
       var now_used = copy used
@@ -150,10 +153,10 @@ fn Context.ways(self, sample: Sample) -> Ways {
   var ways = only(Way {})
   match sample {
     :leaf(leaf) => {
-      ways = only(Way { next: Want(leaf, @values) })
+      ways = only(Way { next: Want(leaf, @values, @is_covered) })
       binds = OwnName.all.filter(name => name.is_in(leaf.source)).sum(bit_for)
       for at, line in @lines {
-        if leaf.takes(line, @values) { ways.add(Way { taken: 1 << at, binds }) }
+        if leaf.takes(line, @values, @is_covered) { ways.add(Way { taken: 1 << at, binds }) }
       }
     }
     :sequence(members) => for member in members { ways = @then(ways, @ways(member)) }
@@ -166,12 +169,13 @@ fn Context.ways(self, sample: Sample) -> Ways {
     :repeat(inner, repetition) => ways = @repeated(inner, repetition)
     :recommended(reason, inner) => ways = @ways(inner).union(missing(reason))
     :discouraged(reason, inner) => ways = @then(missing(reason), @ways(inner))
+    :any_case(inner) => ways = Context { ..self, is_covered: true }.ways(inner)
   }
 
   ways
 }
 
-// A place that a reading can get to, where it wants a pattern's source, "end" or "status".
+// A place that a reading can get to, where it wants a pattern, "end" or "status".
 // `position` counts the lines and stream ends that it has passed.
 type Stop { ending: Int, values: Values, position: Int, wants: Text, misses: List<Text> }
 
@@ -184,7 +188,7 @@ fn stops_of(case: Case, index: Int, values: Values, edit cache: Cache) -> List<S
     var finished = Ways()
     for way in cached_ways(sample, Context { lines, values }, edit cache) {
       count = prefixes.find(way.taken) else continue
-      wants = way.next?.leaf.source else "end"
+      wants = way.next?.shown else "end"
       seen = Values { ..values, p: way.next?.p else unbound, q: way.next?.q else unbound }
       stops.push(Stop { ending: index, values: seen, position: start + count, wants, misses: [] })
       if count == lines.size and way.next is none { finished.add(Way { misses: way.misses }) }
@@ -211,8 +215,11 @@ fn cached_ways(sample: Sample, context: Context, edit cache: Cache) -> Ways {
   source = sample.source()
   fitting = Leaf.all
     .filter(leaf => source.contains(leaf.source))
-    .flat_map(leaf => OwnName.p.values().flat_map(p => {
-      context.lines.map(line => leaf.takes(line, context.values.setting(:p, p)))
+    .flat_map(leaf => (OwnName.p.values(context.lines) + [unbound]).flat_map(p => {
+      values = context.values.setting(:p, p)
+      context.lines.flat_map(
+        line => [false, true].map(is_covered => leaf.takes(line, values, is_covered))
+      )
     }))
 
   cache.get_or_insert_by((source, copy context.lines, fitting), () => context.ways(sample))
@@ -220,6 +227,7 @@ fn cached_ways(sample: Sample, context: Context, edit cache: Cache) -> Ways {
 
 fn all_stops(case: Case) -> List<Stop> {
   var stops = List<Stop>(), cache = Cache()
+  value_texts = samples.values_in(case.stdout + case.stderr)
   for index in 0..case.endings.size {
     for x in value_texts {
       for y in value_texts {
@@ -251,8 +259,8 @@ fn Stop.explains(self, wanted: Wanted) -> Bool {
     and @wants == wants_of(wanted)
     and [("x", @values.x), ("y", @values.y), ("p", @values.p), ("q", @values.q)].all(
       ((name, value)) => {
-        :line(pattern, shown) = wanted.next else return true
-        binding = shown.first_where(entry => entry.name == name)
+        :line(pattern, entries) = wanted.next else return true
+        binding = entries.first_where(entry => entry.name == name)
         if pattern.source.contains("\{{name}") {
           value == (binding.map(entry => entry.value?.utf8_lossy() else awaited) else unbound)
         } else {
@@ -264,7 +272,7 @@ fn Stop.explains(self, wanted: Wanted) -> Bool {
 
 fn wants_of(wanted: Wanted) -> Text {
   match wanted.next {
-    :line(pattern, _) => pattern.source
+    :line(pattern, _) => shown(pattern.source, pattern.ignores_case)
     :end_of_stream => "end"
     :status => "status"
   }
@@ -315,6 +323,41 @@ test "so are those of rounds that have their own names" (seed: u32) {
   for _ in 0..3 { check_against_model(samples.random_rounds_case(edit rng)) }
 }
 
+test "so are those of lines in mixed case, with some shapes inside `any-case`" (seed: u32) {
+  set_time_limit(120s)
+  var rng = random.new(seed)
+  for _ in 0..3 { check_against_model(samples.random_mixed_case(edit rng)) }
+}
+
+// Returns how many recommendations the run misses, or none if it's a violation.
+fn miss_count(case: Case) -> Int? {
+  match judge(syntax.parse(case.source()), case.run(), ample_steps) {
+    :conforms(reading) | :missed_recommendation(reading) => reading.misses.size
+    :violation(_) => none
+    :undecided(_) => panic("the budget is ample")
+  }
+}
+
+test "putting `any-case` before a shape never makes a violation, or misses more" (seed: u32) {
+  set_time_limit(120s)
+  var rng = random.new(seed)
+  for _ in 0..10 {
+    case = samples.random_mixed_case(edit rng)
+    before = miss_count(case) else continue
+    expect miss_count(case.partly_covered(edit rng)) is some(after) and after <= before
+  }
+}
+
+test "the mixed cases reach each verdict, and `any-case` changes some" {
+  var rng = random.new(1), seen = Set<(Text, Text)>()
+  for _ in 0..300 {
+    case = samples.random_mixed_case(edit rng)
+    seen.add((verdict_name(case), verdict_name(case.partly_covered(edit rng))))
+  }
+
+  expect seen.has(("violation", each("conforms", "missed", "violation")))
+}
+
 test "the random rounds reach each verdict with distinct names, overlapping or not" {
   var rng = random.new(1), seen = Set<(Bool, Text)>()
   for _ in 0..300 {
@@ -361,7 +404,11 @@ test "the random cases reach each verdict with long output, signals and stopped 
 test "no budget changes the verdict on a longer run, except to undecided" (seed: u32) {
   set_time_limit(120s)
   var rng = random.new(seed)
-  for case in [samples.random_case(edit rng), samples.random_rounds_case(edit rng)] {
+  for case in [
+    samples.random_case(edit rng),
+    samples.random_rounds_case(edit rng),
+    samples.random_mixed_case(edit rng),
+  ] {
     samples.check_smaller_budgets(syntax.parse(case.source()), case.run(), steps => 1 + steps / 4)
   }
 }

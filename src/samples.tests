@@ -17,6 +17,8 @@ pub table Leaf | source: Str {
   x_digits     | `"{x:digits}"`
   y_word       | `"{y:word}"`
   y_then_x     | `"{y}{x:hex}"`
+  then_a       | `"{_}a"`
+  z_then_x     | `"z{x}"`
   p            | `"{p:hex}"`
   z_then_p     | `"z{p:hex}"`
   y_then_p     | `"{y}{p:hex}"`
@@ -24,10 +26,20 @@ pub table Leaf | source: Str {
   q_then_p     | `"{q}{p:hex}"`
 }
 
+// A run prints these, and a mixed case then puts some of their letters in upper case.
 const line_texts: List<Text> = ["a", "1", "z1", "za", " ", ""]
 
-// Every part of a line. No line has the last, so it stands for a name that has no value.
-pub const value_texts: List<Text> = ["a", "1", "z", "z1", "za", " ", "", unbound]
+// Returns every part of these lines, which have at most two bytes, and then `unbound`.
+pub fn values_in(lines: [Text]) -> List<Text> {
+  var parts = Set<Text>()
+  for line in lines {
+    for cut in 0..=line.size { parts.extend([line[..cut], line[cut..]]) }
+  }
+
+  parts.keys() + [unbound]
+}
+
+// No line has this, so it stands for a name that has no value.
 pub const unbound = "?"
 
 // This stands for no value too, but for a name that's distinct.
@@ -38,12 +50,14 @@ pub data Values { x: Text, y: Text, p: Text = unbound, q: Text = unbound }
 
 pub type OwnName = p | q
 
-// Every value that a pattern can give to the name.
-pub fn OwnName.values(self) -> List<Text> {
-  match self {
-    :p => ["a", "1"]
-    :q => ["a", "1", "z", ""]
+// Every value that a pattern can give to the name on these lines.
+pub fn OwnName.values(self, lines: [Text]) -> List<Text> {
+  values: List<Text> = match self {
+    :p => ["a", "1", "A"]
+    :q => ["a", "1", "z", "", "A", "Z"]
   }
+
+  values.filter(value => lines.any(line => line.contains(value)))
 }
 
 pub fn OwnName.is_in(self, source: Str) -> Bool { source.contains("\{{@name}") }
@@ -55,21 +69,23 @@ pub fn Values.setting(self, name: OwnName, value: Str) -> Values {
   }
 }
 
-pub fn Leaf.takes(self, line: Str, values: Values) -> Bool {
+pub fn Leaf.takes(self, line: Str, values: Values, is_covered: Bool = false) -> Bool {
   match self {
-    :a => line == "a"
+    :a => line == "a" or (is_covered and line == "A")
     :one | :digits => line == "1"
     :anything => true
-    :word => line is "a" | "1" | "z1" | "za"
-    :hex => line is "a" | "1"
+    :word => line is not " " | ""
+    :hex => line is "a" | "A" | "1"
     :x => line == values.x
     :x_digits => line == values.x and line == "1"
-    :y_word => line == values.y and line is "a" | "1" | "z1" | "za"
-    :y_then_x => line == values.y + values.x and values.x is "a" | "1"
+    :y_word => line == values.y and line is not " " | ""
+    :y_then_x => line == values.y + values.x and values.x is "a" | "A" | "1"
+    :then_a => line.ends_with("a") or (is_covered and line.ends_with("A"))
+    :z_then_x => line == "z" + values.x or (is_covered and line == "Z" + values.x)
     :p => line == values.p
-    :z_then_p => line == "z" + values.p
+    :z_then_p => line == "z" + values.p or (is_covered and line == "Z" + values.p)
     :y_then_p => line == values.y + values.p
-    :q => line == values.q and line is "a" | "1"
+    :q => line == values.q and line is "a" | "A" | "1"
     :q_then_p => line == values.q + values.p
   }
 }
@@ -86,6 +102,7 @@ pub type Sample =
   | repeat(Sample, Repetition)
   | recommended(Reason, Sample)
   | discouraged(Reason, Sample)
+  | any_case(Sample)
 
 pub data Repetition { least: Int, most: Int?, can_overlap: Bool, own: List<Listed> }
 
@@ -161,6 +178,7 @@ pub fn Sample.source(self) -> Text {
     :repeat(inner, repetition) => "{repetition.source()} {inner.source()}"
     :recommended(reason, inner) => "recommended (\"{reason.name}\") {inner.source()}"
     :discouraged(reason, inner) => "discouraged (\"{reason.name}\") {inner.source()}"
+    :any_case(inner) => "any-case {inner.source()}"
   }
 }
 
@@ -200,7 +218,7 @@ fn Sample.print(self, values: Values, edit rng: random.Rng) -> List<Text> {
       rounds = List.filled_by(count, round => {
         var own_values = values
         for own in repetition.own {
-          choices = own.name.values()
+          choices = own.name.values(line_texts)
           choice = if own.is_distinct { first_choice + round } else { rng.below(4) }
           own_values = own_values.setting(own.name, choices[choice % choices.size])
         }
@@ -210,7 +228,7 @@ fn Sample.print(self, values: Values, edit rng: random.Rng) -> List<Text> {
 
       if repetition.can_overlap { mixed(rounds, edit rng) } else { rounds.flat_map(round => round) }
     }
-    :discouraged(_, inner) => inner.print(values, edit rng)
+    :discouraged(_, inner) | :any_case(inner) => inner.print(values, edit rng)
   }
 }
 
@@ -311,6 +329,50 @@ pub fn random_rounds_case(edit rng: random.Rng) -> Case {
   lines = shortened(maybe_damaged(stdout.print(values, edit rng), edit rng), [stdout])
   ending = SampleEnding { statuses: :success, stdout, stderr: :sequence([]), discouraged: none }
   Case { endings: [ending], stdout: lines, stderr: [], finish: :exited(0) }
+}
+
+// Makes a case with some letters in upper case, and some shapes inside `any-case`.
+pub fn random_mixed_case(edit rng: random.Rng) -> Case {
+  case = if rng.below(2) == 0 { random_case(edit rng) } else { random_rounds_case(edit rng) }
+  Case {
+    ..case.partly_covered(edit rng),
+    stdout: case.stdout.map(line => partly_upper(line, edit rng)),
+    stderr: case.stderr.map(line => partly_upper(line, edit rng)),
+  }
+}
+
+fn partly_upper(line: Str, edit rng: random.Rng) -> Text {
+  var text = copy line
+  if rng.below(2) == 0 { text = text.replace("z", "Z") }
+  if rng.below(3) == 0 { text = text.replace("a", "A") }
+  text
+}
+
+// Puts `any-case` before some of the shapes.
+pub fn Case.partly_covered(self, edit rng: random.Rng) -> Case {
+  endings = @endings.map(ending => SampleEnding {
+    ..ending,
+    stdout: ending.stdout.partly_covered(edit rng),
+    stderr: ending.stderr.partly_covered(edit rng),
+  })
+
+  Case { ..self, endings }
+}
+
+fn Sample.partly_covered(self, edit rng: random.Rng) -> Sample {
+  var sample = self
+  match edit sample {
+    :leaf(_) => {}
+    :sequence(members) | :one_of(members) | :unordered(members) | :interleaved(members) =>
+      members = members.map(member => member.partly_covered(edit rng))
+    :optional(inner)
+      | :repeat(inner, _)
+      | :recommended(_, inner)
+      | :discouraged(_, inner)
+      | :any_case(inner) => inner = inner.partly_covered(edit rng)
+  }
+
+  if rng.below(4) == 0 { :any_case(sample) } else { sample }
 }
 
 fn maybe_damaged(take lines: List<Text>, edit rng: random.Rng) -> List<Text> {

@@ -7,6 +7,8 @@ import ./syntax
 table Leaf | source: Str {
   a        | `"a"`
   b        | `"b"`
+  upper_a  | `"A"`
+  either_a | `any-case "A"`
   anything | `"{_}"`
   x        | `"{x}"`
   y        | `"{y}"`
@@ -18,7 +20,8 @@ const value_texts: List<Text> = ["", "a", "b", "ab"]
 
 fn Leaf.takes(self, line: Str, x: Str, y: Str) -> Bool {
   match self {
-    :a => line == "a"
+    :a | :either_a => line == "a"
+    :upper_a => false
     :b => line == "b"
     :anything => true
     :x => line == x
@@ -95,6 +98,20 @@ fn repeated(body: Words, least: Int, most: Int, can_overlap: Bool) -> Words {
   words
 }
 
+// The lines here are all in lower case, so only one pattern takes more inside `any-case`.
+fn covered(words: Words) -> Words {
+  var all = Words()
+  for word, misses in words {
+    add_word(
+      edit all,
+      word.map(leaf => if leaf is :upper_a { Leaf.either_a } else { leaf }),
+      misses,
+    )
+  }
+
+  all
+}
+
 data Sample { source: Text, words: Words }
 
 // Makes a shape with at most `size` patterns.
@@ -118,11 +135,12 @@ fn random_wrapper(edit rng: random.Rng, size: Int) -> Sample {
   most = least + rng.below(2)
   can_overlap = rng.below(3) == 0
   keyword = if can_overlap { "overlapping" } else { "repeat" }
-  (prefix, wrapped): (Text, Words) = match rng.below(5) {
+  (prefix, wrapped): (Text, Words) = match rng.below(6) {
     0 => ("optional", either(words, only_empty(0)))
     1 => ("{keyword} {least}..", repeated(words, least, word_limit, can_overlap))
     2 => ("{keyword} {least}..{most}", repeated(words, least, most, can_overlap))
     3 => (`recommended ("r")`, either(words, only_empty(1)))
+    4 => ("any-case", covered(words))
     else => (`discouraged ("d")`, in_order([only_empty(1), words]))
   }
 
