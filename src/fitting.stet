@@ -174,11 +174,13 @@ fn Place.hole_ends(self, starts: [Int], kind: Kind, edit budget: Budget) -> List
 
 // A quick look at the next piece, which rules out most of a hole's ends.
 fn Place.can_continue_at(self, offset: Int) -> Bool {
+  // A letter's two cases differ in just this bit. Masking it keeps a branch out of the hottest
+  // loop, and any other byte that it lets by is turned away when the literal is compared.
+  case_bit: u8 = if @ignores_case { 0x20 } else { 0 }
   match @following {
     [] => offset == @line.size
-    [:literal(text), ..] if @ignores_case =>
-      @line.get(offset)?.lower_ascii() == text[0].lower_ascii()
-    [:literal(text), ..] => @line.get(offset) == text[0]
+    [:literal(text), ..] =>
+      @line.get(offset) is some(byte) and (byte | case_bit) == (text[0] | case_bit)
     else => true
   }
 }
