@@ -65,3 +65,10 @@ judge 4 "repeat 1 each ($names) { repeat \"{_}\" optional \"-$(numbered 50000 '{
 # The audit once tried every offset for each of these wildcards, which the search had ruled out.
 { repeated 700 b; repeated 1000000 a; } > lines
 judge 0 "\"$(repeated 700 '{_}b'){_}\""
+
+# A long text is compared at every offset, and differs in more than its case only at the end.
+judge 4 "any-case \"{_}$(repeated 10000 A)B\""
+
+# Here it's the start of every line, for each of many patterns.
+yes "$(repeated 15 a)" | head -n 60000 > lines
+judge 4 "any-case repeat one-of { \"{_}\" $(numbered 50000 '"AAAAAAAAAAAAAAB"') }"

@@ -63,6 +63,11 @@ for damage in 101d '$d' '103s/^reply 0/reply 1/' '$s/$/0/'; do
   judge 1 "overlapping 1.. $requests"
 done
 
+# The same requests are decided in upper case, but only inside any-case.
+tr a-z A-Z < all > lines
+judge 0 "any-case overlapping 1.. $requests"
+judge 1 "overlapping 1.. $requests"
+
 # As many distinct values as the output can hold, and then one of them again.
 seq 160000 > lines
 judge 0 'repeat each (distinct id) "{id}"'
@@ -84,6 +89,9 @@ code=0
 repeated 1048576 a > lines
 judge 0 '"{_}a{_}a{_}"'
 judge 1 '"{_}a{_}a{_}b"'
+judge 0 'any-case "{_}A{_}A{_}"'
+judge 0 "any-case \"$(repeated 1048576 A)\""
+judge 1 "any-case \"$(repeated 1048575 A)B\""
 
 # The audit once took over a minute on this, since it visited every offset for every piece.
 repeated 100000 1, > lines
@@ -92,6 +100,7 @@ judge 0 "\"$(repeated 100000 '{_:digits},')\""
 # The deepest nesting that's allowed fits on the stack.
 printf 'a\n' > lines
 judge 0 "$(repeated 497 'interleaved { optional "b" ') \"a\" $(repeated 497 '}')"
+judge 0 "$(repeated 497 'any-case ') \"A\""
 lists=$(seq -f 'overlapping each (distinct n%.0f)' 497)
 judge 0 "$lists \"a$(seq -f '{n%.0f}' 497 | tr -d '\n')\""
 
