@@ -1,14 +1,15 @@
 // What an expectation's author would least want to get past. These are worded without layouts, and
 // are proved to follow from arrangement.stet's definition, so a slip there would show up here.
-part harm_lemmas, round_harms
+part case_harms, harm_lemmas, round_harms
 
 import ./arrangement {
   arranges, can_be_left_out, covers, follows, has_right_members, lines_in, member_of, misses_in,
 }
-import ./audit { lists_status }
+import ./audit { accounts_for, lists_status }
 import ./expectation { Ending, Output, OwnName, Shape }
-import ./own_names { Evidence, agree, keeps_own_names, values_in }
-import ./reading { Account, Fit, Layout, Part }
+import ./own_names { Evidence, agree, keeps_own_names, lists, values_in }
+import ./pattern { Pattern }
+import ./reading { Account, Fit, Layout, Part, Reading }
 import ./run { Line, Run }
 import ./verdict { judge }
 
