@@ -112,11 +112,12 @@ A shape says how lines may be arranged. A and B are shapes too.
 | `one-of { A B }` | Exactly one of them |
 | `unordered { A B }` | All of them in any order, each in one piece |
 | `interleaved { A B }` | All of them with their lines mixed, each in its own order. Use this for a `repeat` whose lines may fall anywhere |
+| `any-case A` | A, with the text of all of its patterns in any mix of upper and lower case |
 | `recommended ("why") A` | A, or else nothing, which misses a recommendation |
 | `discouraged ("why") A` | A, which misses a recommendation. Put it inside `one-of`, `optional` or `repeat`, or it's always missed |
 
-A pattern is text with holes in it, and is compared byte for byte. Its escapes are `\"`, `\\`, `\{`,
-`\}`, `\t`, `\r` and `\xff`.
+A pattern is text with holes in it, and is compared byte for byte unless it's inside `any-case`. Its
+escapes are `\"`, `\\`, `\{`, `\}`, `\t`, `\r` and `\xff`.
 
 | Hole | |
 |-|-|
@@ -126,6 +127,32 @@ A pattern is text with holes in it, and is compared byte for byte. Its escapes a
 
 The search grows quickly when many members of an `unordered` or `interleaved` could take the same
 line, as beside `repeat "{_}"`. If a test is undecided, make its patterns narrower or raise the budget.
+
+### Upper and lower case
+This permits `Content-Length`, `content-length`, `CONTENT-LENGTH` and every other mix:
+
+    any-case unordered {
+      "Content-Length: {length:digits}"
+      "Connection: close"
+    }
+
+`any-case` covers every pattern that's nested in it, and no other. One inside another changes nothing. Only
+the 26 ASCII letters have a case, also when one is written as an escape, like `\x41`. So `é` and `É` differ.
+
+To permit any case and still recommend one spelling, offer that spelling beside a discouraged `any-case`:
+
+    one-of {
+      "Date: {_}"
+      discouraged ("should be spelled Date") any-case "Date: {_}"
+    }
+
+A name still has one value, which is the bytes that the program printed. So
+`any-case { "open {id}" "close {id}" }` permits `OPEN ab` and then `Close ab`, but not `close AB`. For a
+`distinct` name too, `ab` and `AB` are two values.
+
+A report shows a covered pattern as the test has it, with `any-case` before it:
+
+      wanted: any-case "Connection: close" (line 5, ending "ok")
 
 ### A round's own names
 `each (NAME, ...)` may follow `repeat` or `overlapping`, and its count if it has one. This permits any
@@ -167,15 +194,16 @@ The search also grows quickly when many open rounds could take the same line.
 the tool panics and gives no verdict. The audit is proved to say exactly this, of one ending
 (src/audit.stet, src/arrangement.stet and src/own_names.stet):
 - It permits the run's status.
-- Each line fits one of its patterns, on the right stream. A name that no `each` on that stream lists has
-  the ending's one value.
+- Each line fits one of its patterns, on the right stream. The pattern's text is there byte for byte, apart
+  from the case of ASCII letters if it's covered by `any-case`. A name that no `each` on that stream lists
+  has the ending's one value.
 - A listed name has one value on all the lines of a round. No two rounds share a distinct name's value.
 - Its shapes permit those lines, in that order and number. Each line is used once, and a shape is only
   left out if it can be empty without missing a recommendation.
 - The reading lists as many missed recommendations as it passes.
 
-These are proved to follow, so they rest on that check too (src/verdict.stet, src/harms.stet and
-src/round_harms.stet):
+These are proved to follow, so they rest on that check too (src/verdict.stet, src/harms.stet,
+src/round_harms.stet and src/case_harms.stet):
 - The reading of a run that conforms misses no recommendation, and one that's reported as missing a
   recommendation does miss one.
 - A run never passes with fewer lines or more than its ending can have, or with lines out of order on
@@ -185,8 +213,12 @@ src/round_harms.stet):
   without one for each of the list's patterns that has the same own values. No second line for that pattern
   shares a distinct value with it. So in that test, no reply is to nobody, and each request is answered
   exactly once.
+- A line that passes for a pattern with no holes has that pattern's bytes, apart from the case of letters
+  inside `any-case`. A name that no `each` lists never passes with two spellings, even there.
 
 **Proved:**
+- A reading that the audit accepts is still accepted if more of the test's patterns ignore case, and nothing
+  else in it changes. That the search then finds a match is only tested.
 - Once the command line has been accepted, the exit code is 2, or else it's the code for the verdict on
   the run that was observed, by the test that was read. So 0 means that this run conforms. (`--help`
   exits with 0 too, and a panic with 101.)
@@ -206,15 +238,18 @@ right, or how long it takes.
 - That the search finds a match whenever there is one, and that no other reading misses fewer
   recommendations. Also which ones it names, the furthest point, and the lines and values that were
   wanted there. These are compared with two slow models on random tests: src/verdict.tests tries every
-  short output, and src/model.tests up to eight lines on each stream, with kinds, own names, signals and
-  stopped runs. It tries at most four to six lines if rounds overlap. Fitting a line to a pattern has a
-  model too. Where a miss was noticed only has examples.
+  short output, and src/model.tests up to eight lines on each stream, with kinds, own names, mixed case,
+  signals and stopped runs. It tries at most four to six lines if rounds overlap. Fitting a line to a
+  pattern has a model too. Where a miss was noticed only has examples.
+- That putting `any-case` before shapes of a random test never turns a permitted run into a violation, or
+  makes it miss more recommendations.
 - That a smaller budget gives undecided or a shorter explanation, and never another verdict. Also that
   endings with other statuses never make a violation undecided.
 - That a budget which finds a match also pays for auditing the optional lines that it leaves out.
 - That the budget limits the time, which test/budget.sh tries on tests that are made to be slow, and
   the memory, which src/search.tests tries with a small budget. The 1 GB was measured by hand.
-- Reading a test, which includes refusing the mistakes in an `each`, and the report's wording and size.
+- Reading a test, which includes refusing the mistakes in an `each` and finding the patterns that an
+  `any-case` covers. Also the report's wording and size.
 - That the program gets its arguments, input, descriptors and limits, refusing a terminal or a size above
   the hard limit, noticing that a limit was reached, finding the tool's own children, and that a run's
   processes are killed, which test/run.sh tries on real ones. test/large.sh tries the largest inputs.
