@@ -190,49 +190,52 @@ they'd be undecided if each round ended with an `optional` line that never came,
 The search also grows quickly when many open rounds could take the same line.
 
 ## How sure it is
+A run *passes* if it conforms or only misses a recommendation. A *reading* is one way to match its lines to
+the patterns of one ending.
+
+Every pass is checked. But it's only tested that the search overlooks no reading, which is what "no match"
+and "missed recommendation" rest on. The proofs start from the test as it was parsed, and say nothing of
+the printed report, or of how long the search takes.
+
 **Checked on every run that passes.** The search proposes a reading, and an audit has to accept it, or
-the tool panics and gives no verdict. The audit is proved to say exactly this, of one ending
-(src/audit.stet, src/arrangement.stet and src/own_names.stet):
-- It permits the run's status.
-- Each line fits one of its patterns, on the right stream. The pattern's text is there byte for byte, apart
-  from the case of ASCII letters if it's covered by `any-case`. A name that no `each` on that stream lists
-  has the ending's one value.
+the tool panics and gives no verdict. The audit is proved to accept a reading exactly when all of this
+holds (src/audit.stet, src/arrangement.stet and src/own_names.stet):
+- The ending permits the run's status.
+- Each line fits one of the ending's patterns, on the right stream. The pattern's text is there byte for
+  byte, apart from the case of ASCII letters if it's covered by `any-case`. A name that no `each` on that
+  stream lists has the ending's one value.
 - A listed name has one value on all the lines of a round. No two rounds share a distinct name's value.
-- Its shapes permit those lines, in that order and number. Each line is used once, and a shape is only
-  left out if it can be empty without missing a recommendation.
-- The reading lists as many missed recommendations as it passes.
+- The ending's shapes permit those lines, in that order and number. Each line is used once, and a shape is
+  only left out if it can be empty without missing a recommendation.
+- The reading has the right count of the recommendations that it misses.
 
 These are proved to follow, so they rest on that check too (src/verdict.stet, src/harms.stet,
 src/round_harms.stet and src/case_harms.stet):
-- The reading of a run that conforms misses no recommendation, and one that's reported as missing a
-  recommendation does miss one.
+- If a run conforms, the reading that was found misses no recommendation. If the verdict is a missed
+  recommendation, that reading does miss one.
 - A run never passes with fewer lines or more than its ending can have, or with lines out of order on
   a stream whose whole shape is a plain list of them.
 - A run never conforms without a line that its ending always requires or recommends.
-- If a stream's whole shape is rounds of a plain list of lines, like the requests above, no line passes
-  without one for each of the list's patterns that has the same own values. No second line for that pattern
-  shares a distinct value with it. So in that test, no reply is to nobody, and each request is answered
-  exactly once.
+- If a stream's whole shape is rounds of a plain list of lines, no line passes without the rest of its
+  round, and no two rounds share a distinct name's value. So in the test of requests above, every reply
+  has a request, and each request is answered exactly once.
 - A line that passes for a pattern with no holes has that pattern's bytes, apart from the case of letters
   inside `any-case`. A name that no `each` lists never passes with two spellings, even there.
 
 **Proved:**
-- A reading that the audit accepts is still accepted if more of the test's patterns ignore case, and nothing
-  else in it changes. That the search then finds a match is only tested.
-- Once the command line has been accepted, the exit code is 2, or else it's the code for the verdict on
-  the run that was observed, by the test that was read. So 0 means that this run conforms. (`--help`
-  exits with 0 too, and a panic with 101.)
-- A run that isn't recorded as stopped has the status and the two streams that the library's `exec.run`
-  gave for a complete run. Splitting them into lines loses no byte.
-- A run that's recorded as stopped, or whose status no ending permits, is a violation at every budget.
-- A run that `exec.run` stopped at a limit is recorded as stopped, whatever orphans turn up.
+- Making more of a test's patterns ignore case never makes the audit refuse a reading that it accepted.
+  That the search then finds a match is only tested.
+- The exit code is the one for the verdict on this run, or else 2. So 0 means that the run conforms. (This
+  starts once the command line has been accepted. `--help` exits with 0 too, and a panic with 101.)
+- Unless a run was stopped, it's judged on the status and the whole output that Stet's library collected.
+  Splitting that into lines loses no byte.
+- A run that was stopped at a limit, or whose status no ending permits, is a violation at every budget,
+  whatever orphans turn up. It isn't proved that a stopped program had started: if `--input` is a named
+  pipe that nobody opens for writing, the wait for it is reported as a timeout.
 - The tool signals an orphan only if it found no children of its own before the run.
 - The verdict is undecided exactly when the search reports that it ran out of budget, and is a violation
   exactly when it reports no match.
 - The implementation is run at most once, and only after the test has been read.
-
-The proofs start from the test as it was parsed, and say nothing of whether the search's "no match" is
-right, or how long it takes.
 
 **Only tested:**
 - That the search finds a match whenever there is one, and that no other reading misses fewer
