@@ -1,11 +1,5 @@
 # Notes
 
-## Open questions
-- Should a name's value be compared without regard to case inside `any-case`? That shape permits its lines
-  "in any mix of upper and lower case", but SPEC.md gives a bound name one value throughout a match, which
-  is rule 2 below. They clash on `any-case { "open {id}" "close {id}" }` with `open ab` and `close AB`.
-  Rule 2 is kept, so that's a violation, and `OPEN ab` and `Close ab` conform.
-
 ## Rules that always hold
 1. A run passes only if every line that it printed, on either stream, is accounted for, in an order and
    a number that its ending permits. It conforms only if that reading misses no recommendation.
