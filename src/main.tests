@@ -145,3 +145,34 @@ test "a program that can't start gives no verdict" {
   expect judge_script(Script { runnable: false })
     == CommandResult { exit_code: 2, stderr: "everyway: can't run impl: it isn't a program\n" }
 }
+
+// Each option's name, and ways to give it.
+const spellings: List<(Text, List<Text>)> = [
+  ("--expect", ["-e test", "-etest", "--expect test", "--expect=other"]),
+  ("--input", ["--input test", "--input=other"]),
+  ("--timeout", ["--timeout 5s", "--timeout=10s"]),
+  ("--max-output", ["--max-output 1M", "--max-output=9"]),
+  ("--max-memory", ["--max-memory 1G", "--max-memory=2G"]),
+  ("--max-file-size", ["--max-file-size 1G", "--max-file-size=2G"]),
+  ("--budget", ["--budget 1000", "--budget=2000"]),
+]
+
+test "an option that's given twice is a mistake, and nothing is run" {
+  (name, ways) = each(spellings)
+  between = if name == "--expect" { "--timeout 5s" } else { "-e test" }
+  command_line = "{each(ways)} {between} {each(ways)} impl"
+  scenarios.run(main, autostart: false, files: [("test", greeting), ("other", greeting)], () => {
+    Exec.register("impl", Script {})
+    expect run_command(command_line)
+      == CommandResult { exit_code: 2, stderr: "everyway: {name} was given twice (see --help)\n" }
+    expect Exec.calls.is_empty()
+  })
+}
+
+test "what follows the program's name is passed to it, even if it repeats an option" {
+  scenarios.run(main, autostart: false, files: [("test", greeting)], () => {
+    Exec.register("impl", Script { steps: [:stderr("no\n")], code: 1 })
+    expect run_command("-e test impl -e a -e c").exit_code == 0
+    expect Exec.calls == [["impl", "-e", "a", "-e", "c"]]
+  })
+}
