@@ -61,7 +61,8 @@ A stopped run's last line is searched as far as it was read. If it has no line f
 that's shown, the `found:` line ends with `(unfinished when the run was stopped)`.
 
 ## Options
-Options go before the program. All that follows its name is passed to it.
+Options go before the program, and it's a mistake to give one twice. All that follows the program's name is
+passed to it.
 
 | Option | Default | |
 |-|-|-|

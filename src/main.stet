@@ -152,7 +152,7 @@ fn main() -> u8 {
   claim run_test.calls.size <= 1
   claim never uses programs except [run_test]
 
-  options = cli.read<Options>("everyway") catch e { return cli.report(e) }
+  options = cli.read<Options>("everyway", reject_repeats: true) catch e { return cli.report(e) }
   run_test(options) catch e {
     io.report(no_verdict_code, "everyway: {system.unquoted_line(e.message)}")
   }
