@@ -22,6 +22,7 @@
 9. Putting `any-case` before a shape never turns a permitted run into a violation.
 10. A pattern that's outside every `any-case` is compared byte for byte. Inside one, only the 26 ASCII
     letters have a case.
+11. A verdict is always on the input and the one test that the user named.
 
 ## Other rules
 - A last line with no line feed is matched like one that has it. A carriage return is part of its line.
@@ -43,6 +44,9 @@
   search pays to try a pattern. A line costs a few steps more for each name that's listed around it.
 - The program gets the tool's folder, the descriptors above 2 that the tool was started with, and its
   environment, apart from variables that begin with `STET_`. It can't write a core file.
+- For `--input`, the tool's standard input is /dev/stdin, /dev/fd/0, /proc/self/fd/0, or a link whose text
+  is one of those. Any other name is opened afresh, as `cat` would open it, even /dev/fd/7 or a link to such
+  a link. So a file is then read from the top.
 - A `--max-memory` or `--max-file-size` above the hard limit gives no verdict, and the message names the
   option and that limit. A user who has the right to raise the limit gets what they asked for.
 - The program is stopped if it reads from the terminal or changes its modes. What it writes to /dev/tty

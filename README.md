@@ -77,6 +77,9 @@ passed to it.
 Explaining the search's answer gets a second budget of the same size, so the worst case is twice that.
 Reading the test and writing the report aren't counted, and take time in proportion to the test.
 
+With `--input /dev/stdin`, the program reads just what it would have read in the tool's place, be that the
+rest of a file, a pipe or a socket.
+
 Stopping a run kills all of its processes. The kernel's two limits don't stop it: it's judged by what
 it does next, so a test can say how to run out of memory.
 
@@ -256,4 +259,5 @@ src/round_harms.stet and src/case_harms.stet):
   `any-case` covers. Also the report's wording and size.
 - That the program gets its arguments, input, descriptors and limits, refusing a terminal or a size above
   the hard limit, noticing that a limit was reached, finding the tool's own children, and that a run's
-  processes are killed, which test/run.sh tries on real ones. test/large.sh tries the largest inputs.
+  processes are killed, which test/run.sh and test/input.sh try on real ones. test/large.sh tries the
+  largest inputs.

@@ -6,6 +6,7 @@ import io
 import settings
 import system
 import ./expectation { Ending }
+import ./input { Input }
 import ./report
 import ./runner
 import ./syntax
@@ -78,17 +79,12 @@ fn read_expectation(file: cli.File) -> List<Ending> {
   }
 }
 
-// If the program were the first to find a bad input, it would look like the program's fault. A pipe
-// is left alone, since opening one twice could lose what's in it.
-fn check_input(input: cli.File) {
-  {
-    kind = io.stat(input.path())?.kind
-    if kind is none | some(:file) | some(:folder) { _ = io.open(input.path()) }
-    if kind is some(:char_device) and runner.is_terminal(io.open(input.path())) {
-      fail NoVerdict { message: "--input can't be {input.text()}, since it's a terminal" }
+fn open_input(file: cli.File?) -> Input {
+  input.open(file?.path() else return :nothing) catch e {
+    match e {
+      io.Error(error) => fail NoVerdict { message: error.unquoted() }
+      input.NoInput(refusal) => fail NoVerdict { message: refusal.message }
     }
-  } catch io.Error(e) {
-    fail NoVerdict { message: e.unquoted() }
   }
 }
 
@@ -110,11 +106,11 @@ fn run_test(options: Options) -> u8 {
   // The program isn't started unless there's an expectation to judge it by.
   claim before runner.observe(_, _, _, _) { read_expectation returned _ }
   claim runner.observe.calls.size <= 1 and read_expectation.calls.size <= 1
-  claim never uses programs except [runner.observe, runner.is_terminal]
+  claim never uses programs except [runner.observe, input.open]
   claim if succeeds { is_code_of_verdict(result, options.budget) }
 
   endings = read_expectation(options.expectation)
-  if options.input is some(input) { check_input(input) }
+  stdin = open_input(options.input)
 
   limits = runner.Limits {
     time: options.timeout,
@@ -126,7 +122,7 @@ fn run_test(options: Options) -> u8 {
   observed = runner.observe(
     options.program.setting(),
     options.arguments.texts(),
-    options.input?.path(),
+    stdin,
     limits,
   ) catch e {
     fail NoVerdict { message: "can't run {options.program.text()}: {e.reason}" }

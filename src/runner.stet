@@ -3,6 +3,7 @@ import exec
 import io
 import system
 import unix { Process }
+import ./input { Input }
 import ./run { Finish, Run, are_lines_of }
 import ./strays { Strays }
 
@@ -13,8 +14,7 @@ pub data Limits { time: Duration, output_bytes: Int, memory_bytes: Int?, file_by
 // There's no run to judge, because the program didn't start or couldn't be watched to its end.
 pub data NoRun { reason: Text }
 
-// With no `input`, the program reads /dev/null.
-pub fn observe(program: Setting, arguments: [Text], input: Path?, limits: Limits) -> Run {
+pub fn observe(program: Setting, arguments: [Text], input: Input, limits: Limits) -> Run {
   // A run with a status of its own is all that the program wrote, each stream in its place.
   claim if succeeds and result.finish is not :stopped(_) {
     any exec.run(_, _, _, _, _, _) returned outcome {
@@ -48,7 +48,7 @@ pub fn observe(program: Setting, arguments: [Text], input: Path?, limits: Limits
   claim never uses Exec.spawn except [exec.run]
 
   start = exec.Start {
-    input: if input is some(file) { :file(file, :read) } else { :discard },
+    input: input.stdio(),
     // Any process that the program starts can still print, so the run lasts until the last of them
     // has ended. A limit kills them all, even those that have left the process group.
     group: :tree(forever),
@@ -81,13 +81,6 @@ pub fn observe(program: Setting, arguments: [Text], input: Path?, limits: Limits
   }
 
   Run(result.unchecked_output, result.error, finish_of(result, limits))
-}
-
-// The program runs in the background, where reading a terminal would stop it.
-pub fn is_terminal(device: io.File) -> Bool {
-  claim never uses programs except [Exec.from_file, Exec.modes]
-
-  Exec.from_file(device.handle, 0) is :ok(stream) and Exec.modes(stream) is :ok(_)
 }
 
 spec fn is_status_of(finish: Finish, status: exec.ExitStatus) -> Bool {
