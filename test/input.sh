@@ -82,3 +82,7 @@ for number in 3 4 5 6 7 8 9; do
     3<&- 4<&- 5<&- 6<&- 7<&- 8<&- 9<&-
 done
 [ ! -e ran ] || { echo "a program ran without its input"; exit 1; }
+
+# A named pipe that nobody writes to gives no verdict.
+judge 2 --input --timeout 1s --input fifo -e ok.ways touch ran
+[ ! -e ran ] || { echo "a program ran before its input had a writer"; exit 1; }
