@@ -86,3 +86,40 @@ done
 # A named pipe that nobody writes to gives no verdict.
 judge 2 --input --timeout 1s --input fifo -e ok.ways touch ran
 [ ! -e ran ] || { echo "a program ran before its input had a writer"; exit 1; }
+
+# fed CODE TEXT WRITER COMMAND judges a shell's COMMAND, beside a WRITER of the pipe `in`. Each case
+# takes a few seconds, so it runs in the background, in a folder of its own.
+cases=
+fed() {
+  (
+    cd "$(mktemp -d case.XXXXXX)"
+    mkfifo in
+    timeout 60 sh -c "$3" 2> /dev/null &
+    trap "kill $! 2> /dev/null || :" EXIT
+    judge "$1" "$2" --timeout 4s --input in -e ../a.ways sh -c "echo >> starts; $4"
+    if [ "$1" = 2 ]; then [ ! -e starts ]; else [ "$(wc -l < starts)" = 1 ]; fi ||
+      { echo "$3: the program has to start once if there's a verdict, and otherwise never"; exit 1; }
+  ) &
+  cases="$cases $!"
+}
+
+# Whenever the writer comes and whatever it does, the program gets its input and all of its time.
+for delay in 0 2; do
+  writer="sleep $delay; exec > in"
+  fed 0 conforms "$writer; echo a" 'sleep 2.2; cat'
+  fed 0 conforms "$writer" 'sleep 2.2; cat; echo a'
+  fed 0 conforms "$writer; sleep 60" 'sleep 2.2; echo a'
+  fed 0 conforms "$writer; yes a" 'sleep 2.2; head -n 1'
+  fed 0 conforms "$writer; seq 200000" 'sleep 2.2; [ "$(cksum)" = "$(seq 200000 | cksum)" ] && echo a'
+  fed 0 conforms "$writer; until [ -e starts ]; do sleep 0.1; done; sleep 2.2; echo a; sleep 60" 'head -n 1'
+
+  # It gets no more than that, and waiting for a writer that has come is part of the run.
+  fed 1 'still running after 4s' "$writer; echo a" 'sleep 5.5; cat'
+  fed 1 'still running after 4s' "$writer; sleep 60" cat
+done
+fed 2 --input 'sleep 7; echo a > in' cat
+fed 2 --input 'cat in' cat
+
+failed=0
+for pid in $cases; do wait "$pid" || failed=1; done
+exit "$failed"
