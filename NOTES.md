@@ -23,6 +23,7 @@
 10. A pattern that's outside every `any-case` is compared byte for byte. Inside one, only the 26 ASCII
     letters have a case.
 11. A verdict is always on the input and the one test that the user named.
+12. A program whose input couldn't be opened gets no verdict.
 
 ## Other rules
 - A last line with no line feed is matched like one that has it. A carriage return is part of its line.
@@ -47,6 +48,7 @@
 - For `--input`, the tool's standard input is /dev/stdin, /dev/fd/0, /proc/self/fd/0, or a link whose text
   is one of those. Any other name is opened afresh, as `cat` would open it, even /dev/fd/7 or a link to such
   a link. So a file is then read from the top.
+- A named pipe's writer has come once it has opened the pipe, even if it never writes, or leaves at once.
 - A `--max-memory` or `--max-file-size` above the hard limit gives no verdict, and the message names the
   option and that limit. A user who has the right to raise the limit gets what they asked for.
 - The program is stopped if it reads from the terminal or changes its modes. What it writes to /dev/tty

@@ -49,7 +49,7 @@ And one that closes the right one:
 | 1 | Violation: no reading matches, or the run had to be stopped |
 | 3 | Missed recommendation: every reading that matches misses one. The report has one that misses fewest |
 | 4 | Undecided: the budget ran out in the search for a match, or in writing one out for the audit |
-| 2 | None: the command line or the test has a mistake, the program couldn't be run or watched, or the report was lost |
+| 2 | None: the command line or the test has a mistake, the input couldn't be opened, the program couldn't be run or watched, or the report was lost |
 
 A reading goes through stdout, then stderr, and then the status. The furthest point is in that order.
 
@@ -78,7 +78,9 @@ Explaining the search's answer gets a second budget of the same size, so the wor
 Reading the test and writing the report aren't counted, and take time in proportion to the test.
 
 With `--input /dev/stdin`, the program reads just what it would have read in the tool's place, be that the
-rest of a file, a pipe or a socket.
+rest of a file, a pipe or a socket. If `--input` is a named pipe, the tool first waits for up to `--timeout`
+for something to open it for writing. That wait isn't part of the run. If no writer comes, the program isn't
+started, and there's no verdict.
 
 Stopping a run kills all of its processes. The kernel's two limits don't stop it: it's judged by what
 it does next, so a test can say how to run out of memory.
@@ -234,12 +236,12 @@ src/round_harms.stet and src/case_harms.stet):
 - Unless a run was stopped, it's judged on the status and the whole output that Stet's library collected.
   Splitting that into lines loses no byte.
 - A run that was stopped at a limit, or whose status no ending permits, is a violation at every budget,
-  whatever orphans turn up. It isn't proved that a stopped program had started: if `--input` is a named
-  pipe that nobody opens for writing, the wait for it is reported as a timeout.
+  whatever orphans turn up. It isn't proved that a stopped program had started.
 - The tool signals an orphan only if it found no children of its own before the run.
 - The verdict is undecided exactly when the search reports that it ran out of budget, and is a violation
   exactly when it reports no match.
-- The implementation is run at most once, and only after the test has been read.
+- The implementation is run at most once, and only after the test has been read and its input has been
+  accepted. Checking the input and waiting for its writer are only tested.
 
 **Only tested:**
 - That the search finds a match whenever there is one, and that no other reading misses fewer

@@ -1,25 +1,32 @@
 // Gets the program's standard input ready before the program starts. If the program were the first
 // to find a bad input, it would look like the program's fault.
+import cores
 import exec
 import file_details
 import io
+import net
 import system
+import tasks
 import unix { Terminal }
 
 // `standard` is the tool's own standard input.
-pub type Input = nothing | standard | file(Path)
+pub type Input = nothing | standard | file(Path) | pipe(net.Conn)
 
 pub data NoInput { message: Text }
 
+// The result works for as long as this Input is kept.
 pub fn Input.stdio(self) -> exec.Stdio {
   match self {
     :nothing => :discard
     :standard => :inherit
     :file(path) => :file(path, :read)
+    :pipe(pipe) => :conn(pipe.id())
   }
 }
 
-pub fn open(path: Path) -> Input {
+// Waits for up to `patience` for a named pipe's writer. Nothing can interrupt that wait, so if none
+// comes, `give_up` is called on another thread, and has to end the tool.
+pub fn open(path: Path, patience: Duration, give_up: concurrent fn(NoInput)) -> Input {
   claim never uses programs except [Exec.from_file, Exec.modes]
 
   kind = (io.stat(path) else fail io.error(path, :missing)).kind
@@ -32,11 +39,33 @@ pub fn open(path: Path) -> Input {
     return :standard
   }
 
-  // A pipe is left alone, since opening one twice could lose what's in it.
-  if kind is :pipe | :block_device { return :file(path) }
+  if kind is :block_device { return :file(path) }
   file = io.open(path)
   if kind is :char_device and is_terminal(file) { fail refusal(path, "it's a terminal") }
-  :file(path)
+  if kind is not :pipe { return :file(path) }
+
+  wait_for_writer(file, patience, () => {
+    give_up(refusal(path, "nothing opened that pipe for writing within {patience}"))
+  })
+
+  // The program gets this same opening, since the writer may have left by now.
+  match Exec.from_file(file.handle, 0) {
+    :ok(pipe) => :pipe(pipe)
+    :failed(cause) => fail file.error(cause)
+  }
+}
+
+type WaitIsOver {}
+
+fn wait_for_writer(pipe: io.File, patience: Duration, give_up: concurrent fn()) {
+  cores.each(2, core => if core == 0 {
+    // Unlike a read, this returns even for a writer that stays silent, and takes nothing from the
+    // pipe. But it blocks its thread, whatever the time limit.
+    _ = Exec.from_file(pipe.handle, 0)
+    fail WaitIsOver {}  // This cancels the other thread's sleep.
+  } else if tasks.sleep(patience) is :woke {
+    give_up()
+  }) catch WaitIsOver(_) {}
 }
 
 fn refusal(path: Path, reason: Str) -> NoInput {

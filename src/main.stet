@@ -5,6 +5,7 @@ import cli
 import io
 import settings
 import system
+import tasks
 import ./expectation { Ending }
 import ./input { Input }
 import ./report
@@ -67,6 +68,12 @@ const no_verdict_code: u8 = 2
 
 data NoVerdict { message: Text }
 
+fn report_no_verdict(message: Str) -> u8 {
+  claim result == 2
+
+  io.report(no_verdict_code, "everyway: {system.unquoted_line(message)}")
+}
+
 const max_expectation_bytes = 64 << 20
 
 fn read_expectation(file: cli.File) -> List<Ending> {
@@ -79,8 +86,9 @@ fn read_expectation(file: cli.File) -> List<Ending> {
   }
 }
 
-fn open_input(file: cli.File?) -> Input {
-  input.open(file?.path() else return :nothing) catch e {
+fn open_input(file: cli.File?, patience: Duration) -> Input {
+  path = file?.path() else return :nothing
+  input.open(path, patience, refusal => tasks.quit(report_no_verdict(refusal.message))) catch e {
     match e {
       io.Error(error) => fail NoVerdict { message: error.unquoted() }
       input.NoInput(refusal) => fail NoVerdict { message: refusal.message }
@@ -103,14 +111,16 @@ spec fn is_code_of_verdict(code: u8, steps: Int) -> Bool {
 }
 
 fn run_test(options: Options) -> u8 {
-  // The program isn't started unless there's an expectation to judge it by.
+  // The program isn't started unless there's an expectation to judge it by, and its input is ready.
   claim before runner.observe(_, _, _, _) { read_expectation returned _ }
+  claim before runner.observe(_, _, _, _) { options.input is none or input.open returned _ }
+  claim before tasks.Exit.quit(code) { code == 2 }
   claim runner.observe.calls.size <= 1 and read_expectation.calls.size <= 1
   claim never uses programs except [runner.observe, input.open]
   claim if succeeds { is_code_of_verdict(result, options.budget) }
 
   endings = read_expectation(options.expectation)
-  stdin = open_input(options.input)
+  stdin = open_input(options.input, options.timeout)
 
   limits = runner.Limits {
     time: options.timeout,
@@ -149,7 +159,5 @@ fn main() -> u8 {
   claim never uses programs except [run_test]
 
   options = cli.read<Options>("everyway", reject_repeats: true) catch e { return cli.report(e) }
-  run_test(options) catch e {
-    io.report(no_verdict_code, "everyway: {system.unquoted_line(e.message)}")
-  }
+  run_test(options) catch e { report_no_verdict(e.message) }
 }
