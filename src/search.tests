@@ -285,3 +285,17 @@ test "no search takes more memory than its budget pays for" {
   stdout = random_words(each(1, 20, 150), each(" ", "\n"))
   search_within_memory(shape.replace("@", pattern) + ` "never printed"`, stdout)
 }
+
+test "a line of many named columns is decided" {
+  columns = List.filled_by(21, number => "\{c{number}}").join(",")
+  line = List.filled_by(21, number => "{number}").join(",")
+  expect search(printing("\"{columns}\""), line) is :matched(_)
+}
+
+test "a later line can settle which of many columns took a separator" {
+  columns = List.filled_by(22, number => "\{c{number}}").join(",")
+  line = List.filled_by(22, number => if number == 5 { "Smith,Jo" } else { "{number}" }).join(",")
+  found = reading_of(search(printing("\"{columns}\" \"name=\{c5}\""), "{line} name=Smith,Jo"))
+  expect [found.values["c4"], found.values["c5"], found.values["c6"]].join("|")
+    == "4|Smith,Jo|6".bytes
+}
