@@ -134,6 +134,15 @@ escapes are `\"`, `\\`, `\{`, `\}`, `\t`, `\r` and `\xff`.
 The search grows quickly when many members of an `unordered` or `interleaved` could take the same
 line, as beside `repeat "{_}"`. If a test is undecided, make its patterns narrower or raise the budget.
 
+A hole can take the text that separates it from the next, so `"{a},{b}"` fits `1,2,3` in two ways, and a
+later line can settle which. Tables are still cheap. The default budget decides a line of 100 short named
+columns, or 5,000 rows of 12, also inside `any-case` and if a row has a column too few or too many.
+
+**A line that fits in very many ways can be undecided,** since each way to give its names values is kept.
+That happens to `"{key} {rest}"` on 10,000 words, and to 100 named columns on a line of 103. It can also
+happen if only a name's second use in the same pattern rules most of those ways out. Give a hole a kind that
+can't take the separator, as in `"{key:word} {rest}"`, or write `{_}` where no value is needed.
+
 ### Upper and lower case
 This permits `Content-Length`, `content-length`, `CONTENT-LENGTH` and every other mix:
 

@@ -43,8 +43,10 @@ pub fn Bindings.filter(self, keeps_name: fn(Str) -> Bool) -> Bindings {
 
 // About how much memory a copy takes.
 pub fn Bindings.size_in_bytes(self) -> Int {
-  @entries.sum(entry => 96 + entry.name.size + entry.value.size)
+  @entries.sum(entry => entry_bytes(entry.name, entry.value))
 }
+
+pub fn entry_bytes(name: Str, value: [u8]) -> Int { 96 + name.size + value.size }
 
 // The values that a pattern can see: its ending's, and those of the rounds that it's in.
 pub data Known { shared: read Bindings, own: read Bindings }

@@ -22,8 +22,9 @@ pub fn fit(pattern: Pattern, line: [u8], known: Known, edit budget: Budget) -> L
   }
 
   var partials: List<Partial> = [Partial { fresh: Bindings(), offsets: [0] }]
+  var place = Place { line, pieces, ignores_case }
   for at, piece in pieces {
-    place = Place { line, following: pieces[at + 1..], ignores_case }
+    place.next = at + 1
     var next = List<Partial>()
     for partial in take partials { place.extend(partial, piece, known, edit next, edit budget) }
     if next.is_empty() { return [] }
@@ -44,8 +45,9 @@ pub fn find_cuts(pattern: Pattern, line: [u8], known: Known, edit budget: Budget
 
   // With no new names, each piece adds just one Partial.
   var partials: List<Partial> = [Partial { fresh: Bindings(), offsets: [0] }]
+  var place = Place { line, pieces, ignores_case }
   for at, piece in pieces {
-    place = Place { line, following: pieces[at + 1..], ignores_case }
+    place.next = at + 1
     place.extend(partials[at], piece, known, edit partials, edit budget)
   }
 
@@ -76,12 +78,19 @@ fn starts_with(bytes: [u8], text: [u8], ignores_case: Bool) -> Bool {
   }
 }
 
-// Where a piece is being tried: on this line, with these pieces still to come.
-type Place { line: [u8], following: [Piece], ignores_case: Bool }
+// Where a piece is being tried: on this line, with the pieces from `next` on still to come.
+// `latest_cuts` is only found once a name has a choice of values, since most lines never get there.
+type Place {
+  line: [u8],
+  pieces: [Piece],
+  ignores_case: Bool,
+  next: Int = 0,
+  latest_cuts: List<Int>? = none,
+}
 
 // Adds to `out` all that `partial` can become by taking one more piece.
 fn Place.extend(
-  self,
+  edit self,
   take partial: Partial,
   piece: Piece,
   known: Known,
@@ -95,7 +104,7 @@ fn Place.extend(
       budget.spend_bytes(name.size)
       value = known.get(name)
         else partial.fresh.get(name)
-        else return @bind(partial, name, kind, edit out, edit budget)
+        else return @bind(partial, name, kind, known, edit out, edit budget)
       budget.spend_bytes(value.size)
       if not kind.describes(value) { return }
       @text_ends(partial.offsets, value, ignores_case: false, edit budget)
@@ -107,13 +116,20 @@ fn Place.extend(
 
 // Adds a Partial to `out` for each value that a new name could have.
 fn Place.bind(
-  self,
-  partial: Partial,
+  edit self,
+  take partial: Partial,
   name: Str,
   kind: Kind,
+  known: Known,
   edit out: List<Partial>,
   edit budget: Budget,
 ) {
+  // Unless a value has to leave room for the rest of the pattern, each name doubles the work.
+  if @latest_cuts is none and (partial.offsets.size > 1 or @has_open_end(kind)) {
+    @latest_cuts = @find_latest_cuts(known, edit budget)
+    if @latest_cuts is none { return }
+  }
+
   var ends_by_value = Map<List<u8>, List<Int>>()
   for start in partial.offsets {
     for end in @hole_ends([start], kind, edit budget) {
@@ -124,11 +140,36 @@ fn Place.bind(
     }
   }
 
+  // The quick look lets by every offset inside a separator such as "-----".
+  if ends_by_value.size > 1 {
+    ends_by_value.retain((_, ends) => @is_followed(ends, edit budget))
+  }
+
+  var left = ends_by_value.size
   for value, offsets in ends_by_value {
-    var fresh = partial.fresh
+    // The last value, which is usually the only one, needs no copy of the earlier names.
+    left -= 1
+    var fresh = if left == 0 { replace(edit partial.fresh, Bindings()) } else { copy partial.fresh }
+    if left > 0 { budget.spend_bytes(fresh.size_in_bytes()) }
+    budget.spend(fresh.entries.size)
+    budget.spend_bytes(bindings.entry_bytes(name, value))
     fresh.bind(name, value)
-    budget.spend_bytes(fresh.size_in_bytes())
     out.push(Partial { fresh, offsets })
+  }
+}
+
+// Returns false if a literal comes next, and isn't at any of these offsets.
+fn Place.is_followed(self, ends: [Int], edit budget: Budget) -> Bool {
+  some(:literal(text)) = @pieces.get(@next) else return true
+  not @text_ends(ends, text, @ignores_case, edit budget).is_empty()
+}
+
+// Returns whether a hole of this kind could go on into the next piece.
+fn Place.has_open_end(self, kind: Kind) -> Bool {
+  match @pieces[@next..] {
+    [] => false
+    [:literal(text), ..] => kind.allows(text[0])
+    else => true
   }
 }
 
@@ -152,12 +193,14 @@ fn Place.text_ends(
 
 // Returns the useful offsets where a hole can end, if it begins at one of `starts`.
 fn Place.hole_ends(self, starts: [Int], kind: Kind, edit budget: Budget) -> List<Int> {
+  room = if @latest_cuts is some(cuts) { @line[..cuts[@next]] } else { @line }
   var ends = List<Int>(), untried = 0
   for start in starts {
+    if start > room.size { break }
+
     // A start inside the last run of allowed bytes can only reach ends that were already tried.
     if start < untried { continue }
-    limit =
-      start + (@line[start..].find_where(byte => not kind.allows(byte)) else @line.size - start)
+    limit = start + run_size(room[start..], kind)
     budget.spend_bytes(limit - start)
     for end in start + Int(not kind.can_be_empty)..=limit {
       if @can_continue_at(end) {
@@ -172,15 +215,90 @@ fn Place.hole_ends(self, starts: [Int], kind: Kind, edit budget: Budget) -> List
   ends
 }
 
+// Returns how many of the first bytes a hole of this kind could take.
+fn run_size(bytes: [u8], kind: Kind) -> Int {
+  bytes.find_where(byte => not kind.allows(byte)) else bytes.size
+}
+
 // A quick look at the next piece, which rules out most of a hole's ends.
 fn Place.can_continue_at(self, offset: Int) -> Bool {
-  // A letter's two cases differ in just this bit. Masking it keeps a branch out of the hottest
-  // loop, and any other byte that it lets by is turned away when the literal is compared.
-  case_bit: u8 = if @ignores_case { 0x20 } else { 0 }
-  match @following {
+  match @pieces[@next..] {
     [] => offset == @line.size
     [:literal(text), ..] =>
-      @line.get(offset) is some(byte) and (byte | case_bit) == (text[0] | case_bit)
+      @line.get(offset) is some(byte) and could_begin(text, byte, @ignores_case)
     else => true
   }
+}
+
+fn could_begin(text: [u8], byte: u8, ignores_case: Bool) -> Bool {
+  // A letter's two cases differ in just this bit. Masking it keeps a branch out of the hottest
+  // loop, and any other byte that it lets by is turned away when the text is compared.
+  case_bit: u8 = if ignores_case { 0x20 } else { 0 }
+  (byte | case_bit) == (text[0] | case_bit)
+}
+
+// Returns the latest offset at which each piece could begin, and then the line's size, or none if
+// the line can't fit. A name that isn't in `known` counts as a wildcard.
+//
+// Going back from the end, each piece is put as late as it can be. If that leaves a gap, the piece
+// after it has to begin earlier, and is placed again. A cut only ever moves back, so this ends.
+fn Place.find_latest_cuts(self, known: Known, edit budget: Budget) -> List<Int>? {
+  budget.spend(@pieces.size)
+  var cuts = List.filled(@pieces.size + 1, @line.size), at = @pieces.size - 1
+  cuts[0] = 0
+  while at >= 0 {
+    piece = try @pieces.get(at)  // A gap after the last piece can't be closed.
+    room = @line[..cuts[at + 1]]
+    (start, end) = try match piece {
+      :literal(text) => last_text(room, cuts[at], text, @ignores_case, edit budget)
+      :wildcard(kind) => last_hole(room, cuts[at], kind, edit budget)
+      :named(name, kind) => {
+        budget.spend_bytes(name.size)
+        match known.get(name) {
+          some(value) => last_text(room, cuts[at], value, ignores_case: false, edit budget)
+          none => last_hole(room, cuts[at], kind, edit budget)
+        }
+      }
+    }
+
+    cuts[at] = start
+    cuts[at + 1] = end
+    at += if end < room.size { 1 } else { -1 }
+  }
+
+  cuts
+}
+
+// Returns the start and the end of the last `text` in `room` that begins at or before `latest`.
+fn last_text(
+  room: [u8],
+  latest: Int,
+  text: [u8],
+  ignores_case: Bool,
+  edit budget: Budget,
+) -> (Int, Int)? {
+  var start = min(latest, room.size - text.size)
+  if start < 0 { return none }
+  budget.spend_bytes(text.size)
+  while not starts_with(room[start..], text, ignores_case) {
+    earlier = room[..start].find_last_where(byte => could_begin(text, byte, ignores_case))
+    budget.spend_bytes(start - (earlier else 0) + text.size)
+    start = try earlier
+  }
+
+  (start, start + text.size)
+}
+
+// The same, for a hole that takes all that it can from there.
+fn last_hole(room: [u8], latest: Int, kind: Kind, edit budget: Budget) -> (Int, Int)? {
+  var start = min(latest, room.size)
+  if not kind.can_be_empty {
+    allowed = room.first_items(start + 1).find_last_where(byte => kind.allows(byte))
+    budget.spend_bytes(start - (allowed else 0))
+    start = try allowed
+  }
+
+  size = run_size(room[start..], kind)
+  budget.spend_bytes(size)
+  (start, start + size)
 }

@@ -90,10 +90,24 @@ test "a name's value is compared byte for byte, even if its pattern ignores case
   expect ways(`"x{a}"`, "xB", known, ignores_case: true).is_empty()
 }
 
-test "many wildcards are cheap, and many names run out of budget" {
+test "many holes are cheap, unless their names fit in very many ways" {
   line = "a".repeat(2000)
   expect ways(`"{_}a{_}a{_}a{_}a{_}a{_}b"`, line).is_empty()
-  expect ways(`"{p}a{q}a{r}a{s}a{t}a{u}b"`, line) fails OutOfBudget {}
+  expect ways(`"{p}a{q}a{r}a{s}a{t}a{u}b"`, line).is_empty()
+  expect ways(`"{p}a{q}a{r}a{s}a{t}a{u}b"`, line + "b") fails OutOfBudget {}
+}
+
+test "columns are cheap if a kind or a known value is all that settles them" {
+  var known = Bindings()
+  known.bind("k", "77")
+  (kind, rest, printed): (Str, Str, Str) = each(
+    ("text", `,{n:digits},{rest}`, ",77,"),
+    ("text", `,{k},{rest}`, ",77,"),
+    ("word", ` {rest}`, " "),
+  )
+  columns = List.filled_by(40, number => "\{c{number}:{kind}}").join(",")
+  values = "v" + ",v".repeat(39)
+  expect ways("\"{columns}{rest}\"", "{values}{printed}{values} !", known).size == 1
 }
 
 fn cuts_of(source: Str, line: [u8], ignores_case: Bool = false) -> List<Int> {
@@ -167,15 +181,28 @@ fn try_all_cuts(
 
 type SamplePieces = List<SamplePiece> where it.size <= 5
 
-// Tries every line of up to five of these bytes.
-fn check_against_all_cuts(pieces: SamplePieces, alphabet: [Str], ignores_case: Bool) {
+// Tries every line of up to five of these bytes. `x` is the value that that name already has.
+fn check_against_all_cuts(
+  pieces: SamplePieces,
+  alphabet: [Str],
+  ignores_case: Bool,
+  x: Str? = none,
+) {
+  var known = Bindings()
+  if x is some(value) { known.bind("x", value) }
   source = "\"" + pieces.map(piece => piece.source).join("") + "\""
   var lines: List<Text> = [""]
   for _ in 0..=5 {
     for line in lines {
       var expected = Set<Text>()
-      try_all_cuts(pieces, line, ignores_case, none, none, edit expected)
-      expect ways(source, line, ignores_case: ignores_case).sorted() == expected.keys().sorted()
+      try_all_cuts(pieces, line, ignores_case, x, none, edit expected)
+      found = ways(source, line, known, ignores_case).map(fresh => if x is some(value) {
+        copy "x={value} {fresh}".trim_end()
+      } else {
+        copy fresh
+      })
+
+      expect found.sorted() == expected.keys().sorted()
     }
 
     lines = lines.flat_map(line => alphabet.map(last => "{line}{last}"))
@@ -188,4 +215,8 @@ test "the ways to fit are those that trying every cut finds" (pieces: SamplePiec
 
 test "so are those of a line in mixed case" (pieces: SamplePieces, ignores_case: Bool) {
   check_against_all_cuts(pieces, ["a", "A", "1"], ignores_case)
+}
+
+test "so are those beside a name that has a value" (pieces: SamplePieces, ignores_case: Bool) {
+  check_against_all_cuts(pieces, ["a", "A", "1"], ignores_case, each("", "a", "11"))
 }

@@ -69,6 +69,13 @@ judge 0 "\"$(repeated 700 '{_}b'){_}\""
 # A long text is compared at every offset, and differs in more than its case only at the end.
 judge 4 "any-case \"{_}$(repeated 10000 A)B\""
 
+# The same, going back from the end to find how much a name can take.
+judge 4 "any-case \"{x}$(repeated 10000 A)B{_}\""
+
 # Here it's the start of every line, for each of many patterns.
 yes "$(repeated 15 a)" | head -n 60000 > lines
 judge 4 "any-case repeat one-of { \"{_}\" $(numbered 50000 '"AAAAAAAAAAAAAAB"') }"
+
+# Each place that's tried for these columns moves all of them, and none will do.
+repeated 250000 1,1, > lines
+judge 4 "\"{x},$(repeated 5000 '{_:digits},')1{_:digits},{_}\""
