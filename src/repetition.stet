@@ -108,14 +108,9 @@ fn Terms.use_values(
   bound: Bindings,
   edit budget: Budget,
 ) -> ValueSet? {
-  var used = repetition.used
-  for entry in bound.entries {
-    if @rules.key_at(repetition.rules).find(entry.name) is some(own) and own.is_distinct {
-      used = try @used_values.adding(used, entry, edit budget)
-    }
-  }
-
-  used
+  rules = @rules.key_at(repetition.rules)
+  taken = bound.filter(name => rules.find(name) is some(own) and own.is_distinct)
+  @used_values.adding(repetition.used, taken.entries, edit budget)
 }
 
 // Returns all of a repetition apart from one member, with room to put that back. A round that has

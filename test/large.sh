@@ -77,13 +77,13 @@ judge 1 'repeat each (distinct id) "{id}"'
 # rows COUNT WIDTH writes a table with $separator, in upper case. WIDTH may depend on the row, r.
 rows() {
   awk -v s="$separator" "BEGIN { for (r = 1; r <= $1; r++) {
-    row = r; for (i = 1; i < ($2); i++) row = row s (r + i); print toupper(row) } }" > lines
+    row = r * 13; for (i = 1; i < ($2); i++) row = row s (r * 13 + i); print toupper(row) } }" > lines
 }
 
 columns() { echo "any-case \"$(seq -s "$separator" -f '{c%.0f}' "$1")\""; }
 
 # Tables, with and without a column too few or too many.
-for separator in , ' and ' ------------; do
+for separator in , ' and ' ----------; do
   rows 1 99; judge 1 "$(columns 100)"
   rows 1 100; judge 0 "$(columns 100)"
   rows 1 101; judge 0 "$(columns 100)"
@@ -91,6 +91,10 @@ for separator in , ' and ' ------------; do
   rows 5000 12; judge 0 "$table"
   rows 5000 '12 - (r == 4900)'; judge 1 "$table"
   rows 5000 '12 + (r == 100)'; judge 0 "$table"
+  rows 5000 13; judge 0 "$table"
+
+  # Each of the first row's 12 readings has used other values, and has to be followed to the end.
+  rows 5000 '12 + (r == 1) - (r == 5000)'; judge 1 "$table"
 done
 
 # Thirty lines that each fit a catch-all too, of which one is missing.
