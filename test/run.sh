@@ -212,6 +212,10 @@ for signal in $(seq 64); do
   judge 0 'status: exit 7' -e exits.ways sh -c "kill -$signal \$PPID; sleep 0.02; exit 7"
 done
 
+# A program that pauses itself hasn't used a terminal, if there's none.
+setsid -w "$PROGRAM" -e test.ways sh -c '(sleep 0.3; kill -CONT $$) & kill -TTOU $$; wait' > out 2>&1 ||
+  { echo "a pause with no terminal: $(cat out)"; exit 1; }
+
 # at_terminal COMMAND runs a shell's line on a new terminal, and leaves its exit code in `code`.
 at_terminal() {
   code=0
