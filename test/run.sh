@@ -216,6 +216,24 @@ done
 setsid -w "$PROGRAM" -e test.ways sh -c '(sleep 0.3; kill -CONT $$) & kill -TTOU $$; wait' > out 2>&1 ||
   { echo "a pause with no terminal: $(cat out)"; exit 1; }
 
+# With no terminal, no pause changes what the tool prints or how it exits, however the run goes on.
+without_terminal() {
+  setsid -w "$PROGRAM" -e test.ways --timeout 3s sh -c "$1" 2>&1 || echo "code $?"
+}
+
+for rest in 'echo b' 'echo b >&2; exit 3' 'kill -SEGV $$' 'seq 100000' yes 'sleep 60'; do
+  without_terminal "printf a; $rest" > unpaused &
+  for signal in STOP TSTP TTIN TTOU; do
+    resume='until grep -q "^State:.T" /proc/$$/status; do sleep 0.02; done; sleep 0.1; kill -CONT $$'
+    without_terminal "printf a; for _ in 1 2; do ($resume) & kill -$signal \$\$; wait; done; $rest" \
+      > "paused.$signal" &
+  done
+  wait
+  for report in paused.*; do
+    diff unpaused "$report" || { echo "$report differs, for $rest"; exit 1; }
+  done
+done
+
 # at_terminal COMMAND runs a shell's line on a new terminal, and leaves its exit code in `code`.
 at_terminal() {
   code=0
