@@ -85,6 +85,10 @@ started, and there's no verdict.
 Stopping a run kills all of its processes. The kernel's two limits don't stop it: it's judged by what
 it does next, so a test can say how to run out of memory.
 
+A program may pause and resume, and the pause counts toward `--timeout`. But if the tool has a controlling
+terminal, a pause by TTIN or TTOU stops the run, since it can't be told from using that terminal. So run a
+test of job control without one, as in `setsid -w everyway ...`.
+
 This isn't a sandbox, and the program has all of your rights. Its parent is a helper that watches it.
 If it kills that helper, the tool kills the run and gives no verdict. But processes can be left
 running if the helper and the tool are both killed, if they become another user, as under sudo, or if
@@ -242,10 +246,12 @@ src/round_harms.stet and src/case_harms.stet):
   That the search then finds a match is only tested.
 - The exit code is the one for the verdict on this run, or else 2. So 0 means that the run conforms. (This
   starts once the command line has been accepted. `--help` exits with 0 too, and a panic with 101.)
-- Unless a run was stopped, it's judged on the status and the whole output that Stet's library collected.
-  Splitting that into lines loses no byte.
+- Unless a run was stopped, it's judged on the status and the whole output that were collected.
+  Splitting that into lines loses no byte. Collecting them is only tested.
 - A run that was stopped at a limit, or whose status no ending permits, is a violation at every budget,
-  whatever orphans turn up. It isn't proved that a stopped program had started.
+  whatever orphans turn up.
+- There's only a verdict on a program that started. It's only blamed for using the terminal if the tool
+  found that it has one. Finding that out is only tested.
 - The tool signals an orphan only if it found no children of its own before the run.
 - The verdict is undecided exactly when the search reports that it ran out of budget, and is a violation
   exactly when it reports no match.
@@ -269,6 +275,6 @@ src/round_harms.stet and src/case_harms.stet):
 - Reading a test, which includes refusing the mistakes in an `each` and finding the patterns that an
   `any-case` covers. Also the report's wording and size.
 - That the program gets its arguments, input, descriptors and limits, refusing a terminal or a size above
-  the hard limit, noticing that a limit was reached, finding the tool's own children, and that a run's
-  processes are killed, which test/run.sh and test/input.sh try on real ones. test/large.sh tries the
-  largest inputs.
+  the hard limit, noticing that a limit was reached, following a run through a pause, finding the tool's own
+  children, and that a run's processes are killed, which test/run.sh and test/input.sh try on real ones.
+  test/large.sh tries the largest inputs and tables.

@@ -3,6 +3,7 @@ import exec
 import io
 import system
 import unix { Process }
+import ./following
 import ./input { Input }
 import ./run { Finish, Run, are_lines_of }
 import ./strays { Strays }
@@ -17,7 +18,7 @@ pub data NoRun { reason: Text }
 pub fn observe(program: Setting, arguments: [Text], input: Input, limits: Limits) -> Run {
   // A run with a status of its own is all that the program wrote, each stream in its place.
   claim if succeeds and result.finish is not :stopped(_) {
-    any exec.run(_, _, _, _, _, _) returned outcome {
+    any following.run(_, _, _, _) returned outcome {
       are_lines_of(result.stdout, outcome.unchecked_output)
         and are_lines_of(result.stderr, outcome.error)
         and is_status_of(result.finish, outcome.status)
@@ -25,10 +26,17 @@ pub fn observe(program: Setting, arguments: [Text], input: Input, limits: Limits
   }
 
   // A run that had to be stopped is always recorded as that, whatever else happens.
-  claim every exec.run(_, _, _, _, _, _) failed problem {
-    if problem.result.status is :timed_out | :too_large | :needs_terminal {
+  claim every following.run(_, _, _, _) returned outcome {
+    if outcome.status is :timed_out | :too_large | :needs_terminal {
       succeeds and result.finish is :stopped(_)
     }
+  }
+
+  // Nobody is judged on a program that didn't start, or blamed for using a terminal that isn't
+  // there.
+  claim if succeeds { exec.start returned :started(_) }
+  claim if succeeds and result.finish is :stopped(:terminal) {
+    following.has_terminal returned true
   }
 
   // An orphan is only killed if it can't have come from a child that the tool was started with.
@@ -37,18 +45,20 @@ pub fn observe(program: Setting, arguments: [Text], input: Input, limits: Limits
   }
 
   claim never uses programs except [
-    exec.run,
+    following.run,
     Exec.adopt_orphans,
     Exec.adopted,
     Exec.unreaped,
     Exec.signal_adopted,
   ]
 
-  claim exec.run.calls.size <= 1
-  claim never uses Exec.spawn except [exec.run]
+  claim exec.start.calls.size <= 1
+  claim never uses Exec.spawn except [exec.start]
 
   start = exec.Start {
     input: input.stdio(),
+    output: :pipe,
+    error: :pipe,
     // Any process that the program starts can still print, so the run lasts until the last of them
     // has ended. A limit kills them all, even those that have left the process group.
     group: :tree(forever),
@@ -57,13 +67,9 @@ pub fn observe(program: Setting, arguments: [Text], input: Input, limits: Limits
     passes_inherited_fds: true,
   }
 
-  // With no grace period, nothing can print a permitted ending in answer to being stopped.
-  stop = exec.StopOptions { signal: :kill, grace: 0s }
   command = exec.any_program(program, arguments)
   orphans = Strays.adopt() catch e { fail NoRun { reason: e.reason } }
-  result = exec.run(command, start, limits.time, limits.output_bytes, stop: stop) catch e {
-    e.result
-  }
+  result = following.run(command, start, limits.time, limits.output_bytes)
 
   if result.status is :timed_out | :too_large | :needs_terminal {
     // A stopped run is a violation, whatever it has left behind.

@@ -212,6 +212,25 @@ for signal in $(seq 64); do
   judge 0 'status: exit 7' -e exits.ways sh -c "kill -$signal \$PPID; sleep 0.02; exit 7"
 done
 
+# A run that ends while the tool is paused is judged on all of its output, even after the timeout.
+echo 'ending "all" { exit 0 stdout repeat 10000 "{_}" stderr repeat 10000 "{_}" }' > all.ways
+sh -c 'echo $$ > tool.pid; exec "$@"' sh "$PROGRAM" -e all.ways --timeout 2s \
+  sh -c 'sleep 0.2; kill -STOP $(cat tool.pid); seq 10000; seq 10000 >&2; : > ended' > out &
+eventually test -e ended
+sleep 2
+kill -CONT $!
+wait $! || { echo "a run that ended during a pause: $(cat out)"; exit 1; }
+
+# Both streams are read in full, however they're mixed, and the run goes on after they're closed.
+lines=$(seq -f '"%.0f"' 50000)
+echo "ending \"all\" { exit 5 stdout { $lines } stderr { $lines } }" > all.ways
+for writers in 'seq 50000; seq 50000 >&2' 'seq 50000 >&2; seq 50000' 'seq 50000 & seq 50000 >&2'; do
+  judge 0 '"all"' -e all.ways sh -c "$writers; exit 5"
+  judge 0 '"all"' -e all.ways sh -c "$writers; exec >&- 2>&-; sleep 0.3; exit 5"
+done
+judge 1 'still running' -e test.ways --timeout 300ms sh -c 'exec >&- 2>&-; sleep 60'
+judge 1 'still running' -e test.ways --timeout 300ms --max-output 1G sh -c 'while :; do echo; done'
+
 # A program that pauses itself hasn't used a terminal, if there's none.
 setsid -w "$PROGRAM" -e test.ways sh -c '(sleep 0.3; kill -CONT $$) & kill -TTOU $$; wait' > out 2>&1 ||
   { echo "a pause with no terminal: $(cat out)"; exit 1; }
@@ -242,6 +261,14 @@ at_terminal() {
 
 at_terminal '"$PROGRAM" -e test.ways --input /dev/stdin head -1'
 [ "$code" = 2 ] || { echo "a terminal as input gave $code: $(cat out)"; exit 1; }
+
+# A program that does use the terminal is stopped at once, even if none of the tool's streams is on it.
+for use in 'read line' 'stty -echo'; do
+  at_terminal "\"\$PROGRAM\" -e test.ways sh -c '$use < /dev/tty; true' < /dev/null > report 2>&1"
+  [ "$code" = 1 ] && grep -q 'tried to use the terminal' report && continue
+  echo "$use at a terminal gave $code: $(cat report)"
+  exit 1
+done
 
 # By whatever name, and whoever's it is, a terminal is refused before the program starts.
 ln -s /dev/tty link
