@@ -124,8 +124,9 @@ fn Place.bind(
   edit out: List<Partial>,
   edit budget: Budget,
 ) {
-  // Unless a value has to leave room for the rest of the pattern, each name doubles the work.
+  // A value has to leave room for the rest of the pattern, or each name would double the work.
   if @latest_cuts is none and (partial.offsets.size > 1 or @has_open_end(kind)) {
+    if not partial.offsets.any(start => @could_end(start, kind, edit budget)) { return }
     @latest_cuts = @find_latest_cuts(known, edit budget)
     if @latest_cuts is none { return }
   }
@@ -156,6 +157,14 @@ fn Place.bind(
     fresh.bind(name, value)
     out.push(Partial { fresh, offsets })
   }
+}
+
+// Looks for a hole's first end, which turns most lines away more cheaply than `find_latest_cuts`.
+fn Place.could_end(self, start: Int, kind: Kind, edit budget: Budget) -> Bool {
+  var end = start
+  while end < @line.size and kind.allows(@line[end]) and not @can_continue_at(end) { end += 1 }
+  budget.spend_bytes(end - start)
+  @can_continue_at(end)
 }
 
 // Returns false if a literal comes next, and isn't at any of these offsets.

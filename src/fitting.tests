@@ -97,6 +97,10 @@ test "many holes are cheap, unless their names fit in very many ways" {
   expect ways(`"{p}a{q}a{r}a{s}a{t}a{u}b"`, line + "b") fails OutOfBudget {}
 }
 
+test "a long line is cheap to turn away at its first word" {
+  expect ways(`"{key:word}={_}"`, "a ".repeat(500_000)).is_empty()
+}
+
 test "columns are cheap if a kind or a known value is all that settles them" {
   var known = Bindings()
   known.bind("k", "77")
