@@ -237,7 +237,7 @@ setsid -w "$PROGRAM" -e test.ways sh -c '(sleep 0.3; kill -CONT $$) & kill -TTOU
 
 # With no terminal, no pause changes what the tool prints or how it exits, however the run goes on.
 without_terminal() {
-  setsid -w "$PROGRAM" -e test.ways --timeout 3s sh -c "$1" 2>&1 || echo "code $?"
+  setsid -w "$PROGRAM" -e test.ways --timeout 3s env --default-signal sh -c "$1" 2>&1 || echo "code $?"
 }
 
 for rest in 'echo b' 'echo b >&2; exit 3' 'kill -SEGV $$' 'seq 100000' yes 'sleep 60'; do
@@ -264,7 +264,8 @@ at_terminal '"$PROGRAM" -e test.ways --input /dev/stdin head -1'
 
 # A program that does use the terminal is stopped at once, even if none of the tool's streams is on it.
 for use in 'read line' 'stty -echo'; do
-  at_terminal "\"\$PROGRAM\" -e test.ways sh -c '$use < /dev/tty; true' < /dev/null > report 2>&1"
+  at_terminal "\"\$PROGRAM\" -e test.ways env --default-signal sh -c '$use < /dev/tty; true' \
+    < /dev/null > report 2>&1"
   [ "$code" = 1 ] && grep -q 'tried to use the terminal' report && continue
   echo "$use at a terminal gave $code: $(cat report)"
   exit 1
