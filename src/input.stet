@@ -32,8 +32,8 @@ pub fn open(path: Path, patience: Duration, give_up: concurrent fn(NoInput)) -> 
   kind = (io.stat(path) else fail io.error(path, :missing)).kind
   if kind is :folder { fail refusal(path, "it's a folder") }
 
-  // Opening it again would start a file from the top, wait for a pipe's next writer, and fail for a
-  // socket.
+  // Opening standard input again would start a file from the top, wait for a pipe's next writer,
+  // and fail for a socket.
   if leads_to_stdin(path) {
     if Terminal.is_terminal(:input) { fail refusal(path, "it's a terminal") }
     return :standard
@@ -88,8 +88,6 @@ fn leads_to_stdin(path: Path) -> Bool {
 }
 
 fn names_stdin(path: Str) -> Bool {
-  path.starts_with("/")
-    and path.split('/').filter(name => name is not "" | ".") is ["dev", "stdin"]
-      | ["dev", "fd", "0"]
-      | ["proc", "self", "fd", "0"]
+  plain = path.split('/').filter(name => name is not "" | ".").join("/")
+  path.starts_with("/") and plain is "dev/stdin" | "dev/fd/0" | "proc/self/fd/0"
 }
