@@ -86,10 +86,12 @@ columns() { echo "any-case \"$(seq -s "$separator" -f '{c%.0f}' "$1")\""; }
 for separator in , ' and ' ----------; do
   rows 1 99; judge 1 "$(columns 100)"
   rows 1 100; judge 0 "$(columns 100)"
+  [ "$(grep bound: out | sort)" = "$(seq 100 | awk '{ print "bound: c" $1 " = \"" $1 + 12 "\"" }' | sort)" ]
   rows 1 101; judge 0 "$(columns 100)"
   table="repeat each ($(seq -s , -f 'distinct c%.0f' 12)) $(columns 12)"
   rows 5000 12; judge 0 "$table"
   rows 5000 '12 - (r == 4900)'; judge 1 "$table"
+  grep -qx 'furthest point: stdout line 4900' out
   rows 5000 '12 + (r == 100)'; judge 0 "$table"
   rows 5000 13; judge 0 "$table"
 
