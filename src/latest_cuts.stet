@@ -3,11 +3,11 @@
 part of fitting
 
 // Returns the latest offset at which each piece could begin, and then the line's size, or none if
-// the line can't fit. A name that isn't in `known` counts as a wildcard.
+// the line can't fit. A name that isn't known counts as a wildcard.
 //
 // Going back from the end, each piece is put as late as it can be. If that leaves a gap, the piece
 // after it has to begin earlier, and is placed again. A cut only ever moves back, so this ends.
-fn Place.find_latest_cuts(self, known: Known, edit budget: Budget) -> List<Int>? {
+fn Fitter.find_latest_cuts(self, edit budget: Budget) -> List<Int>? {
   budget.spend(@pieces.size)
   var cuts = List.filled(@pieces.size + 1, @line.size), at = @pieces.size - 1
   cuts[0] = 0
@@ -19,7 +19,7 @@ fn Place.find_latest_cuts(self, known: Known, edit budget: Budget) -> List<Int>?
       :wildcard(kind) => last_hole(room, cuts[at], kind, edit budget)
       :named(name, kind) => {
         budget.spend_bytes(name.size)
-        match known.get(name) {
+        match @known.get(name) {
           some(value) => last_text(room, cuts[at], value, ignores_case: false, edit budget)
           none => last_hole(room, cuts[at], kind, edit budget)
         }
