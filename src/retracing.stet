@@ -10,27 +10,7 @@ part of terms
 // The term that took one line, and the route of its move.
 pub data Step { term: Term, route: Route? }
 
-// A sequence needs no decision. Nor does a group's last member, since a group of one is just that
-// member.
-type Decision =
-  | line(Int)
-  | choice(Int)
-  | round
-  | empty_round  // the last one, which makes up a shortfall
-  | next_member(Term)
-  | mixed(Mix)
-  | left_out(times: Int)  // all that remains of a choice, a repeat or a group, this many times over
-
-// The interleaved members, or the open rounds of a repetition, that aren't left out. The decisions
-// of `main` are below this one on the stack, and it's `done` if there's no such member.
-type Mix { main: Term = done, threads: List<Thread> = [] }
-
-type Stack = List<Decision>
-
-type Thread { term: Term, stack: Stack }
-
-// What it costs to store a decision, and a part of a layout. Passing a shape costs one step more.
-const decision_steps = 4
+// What it costs to store a part of a layout. Passing a shape costs one step more.
 const part_steps = 7
 
 // `steps` has one for each line, and `left_empty` is the term that remained after them.
@@ -143,23 +123,6 @@ fn Terms.empty_thread(self, member: Term, edit budget: Budget) -> Thread {
   thread
 }
 
-fn push_left_out(edit stack: Stack, edit budget: Budget) {
-  if edit stack.last() is some(:left_out(times)) {
-    budget.spend(1)
-    times += 1
-  } else {
-    budget.spend(decision_steps)
-    stack.push(:left_out(1))
-  }
-}
-
-// Returns false, and pops nothing, if the next decision is of another kind.
-fn pop_left_out(edit stack: Stack) -> Bool {
-  some(:left_out(times)) = stack.last() else return false
-  if times == 1 { _ = stack.pop() } else { stack[stack.size - 1] = :left_out(times - 1) }
-  true
-}
-
 // Turns the decisions for what was left after a step into those for the term that took it.
 fn Terms.push_line(self, step: Step, line: Int, edit stack: Stack, edit budget: Budget) {
   budget.spend(decision_steps)
@@ -192,32 +155,44 @@ fn Terms.push_line(self, step: Step, line: Int, edit stack: Stack, edit budget: 
       @push_line(turn.step_of(members[turn.member]), line, edit stack, edit budget)
       stack.push(:next_member(members[turn.member]))
     }
-    :group(:interleaved, members) => {
-      budget.spend(members.size)
-      turn = @first_turn(step)
-      inner = turn.step_of(members[turn.member])
-      var mix = if members.size == 2 and turn.rest == done {
-        Mix { main: members[1 - turn.member] }
-      } else if pop_left_out(edit stack) {
-        Mix {}
-      } else {
-        pop_mix(edit stack)
-      }
-
-      if mix.main == turn.rest {
-        mix.main = inner.term
-        @push_line(inner, line, edit stack, edit budget)
-      } else {
-        at = @find_thread(turn.rest, edit mix, edit budget)
-        mix.threads[at].term = inner.term
-        @push_line(inner, line, edit mix.threads[at].stack, edit budget)
-      }
-
-      stack.push(:mixed(mix))
-    }
+    :group(:interleaved, members) =>
+      @push_interleaved_line(members, step, line, edit stack, edit budget)
     :repetition(repetition) => @push_round_line(repetition, step, line, edit stack, edit budget)
     :round(_, rest) => @push_line(Step { ..step, term: rest }, line, edit stack, edit budget)
   }
+}
+
+fn Terms.push_interleaved_line(
+  self,
+  members: [Term],
+  step: Step,
+  line: Int,
+  edit stack: Stack,
+  edit budget: Budget,
+) {
+  budget.spend(members.size)
+  turn = @first_turn(step)
+  member = members[turn.member]
+
+  // If this line finished one of the last two members, what came after it was just the other one.
+  // That's no group, so there's no Mix on the stack yet.
+  var mix = if members.size == 2 and turn.rest == done {
+    Mix { unthreaded: members[1 - turn.member] }
+  } else if pop_left_out(edit stack) {
+    Mix {}
+  } else {
+    pop_mix(edit stack)
+  }
+
+  // If both are `done`, this is the member's last line, and the outer stack is free for it to use.
+  if mix.unthreaded == turn.rest {
+    mix.unthreaded = member
+    @push_line(turn.step_of(member), line, edit stack, edit budget)
+  } else {
+    _ = @push_thread_line(member, turn, line, edit mix, edit budget)
+  }
+
+  stack.push(:mixed(mix))
 }
 
 // If rounds overlap, each open one has a thread. At its first line, that thread joins the stack,
@@ -233,10 +208,10 @@ fn Terms.push_round_line(
   open = repetition.open
   budget.spend(open.size)
   turn = @first_turn(step)
-  inner = turn.step_of(@round_at(repetition, turn.member) else panic("a round took this line"))
+  round = @round_at(repetition, turn.member) else panic("a round took this line")
   is_new = turn.member == open.size
   if not @can_overlap(repetition) {
-    @push_line(inner, line, edit stack, edit budget)
+    @push_line(turn.step_of(round), line, edit stack, edit budget)
     if not is_new { return }
     stack.push(:round)
     for ended in open { @push_empty(ended, edit stack, edit budget) }
@@ -245,10 +220,7 @@ fn Terms.push_round_line(
 
   is_any_left_open = open.size > Int(not is_new) or @split_round(turn.rest).1 != done
   var mix = if is_any_left_open { pop_mix(edit stack) } else { Mix {} }
-
-  at = @find_thread(turn.rest, edit mix, edit budget)
-  mix.threads[at].term = inner.term
-  @push_line(inner, line, edit mix.threads[at].stack, edit budget)
+  at = @push_thread_line(round, turn, line, edit mix, edit budget)
   if is_new {
     thread = mix.threads.swap_remove(at)
     budget.spend(thread.stack.size)
@@ -257,6 +229,22 @@ fn Terms.push_round_line(
   }
 
   if not open.is_empty() { stack.push(:mixed(mix)) }
+}
+
+// Pushes a line onto the thread of the member that took it, and returns that thread's index.
+fn Terms.push_thread_line(
+  self,
+  member: Term,
+  turn: Turn,
+  line: Int,
+  edit mix: Mix,
+  edit budget: Budget,
+) -> Int {
+  at = @find_thread(turn.rest, edit mix, edit budget)
+  edit thread = mix.threads[at]
+  thread.term = member
+  @push_line(turn.step_of(member), line, edit thread.stack, edit budget)
+  at
 }
 
 // Members with the same future are interchangeable, so any of them will do. One that has no thread
@@ -273,13 +261,6 @@ fn Terms.first_turn(self, step: Step) -> Turn {
 
 fn Turn.step_of(self, member: Term) -> Step { Step { term: member, route: @onward } }
 
-fn pop_mix(edit stack: Stack) -> Mix {
-  match take stack.pop() {
-    some(:mixed(mix)) => mix
-    else => panic("interleaved members are mixed")
-  }
-}
-
 // The audit doesn't look inside an optional shape, or past a member that has to be there.
 fn Terms.audit_steps(self, shape: Shape, members: [Compiled]) -> Int {
   if shape is :repeat(_, 0, _, _) { return 1 }
@@ -290,15 +271,6 @@ fn Terms.audit_steps(self, shape: Shape, members: [Compiled]) -> Int {
   }
 
   steps
-}
-
-fn needs_decision(shape: Shape) -> Bool {
-  match shape {
-    :line(_) | :one_of(_) => true
-    :miss(_) | :sequence(_) => false
-    :repeat(_, _, most, _) => most != 0
-    :unordered(members) | :interleaved(members) => members.size > 1
-  }
 }
 
 fn pop_layout(shape: Shape, compiled: Compiled, edit stack: Stack, edit budget: Budget) -> Layout {
@@ -357,8 +329,15 @@ fn pop_layout(shape: Shape, compiled: Compiled, edit stack: Stack, edit budget: 
         pop_part(members, compiled, at, edit parts, edit thread.stack, edit budget)
       }
 
-      if mix.main != done {
-        pop_part(members, compiled, unused.take_one(mix.main), edit parts, edit stack, edit budget)
+      if mix.unthreaded != done {
+        pop_part(
+          members,
+          compiled,
+          unused.take_one(mix.unthreaded),
+          edit parts,
+          edit stack,
+          edit budget,
+        )
       }
 
       budget.spend(unused.audit_steps(compiled))

@@ -5,6 +5,9 @@ part repetition, retracing
 
 import ./bindings { Bindings }
 import ./budget { Budget, OutOfBudget }
+import ./decisions {
+  Mix, Stack, Thread, decision_steps, needs_decision, pop_left_out, pop_mix, push_left_out,
+}
 import ./expectation { Recommendation, Rounds, Shape }
 import ./reading { Layout, Part }
 import ./scopes { Scope, Scopes }
