@@ -51,6 +51,25 @@ pub type Shape =
   | interleaved(List<Shape>)  // all members, with their lines mixed
   | miss(Recommendation)      // no lines, but passing here misses a recommendation
 
+// A repeat's one member is its body.
+pub fn Shape.member_count(self) -> Size {
+  match self {
+    :line(_) | :miss(_) => 0
+    :repeat(_, _, _, _) => 1
+    :sequence(members) | :one_of(members) | :unordered(members) | :interleaved(members) =>
+      members.size
+  }
+}
+
+pub fn Shape.member(self, at: Int) -> read Shape {
+  match self {
+    :line(_) | :miss(_) => panic("this shape has no members")
+    :repeat(body, _, _, _) => body
+    :sequence(members) | :one_of(members) | :unordered(members) | :interleaved(members) =>
+      members[at]
+  }
+}
+
 // How the rounds of a repeat relate to each other. It's behind a pointer to keep every Shape small.
 pub data Rounds { can_overlap: Bool = false, own_names: List<OwnName> = [] }
 

@@ -10,9 +10,6 @@ part of terms
 // The term that took one line, and the route of its move.
 pub data Step { term: Term, route: Route? }
 
-// What it costs to store a part of a layout. Passing a shape costs one step more.
-const part_steps = 7
-
 // `steps` has one for each line, and `left_empty` is the term that remained after them.
 // `line_steps` gives what it costs the audit to look for one name in a line.
 pub fn Terms.retrace(
@@ -27,7 +24,7 @@ pub fn Terms.retrace(
   @push_empty(left_empty, edit stack, edit budget)
   for line, step in reverse steps { @push_line(step, line, edit stack, edit budget) }
   compiled = @compile(shape)
-  layout = pop_layout(shape, compiled, edit stack, edit budget)
+  layout = laying_out.lay_out(shape, compiled, stack, edit budget)
   if not @rules.is_empty() {
     pay_for_own_names(layout, compiled, 0, edit budget, line_steps)
   }
@@ -271,122 +268,4 @@ fn Terms.audit_steps(self, shape: Shape, members: [Compiled]) -> Int {
   }
 
   steps
-}
-
-fn pop_layout(shape: Shape, compiled: Compiled, edit stack: Stack, edit budget: Budget) -> Layout {
-  if needs_decision(shape) and pop_left_out(edit stack) {
-    budget.spend(compiled.audit_steps)
-    return :left_out
-  }
-
-  budget.spend(1)
-  var parts = List<Part>()
-  match shape {
-    :miss(_) => return :miss
-    :line(_) => {
-      some(:line(line)) = stack.pop() else panic("a pattern takes a line")
-      return :line(line)
-    }
-    :one_of(choices) => {
-      some(:choice(at)) = stack.pop() else panic("one of these is chosen")
-      pop_part(choices, compiled, at, edit parts, edit stack, edit budget)
-    }
-    :repeat(body, least, most, _) => while parts.size != most {
-      if pop_left_out(edit stack) {
-        if parts.size < least {
-          budget.spend(compiled.members[0].audit_steps)
-          add_part(Part { member: 0, layout: :left_out }, edit parts, edit budget)
-        }
-
-        break
-      }
-
-      decision = stack.pop()
-      layout = pop_layout(body, compiled.members[0], edit stack, edit budget)
-      add_part(Part { member: 0, layout }, edit parts, edit budget)
-      if decision is some(:empty_round) { break }
-    }
-    :unordered(members) if members.size > 1 => {
-      var unused = Unused(compiled)
-      for _ in 1..members.size {
-        if pop_left_out(edit stack) {
-          budget.spend(unused.audit_steps(compiled))
-          return :parts(parts)
-        }
-
-        some(:next_member(term)) = stack.pop() else panic("a member comes next")
-        pop_part(members, compiled, unused.take_one(term), edit parts, edit stack, edit budget)
-      }
-
-      for at in unused.rest() {
-        pop_part(members, compiled, at, edit parts, edit stack, edit budget)
-      }
-    }
-    :interleaved(members) if members.size > 1 => {
-      var unused = Unused(compiled), mix = pop_mix(edit stack)
-      for edit thread in mix.threads {
-        at = unused.take_one(thread.term)
-        pop_part(members, compiled, at, edit parts, edit thread.stack, edit budget)
-      }
-
-      if mix.unthreaded != done {
-        pop_part(
-          members,
-          compiled,
-          unused.take_one(mix.unthreaded),
-          edit parts,
-          edit stack,
-          edit budget,
-        )
-      }
-
-      budget.spend(unused.audit_steps(compiled))
-    }
-    :sequence(members) | :unordered(members) | :interleaved(members) => for at in 0..members.size {
-      pop_part(members, compiled, at, edit parts, edit stack, edit budget)
-    }
-  }
-
-  if parts.is_empty() { :left_out } else { :parts(parts) }
-}
-
-// Adds a part for this member, unless it's left out.
-fn pop_part(
-  members: [Shape],
-  compiled: Compiled,
-  at: Int,
-  edit parts: List<Part>,
-  edit stack: Stack,
-  edit budget: Budget,
-) {
-  layout = pop_layout(members[at], compiled.members[at], edit stack, edit budget)
-  if layout is not :left_out {
-    add_part(Part { member: at, layout }, edit parts, edit budget)
-  }
-}
-
-fn add_part(take part: Part, edit parts: List<Part>, edit budget: Budget) {
-  budget.spend(part_steps)
-
-  // Most shapes have one part, and room for more would take memory that isn't paid for.
-  if parts.is_empty() { parts = [part] } else { parts.push(part) }
-}
-
-// The indexes of a group's members that have no part yet.
-type Unused { by_term: Map<Term, List<Int>> }
-
-fn Unused.new(group: Compiled) -> Unused {
-  var by_term = Map<Term, List<Int>>()
-  for at, member in reverse group.members { by_term.get_or_insert(member.term, []).push(at) }
-  Unused { by_term }
-}
-
-fn Unused.take_one(edit self, term: Term) -> Int {
-  @by_term[term].pop() else panic("each member has one part")
-}
-
-fn Unused.rest(self) -> List<Int> { @by_term.values().flat_map(indexes => indexes) }
-
-fn Unused.audit_steps(self, group: Compiled) -> Int {
-  @rest().sum(at => group.members[at].audit_steps)
 }

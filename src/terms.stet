@@ -5,11 +5,10 @@ part repetition, retracing
 
 import ./bindings { Bindings }
 import ./budget { Budget, OutOfBudget }
-import ./decisions {
-  Mix, Stack, Thread, decision_steps, needs_decision, pop_left_out, pop_mix, push_left_out,
-}
+import ./decisions { Mix, Stack, Thread, decision_steps, pop_left_out, pop_mix, push_left_out }
 import ./expectation { Recommendation, Rounds, Shape }
-import ./reading { Layout, Part }
+import ./laying_out
+import ./reading { Layout }
 import ./scopes { Scope, Scopes }
 import ./value_sets { ValueSet, ValueSets }
 
@@ -69,7 +68,7 @@ pub fn Terms.add_shape(edit self, shape: Shape) -> Term { @compile(shape).term }
 
 // The term for a shape, and for each of the shapes inside it. `audit_steps` is how many shapes the
 // audit may look at to see whether it can be left out.
-type Compiled { term: Term, members: List<Compiled>, audit_steps: Int, own_name_count: Int }
+pub data Compiled { term: Term, members: List<Compiled>, audit_steps: Int, own_name_count: Int }
 
 fn Terms.compile(edit self, shape: Shape) -> Compiled {
   members: List<Compiled> = match shape {
