@@ -184,7 +184,7 @@ fn check_covers(numbers: [Int], members: [Shape]) -> Bool {
   every at, member in members { times[at] == 1 or (times[at] == 0 and is_optional(member)) }
 }
 
-// retracing.stet pays for this walk.
+// audit_price.stet prices this walk.
 fn is_optional(shape: Shape) -> Bool {
   claim result == can_be_left_out(shape)
 

@@ -1,5 +1,6 @@
 // Builds the Layout that the audit checks, by walking a shape from the top as a reading's decisions
-// are popped.
+// are popped. The walk skips a shape that's left out, but pays for the audit to look at it.
+import ./audit_price { AuditPrice }
 import ./budget { Budget }
 import ./decisions { Stack, needs_decision, pop_left_out, pop_mix }
 import ./expectation { Shape }
@@ -7,24 +8,32 @@ import ./reading { Layout, Part }
 import ./terms { Compiled, Term }
 
 // A shape with its term, by which decisions know it, and the same for each of its members.
-type Outline { shape: read Shape, term: Term, audit_steps: Int, members: List<Outline> }
+type Outline { shape: read Shape, term: Term, price: read AuditPrice, members: List<Outline> }
 
 // What it costs to store a part of a layout. Passing a shape costs one step more.
 const part_steps = 7
 
-pub fn lay_out(shape: Shape, compiled: Compiled, take stack: Stack, edit budget: Budget) -> Layout {
-  Outline(shape, compiled).pop_layout(edit stack, edit budget)
+pub fn lay_out(
+  shape: Shape,
+  compiled: Compiled,
+  price: AuditPrice,
+  take stack: Stack,
+  edit budget: Budget,
+) -> Layout {
+  Outline(shape, compiled, price).pop_layout(edit stack, edit budget)
 }
 
-fn Outline.new(shape: Shape, compiled: Compiled) -> Outline {
-  members =
-    List.filled_by(shape.member_count(), at => Outline(shape.member(at), compiled.members[at]))
-  Outline { shape, term: compiled.term, audit_steps: compiled.audit_steps, members }
+fn Outline.new(shape: Shape, compiled: Compiled, price: AuditPrice) -> Outline {
+  members = List.filled_by(
+    shape.member_count(),
+    at => Outline(shape.member(at), compiled.members[at], price.members[at]),
+  )
+  Outline { shape, term: compiled.term, price, members }
 }
 
 fn Outline.pop_layout(self, edit stack: Stack, edit budget: Budget) -> Layout {
   if needs_decision(@shape) and pop_left_out(edit stack) {
-    @leave_out(edit budget)
+    @price.pay_for_leaving_out(edit budget)
     return :left_out
   }
 
@@ -65,7 +74,7 @@ fn Outline.add_rounds(
     if pop_left_out(edit stack) {
       // One round that's left out stands for all that are still owed.
       if parts.size < least {
-        body.leave_out(edit budget)
+        body.price.pay_for_leaving_out(edit budget)
         add_part(Part { member: 0, layout: :left_out }, edit parts, edit budget)
       }
 
@@ -124,11 +133,8 @@ fn add_part(take part: Part, edit parts: List<Part>, edit budget: Budget) {
   if parts.is_empty() { parts = [part] } else { parts.push(part) }
 }
 
-// This walk skips a shape that's left out, but the audit's won't.
-fn Outline.leave_out(self, edit budget: Budget) { budget.spend(@audit_steps) }
-
 fn Outline.leave_out_members(self, unused: Unused, edit budget: Budget) {
-  for at in unused.rest() { @members[at].leave_out(edit budget) }
+  for at in unused.rest() { @members[at].price.pay_for_leaving_out(edit budget) }
 }
 
 // The indexes of a group's members that have no part yet.
@@ -144,4 +150,8 @@ fn Unused.take_one(edit self, term: Term) -> Int {
   @by_term[term].pop() else panic("each member has one part")
 }
 
-fn Unused.rest(self) -> List<Int> { @by_term.values().flat_map(indexes => indexes) }
+fn Unused.rest(self) -> List<Int> {
+  var rest = List<Int>()
+  for _, indexes in @by_term { rest.extend(indexes) }
+  rest
+}

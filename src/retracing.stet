@@ -1,8 +1,7 @@
-// Turns the moves of a finished search into a Layout, for the audit to check.
+// Turns the moves of a finished search into decisions, from which laying_out.stet builds a Layout.
 //
 // It goes backward through the lines, and keeps a stack of the decisions that take the current term
-// to the end of the stream. At the first line that term is the whole shape, which is then walked
-// from the top as the decisions are popped.
+// to the end of the stream. At the first line, that term is the whole shape.
 //
 // What a reading leaves out can be far larger than the run, so none of it is stored.
 part of terms
@@ -11,44 +10,11 @@ part of terms
 pub data Step { term: Term, route: Route? }
 
 // `steps` has one for each line, and `left_empty` is the term that remained after them.
-// `line_steps` gives what it costs the audit to look for one name in a line.
-pub fn Terms.retrace(
-  edit self,
-  shape: Shape,
-  steps: [Step],
-  left_empty: Term,
-  edit budget: Budget,
-  line_steps: fn(Int) -> Int,
-) -> Layout {
+pub fn Terms.retrace(self, steps: [Step], left_empty: Term, edit budget: Budget) -> Stack {
   var stack = Stack()
   @push_empty(left_empty, edit stack, edit budget)
   for line, step in reverse steps { @push_line(step, line, edit stack, edit budget) }
-  compiled = @compile(shape)
-  layout = laying_out.lay_out(shape, compiled, stack, edit budget)
-  if not @rules.is_empty() {
-    pay_for_own_names(layout, compiled, 0, edit budget, line_steps)
-  }
-
-  layout
-}
-
-// The audit goes through a layout once more for each name that's listed around it.
-fn pay_for_own_names(
-  layout: Layout,
-  compiled: Compiled,
-  outer_count: Int,
-  edit budget: Budget,
-  line_steps: fn(Int) -> Int,
-) {
-  count = outer_count + compiled.own_name_count
-  match layout {
-    :line(at) => budget.spend(count * line_steps(at))
-    :miss | :left_out => {}
-    :parts(parts) => for part in parts {
-      budget.spend(count)
-      pay_for_own_names(part.layout, compiled.members[part.member], count, edit budget, line_steps)
-    }
-  }
+  stack
 }
 
 // Pushes the decisions by which a term takes no lines, and misses least.
@@ -257,15 +223,3 @@ fn Terms.first_turn(self, step: Step) -> Turn {
 }
 
 fn Turn.step_of(self, member: Term) -> Step { Step { term: member, route: @onward } }
-
-// The audit doesn't look inside an optional shape, or past a member that has to be there.
-fn Terms.audit_steps(self, shape: Shape, members: [Compiled]) -> Int {
-  if shape is :repeat(_, 0, _, _) { return 1 }
-  var steps = 1
-  for member in members {
-    steps += member.audit_steps
-    if shape is not :one_of(_) and @empty_costs[member.term] != 0 { break }
-  }
-
-  steps
-}

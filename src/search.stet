@@ -1,9 +1,11 @@
 // Searches for the reading of a run that misses the fewest recommendations. It's Dijkstra's
 // algorithm with misses as the cost, and goes depth first among readings that cost the same.
+import ./audit_price { AuditPrice }
 import ./bindings { Known }
 import ./budget { Budget, OutOfBudget }
 import ./expectation { Ending, Output }
 import ./fitting
+import ./laying_out
 import ./pattern { Pattern }
 import ./reading { Account, Fit, Miss, Reading }
 import ./run { Point, Run, Stream }
@@ -215,14 +217,13 @@ fn Search.account_for(edit self, stream: Stream, links: [Link], last: State) -> 
     steps.push(Step { term: @visited.key_at(from).term, route })
   }
 
-  left_empty = links[fits.size].skipped
-  lines = @run.lines(stream)
-  layout = @terms.retrace(output.shape, steps, left_empty, edit @budget, index => {
-    pattern = output.patterns[fits[index].pattern]
-    pattern.pieces.size + budget.steps_for_bytes(pattern.source.size + lines[index].size)
-  })
-
-  Account { fits, layout }
+  decisions = @terms.retrace(steps, left_empty: links[fits.size].skipped, edit @budget)
+  compiled = @terms.compile(output.shape)
+  price = AuditPrice(output.shape)
+  layout = laying_out.lay_out(output.shape, compiled, price, decisions, edit @budget)
+  account = Account { fits, layout }
+  price.pay_for_own_names(account, output.patterns, @run.lines(stream), edit @budget)
+  account
 }
 
 fn Search.dead_end(edit self) -> DeadEnd {

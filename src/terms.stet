@@ -7,8 +7,6 @@ import ./bindings { Bindings }
 import ./budget { Budget, OutOfBudget }
 import ./decisions { Mix, Stack, Thread, decision_steps, pop_left_out, pop_mix, push_left_out }
 import ./expectation { Recommendation, Rounds, Shape }
-import ./laying_out
-import ./reading { Layout }
 import ./scopes { Scope, Scopes }
 import ./value_sets { ValueSet, ValueSets }
 
@@ -66,18 +64,11 @@ pub fn Terms.new() -> Terms { Terms { nodes: Set.of([Node.done]), empty_costs: [
 
 pub fn Terms.add_shape(edit self, shape: Shape) -> Term { @compile(shape).term }
 
-// The term for a shape, and for each of the shapes inside it. `audit_steps` is how many shapes the
-// audit may look at to see whether it can be left out.
-pub data Compiled { term: Term, members: List<Compiled>, audit_steps: Int, own_name_count: Int }
+// The term for a shape, and for each of the shapes inside it.
+pub data Compiled { term: Term, members: List<Compiled> }
 
-fn Terms.compile(edit self, shape: Shape) -> Compiled {
-  members: List<Compiled> = match shape {
-    :line(_) | :miss(_) => []
-    :repeat(body, _, _, _) => [@compile(body)]
-    :sequence(shapes) | :one_of(shapes) | :unordered(shapes) | :interleaved(shapes) =>
-      shapes.map(member => @compile(member))
-  }
-
+pub fn Terms.compile(edit self, shape: Shape) -> Compiled {
+  members = List.filled_by(shape.member_count(), at => @compile(shape.member(at)))
   inner = members.map(member => member.term)
   term = match shape {
     :line(pattern) => @intern(:line(pattern))
@@ -93,8 +84,7 @@ fn Terms.compile(edit self, shape: Shape) -> Compiled {
     :interleaved(_) => @group(:interleaved, inner.sorted_by(member => @rank(member)))
   }
 
-  own_name_count = if shape is :repeat(_, _, _, rounds) { rounds.own_names.size } else { 0 }
-  Compiled { term, members, audit_steps: @audit_steps(shape, members), own_name_count }
+  Compiled { term, members }
 }
 
 // Members that are owed a line are offered it first, so that a catch-all beside them doesn't lead
