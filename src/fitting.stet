@@ -24,27 +24,37 @@ type Fitter {
 type LatestCuts = not_needed_yet | found(List<Int>)
 
 // Returns the values of the names that aren't in `known`, once for each way to fit.
-pub fn fit(pattern: Pattern, line: [u8], known: Known, edit budget: Budget) -> List<Bindings> {
+pub inline fn fit(
+  pattern: Pattern,
+  line: [u8],
+  known: Known,
+  edit budget: Budget,
+) -> List<Bindings> {
   Pattern { pieces, ignores_case, .. } = pattern
 
-  // Most lines that don't fit are turned away here, before anything is allocated.
+  // Most lines that don't fit are turned away here, before anything is called or allocated.
   if pieces is [:literal(prefix), ..] {
     budget.spend_bytes(min(prefix.size, line.size))
     if not starts_with(line, prefix, ignores_case) { return [] }
   }
 
-  var partials: List<Partial> = [Partial { fresh: Bindings(), offsets: [0] }]
   var fitter = Fitter { line, pieces, ignores_case, known }
-  for at in 0..pieces.size {
-    fitter.take_piece(at, edit partials, edit budget)
+  fitter.all_ways(edit budget)
+}
+
+fn Fitter.all_ways(edit self, edit budget: Budget) -> List<Bindings> {
+  var partials: List<Partial> = [Partial { fresh: Bindings(), offsets: [0] }]
+  for at in 0..@pieces.size {
+    @take_piece(at, edit partials, edit budget)
     if partials.is_empty() { return [] }
   }
 
-  partials.filter_map(partial => if partial.offsets.last() == line.size {
-    partial.fresh
-  } else {
-    none
-  })
+  var ways = List<Bindings>()
+  for partial in take partials {
+    if partial.offsets.last() == @line.size { ways.push(take partial.fresh) }
+  }
+
+  ways
 }
 
 // Returns where each piece begins, and then the line's size. The line has to fit with the values in
