@@ -89,15 +89,15 @@ A program may pause and resume, and the pause counts toward `--timeout`. But if 
 terminal, a pause by TTIN or TTOU stops the run, since it can't be told from using that terminal. So run a
 test of job control without one, as in `setsid -w everyway ...`.
 
-This isn't a sandbox, and the program has all of your rights. Its parent is a helper that watches it.
-If it kills that helper, the tool kills the run and gives no verdict. But processes can be left
-running if the helper and the tool are both killed, if they become another user, as under sudo, or if
+This isn't a sandbox, and the program has all of your rights. Its parent is a watcher.
+If it kills that watcher, the tool kills the run and gives no verdict. But processes can be left
+running if the watcher and the tool are both killed, if they become another user, as under sudo, or if
 a service such as cron starts them. While the tool is paused, nothing enforces `--timeout`.
 
 If the tool is started with children of its own, as after `server & exec everyway ...`, it can't tell
-whose an orphan is, and kills none. In that setting, a program that kills its helper can leave processes
+whose an orphan is, and kills none. In that setting, a program that kills its watcher can leave processes
 running. A run that seems to die of KILL beside an orphan gets no verdict, since it may have killed its
-helper. A stopped run is a violation whatever orphans turn up.
+watcher. A stopped run is a violation whatever orphans turn up.
 
 ## Writing a test
 A test is one ending or more, each with its own name. Layout is free, and `#` starts a comment. An

@@ -125,7 +125,7 @@ fn check_lines(output: Output, fits: [Fit], lines: [Line], values: Values) -> Bo
   claim result == takes_every_line(output, fits, lines, values)
 
   if fits.size != lines.size { return false }
-  names = Names(values, output.shape)
+  names = NameLookup(values, output.shape)
   for at, fit in fits {
     pattern = output.patterns.get(fit.pattern) else return false
     if not check_line(pattern, lines[at], fit.cuts, names) { return false }
@@ -135,16 +135,16 @@ fn check_lines(output: Output, fits: [Fit], lines: [Line], values: Values) -> Bo
 }
 
 // The values of an ending's names, and those that one stream's shape lists instead.
-type Names { values: read Values, shape: read Shape, listed: Set<Text> }
+type NameLookup { values: read Values, shape: read Shape, listed: Set<Text> }
   claim every name: Text { @listed.has(name) == lists(@shape, name) }
 
-fn Names.new(values: Values, shape: Shape) -> Names {
+fn NameLookup.new(values: Values, shape: Shape) -> NameLookup {
   var listed = Set<Text>()
   own_names.collect_listed(shape, edit listed)
-  Names { values, shape, listed }
+  NameLookup { values, shape, listed }
 }
 
-fn check_line(pattern: Pattern, line: [u8], cuts: [Int], names: Names) -> Bool {
+fn check_line(pattern: Pattern, line: [u8], cuts: [Int], names: NameLookup) -> Bool {
   claim result == spells(pattern, line, cuts, names.values, names.shape)
 
   pieces = pattern.pieces
@@ -157,7 +157,7 @@ fn check_line(pattern: Pattern, line: [u8], cuts: [Int], names: Names) -> Bool {
   true
 }
 
-fn check_part(piece: Piece, ignores_case: Bool, part: [u8], names: Names) -> Bool {
+fn check_part(piece: Piece, ignores_case: Bool, part: [u8], names: NameLookup) -> Bool {
   claim result == stands_for(piece, ignores_case, part, names.values, names.shape)
 
   match piece {

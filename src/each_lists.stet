@@ -2,7 +2,7 @@
 part of syntax
 
 // What one ending has done with names so far.
-type Names {
+type NameUses {
   enclosing: Map<Text, Listing> = Map(),  // those that are listed around what's being read
   first_listed_at: Map<Text, Size> = Map(),
   first_unlisted_line: Map<Text, Int> = Map(),
@@ -77,7 +77,7 @@ fn Parser.end_each(edit self, own_names: [OwnName]) {
 
 // This follows an ending.
 fn Parser.finish_names(edit self) {
-  names = replace(edit @names, Names {})
+  names = replace(edit @names, NameUses {})
   for name, offset in names.first_listed_at {
     line = names.first_unlisted_line.get(name) else continue
     fail @input.error_at(

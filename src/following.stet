@@ -24,38 +24,43 @@ pub fn run(command: Command, start: exec.Start, time: Duration, max_bytes: Int) 
     :failed(cause) => return RunResult { status: :failed(cause) }
   }
 
-  var output = Output { stdout: Capture(child, :output), stderr: Capture(child, :error), max_bytes }
-  var status = follow(child, time, edit output)
+  var captures = Captures {
+    stdout: Capture(child, :output),
+    stderr: Capture(child, :error),
+    max_bytes,
+  }
+
+  var status = follow(child, time, edit captures)
   if status is :exited(_) | :killed(_) {
-    output.read_rest(max_close_time)
-    if output.is_too_large() { status = :too_large }
+    captures.read_rest(max_close_time)
+    if captures.is_too_large() { status = :too_large }
   } else {
     // With no grace period, nothing can print a permitted ending in answer to being stopped.
     _ = Exec.signal(child, :kill, group: true)
     _ = tasks.limit_waits(max_kill_time, () => exec.wait_for_end(child))
-    output.read_rest(0s)
+    captures.read_rest(0s)
   }
 
   RunResult {
     status,
-    complete: output.stdout.state is :ended and output.stderr.state is :ended,
-    unchecked_output: take output.stdout.bytes,
-    error: take output.stderr.bytes,
+    complete: captures.stdout.state is :ended and captures.stderr.state is :ended,
+    unchecked_output: take captures.stdout.bytes,
+    error: take captures.stderr.bytes,
   }
 }
 
 // Returns the program's own status, or else why it has to be stopped.
-fn follow(child: exec.Child, time: Duration, edit output: Output) -> ExitStatus {
+fn follow(child: exec.Child, time: Duration, edit captures: Captures) -> ExitStatus {
   claim if result is :needs_terminal { has_terminal returned true }
 
   deadline = Clock.monotonic() + time
   loop {
     (event, _) = tasks.limit_waits(deadline - Clock.monotonic(), () => {
-      tasks.race(() => Exec.wait(child), () => output.wait())
+      tasks.race(() => Exec.wait(child), () => captures.wait())
     })
 
-    output.read()
-    if output.is_too_large() { return :too_large }
+    captures.read()
+    if captures.is_too_large() { return :too_large }
     match event {
       :exited(code) => return :exited(code)
       :killed(signal) => return :killed(signal)
@@ -95,9 +100,9 @@ fn has_terminal() -> Bool {
 }
 
 // What has been read of the program's two streams, each of which may have `max_bytes`.
-type Output { stdout: Capture, stderr: Capture, max_bytes: Int }
+type Captures { stdout: Capture, stderr: Capture, max_bytes: Int }
 
-fn Output.open_pipes(self) -> List<net.ConnId> {
+fn Captures.open_pipes(self) -> List<net.ConnId> {
   var pipes = List<net.ConnId>()
   if @stdout.state is :open { pipes.push(@stdout.pipe) }
   if @stderr.state is :open { pipes.push(@stderr.pipe) }
@@ -105,16 +110,16 @@ fn Output.open_pipes(self) -> List<net.ConnId> {
 }
 
 // Waits until there may be more to read.
-fn Output.wait(self) { _ = Net.wait_for_any(@open_pipes(), []) }
+fn Captures.wait(self) { _ = Net.wait_for_any(@open_pipes(), []) }
 
 // Reads some of what has arrived, without waiting.
-fn Output.read(edit self) {
+fn Captures.read(edit self) {
   @stdout.read(@max_bytes)
   @stderr.read(@max_bytes)
 }
 
 // Reads all that has arrived, and waits for up to `patience` for the streams to end.
-fn Output.read_rest(edit self, patience: Duration) {
+fn Captures.read_rest(edit self, patience: Duration) {
   deadline = Clock.monotonic() + patience
   loop {
     size_before = @size()
@@ -125,9 +130,11 @@ fn Output.read_rest(edit self, patience: Duration) {
   }
 }
 
-fn Output.size(self) -> Int { @stdout.bytes.size + @stderr.bytes.size }
+fn Captures.size(self) -> Int { @stdout.bytes.size + @stderr.bytes.size }
 
-fn Output.is_too_large(self) -> Bool { @stdout.state is :too_large or @stderr.state is :too_large }
+fn Captures.is_too_large(self) -> Bool {
+  @stdout.state is :too_large or @stderr.state is :too_large
+}
 
 type Capture { pipe: net.ConnId, bytes: List<u8> = [], state: State = :open }
 

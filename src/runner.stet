@@ -6,7 +6,7 @@ import unix { Process }
 import ./following
 import ./input { Input }
 import ./run { Finish, Run, are_lines_of }
-import ./strays { Strays }
+import ./orphans { Orphans }
 
 // `time` and `output_bytes` stop the run. The kernel enforces the others on each process, and the
 // run is judged by what it then does.
@@ -41,7 +41,7 @@ pub fn observe(program: Setting, arguments: [Text], input: Input, limits: Limits
 
   // An orphan is only killed if it can't have come from a child that the tool was started with.
   claim before Exec.signal_adopted(_, _) {
-    any Strays.adopt() returned strays { strays.inherited.is_empty() }
+    any Orphans.adopt() returned adopted { adopted.inherited.is_empty() }
   }
 
   claim never uses programs except [
@@ -68,7 +68,7 @@ pub fn observe(program: Setting, arguments: [Text], input: Input, limits: Limits
   }
 
   command = exec.any_program(program, arguments)
-  orphans = Strays.adopt() catch e { fail NoRun { reason: e.reason } }
+  orphans = Orphans.adopt() catch e { fail NoRun { reason: e.reason } }
   result = following.run(command, start, limits.time, limits.output_bytes)
 
   if result.status is :timed_out | :too_large | :needs_terminal {
@@ -80,8 +80,8 @@ pub fn observe(program: Setting, arguments: [Text], input: Input, limits: Limits
     // Only KILL can kill the watcher. The run then seems to have died of it, and the real status is
     // lost. Any other complete run was watched to its end, so an orphan is someone else's.
     orphans.kill_if_ours() catch e { fail NoRun { reason: e.reason } }
-    has_strays = orphans.have_appeared() catch e { fail NoRun { reason: e.reason } }
-    if has_strays {
+    has_orphans = orphans.have_appeared() catch e { fail NoRun { reason: e.reason } }
+    if has_orphans {
       fail NoRun { reason: "the process that was watching it was killed" }
     }
   }

@@ -18,7 +18,7 @@ type Parser {
   lines: scan.LineIndex,
   patterns: List<Pattern> = [],
   distinct_uses: Set<(Int, Text)> = Set(),
-  names: Names = Names {},
+  names: NameUses = NameUses {},
   ignores_case: Bool = false,
 }
 

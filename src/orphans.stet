@@ -1,5 +1,6 @@
-// A helper process watches the program's tree, and kills all of it when the run ends. But the
-// program can kill that helper. Its processes then pass to the tool, which kills them here.
+// The program's parent is the *watcher*, a process that kills the program's whole tree when the run
+// ends. But the program can kill its watcher. Its processes then pass to the tool as *orphans*, and
+// are killed here.
 import exec
 import tasks
 
@@ -7,28 +8,28 @@ import tasks
 pub data LostTrack { reason: Text }
 
 // `inherited` has the children that the tool was started with, as after `server & exec everyway`.
-pub type Strays { pub readonly inherited: Set<Int> }
+pub type Orphans { pub readonly inherited: Set<Int> }
 
 const poll_interval = 5ms
 const max_kill_time = 5s
 
 // Call this before the program starts.
-pub fn Strays.adopt() -> Strays {
+pub fn Orphans.adopt() -> Orphans {
   if Exec.adopt_orphans() is :failed(cause) {
     fail LostTrack { reason: "its processes can't be tracked: {cause}" }
   }
 
-  Strays { inherited: Set.of(running() + ended()) }
+  Orphans { inherited: Set.of(running() + ended()) }
 }
 
 // Returns whether any orphan has turned up, even one that has ended or been killed. Nothing reaps
 // them, so each is still listed.
-pub fn Strays.have_appeared(self) -> Bool {
+pub fn Orphans.have_appeared(self) -> Bool {
   (running() + ended()).any(pid => not @inherited.has(pid))
 }
 
 // Whose an orphan is can't be told, so this kills none if the tool was started with children.
-pub fn Strays.kill_if_ours(self) {
+pub fn Orphans.kill_if_ours(self) {
   if not @inherited.is_empty() { return }
   deadline = Clock.monotonic() + max_kill_time
 
