@@ -55,7 +55,15 @@ pub fn observe(program: Setting, arguments: [Text], input: Input, limits: Limits
   claim exec.start.calls.size <= 1
   claim never uses Exec.spawn except [exec.start]
 
-  start = exec.Start {
+  start = start_options(input, limits)
+  command = exec.any_program(program, arguments)
+  adopted = Orphans.adopt() catch e { fail NoRun { reason: e.reason } }
+  outcome = following.run(command, start, limits.time, limits.output_bytes)
+  Run(outcome.unchecked_output, outcome.error, conclude(outcome, limits, adopted))
+}
+
+fn start_options(input: Input, limits: Limits) -> exec.Start {
+  exec.Start {
     input: input.stdio(),
     output: :pipe,
     error: :pipe,
@@ -66,27 +74,42 @@ pub fn observe(program: Setting, arguments: [Text], input: Input, limits: Limits
     // An argument may name one, as after a shell's <(command).
     passes_inherited_fds: true,
   }
+}
 
-  command = exec.any_program(program, arguments)
-  orphans = Orphans.adopt() catch e { fail NoRun { reason: e.reason } }
-  result = following.run(command, start, limits.time, limits.output_bytes)
-
-  if result.status is :timed_out | :too_large | :needs_terminal {
-    // A stopped run is a violation, whatever it has left behind.
-    orphans.kill_if_ours() catch e {
-      io.print_error("everyway: after stopping the run, {e.reason}")
-    }
-  } else if result.status == :killed(unix.SignalKind.kill.number) or not result.complete {
-    // Only KILL can kill the watcher. The run then seems to have died of it, and the real status is
-    // lost. Any other complete run was watched to its end, so an orphan is someone else's.
-    orphans.kill_if_ours() catch e { fail NoRun { reason: e.reason } }
-    has_orphans = orphans.have_appeared() catch e { fail NoRun { reason: e.reason } }
-    if has_orphans {
-      fail NoRun { reason: "the process that was watching it was killed" }
-    }
+// Returns how the run finished, once its orphans have been dealt with.
+fn conclude(outcome: exec.RunResult, limits: Limits, adopted: Orphans) -> Finish {
+  finish = finish_of(outcome, limits) catch e {
+    // If the watcher was killed, that's the better reason to give.
+    check_watcher_survived(outcome, adopted)
+    fail e
   }
 
-  Run(result.unchecked_output, result.error, finish_of(result, limits))
+  match finish {
+    :stopped(_) => clean_up_stopped_run(adopted)
+    :exited(_) | :killed(_) => check_watcher_survived(outcome, adopted)
+  }
+
+  finish
+}
+
+// A stopped run is a violation whatever it has left behind, so this can't fail.
+fn clean_up_stopped_run(adopted: Orphans) {
+  adopted.kill_if_ours() catch e {
+    io.print_error("everyway: after stopping the run, {e.reason}")
+  }
+}
+
+// If the watcher seems to have been killed, this kills the run's orphans and fails.
+fn check_watcher_survived(outcome: exec.RunResult, adopted: Orphans) {
+  // Only KILL can kill the watcher. The run then seems to have died of it, and the real status is
+  // lost. Any other complete run was watched to its end, so an orphan is someone else's.
+  if outcome.complete and outcome.status != :killed(unix.SignalKind.kill.number) { return }
+
+  adopted.kill_if_ours() catch e { fail NoRun { reason: e.reason } }
+  has_orphans = adopted.have_appeared() catch e { fail NoRun { reason: e.reason } }
+  if has_orphans {
+    fail NoRun { reason: "the process that was watching it was killed" }
+  }
 }
 
 spec fn is_status_of(finish: Finish, status: exec.ExitStatus) -> Bool {
