@@ -1,19 +1,7 @@
 #!/bin/sh
 # Tests --input on the built program, $PROGRAM, with real files, pipes and sockets.
 set -eu
-
-# judge CODE TEXT ARGUMENT... checks the exit code, and that TEXT is in what was printed.
-judge() {
-  expected_code=$1
-  expected_text=$2
-  shift 2
-  code=0
-  timeout 60 "$PROGRAM" "$@" > out 2>&1 || code=$?
-  if [ "$code" != "$expected_code" ] || ! grep -qF -- "$expected_text" out; then
-    echo "$*: expected $expected_code and '$expected_text', but got $code: $(cat out)"
-    exit 1
-  fi
-}
+. "$(dirname "$0")/helpers.sh"
 
 echo 'ending "ok" { exit 0 }' > ok.ways
 echo 'ending "a" { exit 0 stdout "a" }' > a.ways
@@ -58,8 +46,7 @@ do
   for name in /dev/stdin /dev/fd/0 /proc/self/fd/0 //dev/./fd/0 stdin_link dev_link/stdin; do
     "from_$source" sh -c "\"\$PROGRAM\" -e ok.ways --input $name sh probe && sh probe" > out 2> errors &&
       cmp -s expected seen && [ ! -s errors ] && rm seen && continue
-    echo "--input $name from a $source: $(cat out errors; diff expected seen)"
-    exit 1
+    fail "--input $name from a $source: $(cat out errors; diff expected seen)"
   done
 done
 
@@ -81,11 +68,11 @@ for number in 3 4 5 6 7 8 9; do
   judge 2 "/dev/fd/$number" --input "/dev/fd/$number" -e ok.ways touch ran \
     3<&- 4<&- 5<&- 6<&- 7<&- 8<&- 9<&-
 done
-[ ! -e ran ] || { echo "a program ran without its input"; exit 1; }
+[ ! -e ran ] || fail "a program ran without its input"
 
 # A named pipe that nobody writes to gives no verdict.
 judge 2 --input --timeout 1s --input fifo -e ok.ways touch ran
-[ ! -e ran ] || { echo "a program ran before its input had a writer"; exit 1; }
+[ ! -e ran ] || fail "a program ran before its input had a writer"
 
 # fed CODE TEXT WRITER COMMAND judges a shell's COMMAND, beside a WRITER of the pipe `in`. Each case
 # takes a few seconds, so it runs in the background, in a folder of its own.
@@ -98,7 +85,7 @@ fed() {
     trap "kill $! 2> /dev/null || :" EXIT
     judge "$1" "$2" --timeout 4s --input in -e ../a.ways sh -c "echo >> starts; $4"
     if [ "$1" = 2 ]; then [ ! -e starts ]; else [ "$(wc -l < starts)" = 1 ]; fi ||
-      { echo "$3: the program has to start once if there's a verdict, and otherwise never"; exit 1; }
+      fail "$3: the program has to start once if there's a verdict, and otherwise never"
   ) &
   cases="$cases $!"
 }

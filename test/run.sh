@@ -1,19 +1,7 @@
 #!/bin/sh
 # Tests the built program, $PROGRAM, on real processes. It runs in an empty folder.
 set -eu
-
-# judge CODE TEXT ARGUMENT... checks the exit code, and that TEXT is in what was printed.
-judge() {
-  expected_code=$1
-  expected_text=$2
-  shift 2
-  code=0
-  "$PROGRAM" "$@" > out 2>&1 || code=$?
-  if [ "$code" != "$expected_code" ] || ! grep -qF -- "$expected_text" out; then
-    echo "$*: expected $expected_code and '$expected_text', but got $code: $(cat out)"
-    exit 1
-  fi
-}
+. "$(dirname "$0")/helpers.sh"
 
 # Waits for up to 20 seconds until a command succeeds.
 eventually() {
@@ -21,8 +9,7 @@ eventually() {
     if "$@"; then return; fi
     sleep 0.1
   done
-  echo "still not true: $*"
-  exit 1
+  fail "still not true: $*"
 }
 
 is_gone() { ! kill -0 "$(cat "$1")" 2> /dev/null; }
@@ -126,7 +113,7 @@ EOF2
 # Nothing outlives a timeout, or the tool itself, even in a session of its own.
 daemon='setsid sleep 60 > /dev/null 2>&1 & echo $! > "$0"'
 judge 1 'still running' -e test.ways --timeout 2s sh -c "$daemon" timed.pid
-is_gone timed.pid || { echo "a process outlived the timeout"; exit 1; }
+is_gone timed.pid || fail "a process outlived the timeout"
 
 for signal in TERM KILL; do
   "$PROGRAM" -e test.ways --timeout 1m sh -c "$daemon" "$signal.pid" > out &
@@ -134,8 +121,7 @@ for signal in TERM KILL; do
   eventually test -s "$signal.pid"
   kill -s "$signal" "$tool"
   if wait "$tool" 2> /dev/null || [ -s out ]; then
-    echo "a run that $signal interrupted got a verdict"
-    exit 1
+    fail "a run that $signal interrupted got a verdict"
   fi
   eventually is_gone "$signal.pid"
 done
@@ -175,8 +161,8 @@ EOF2
 spares_orphan() {
   code=0
   sh beside_orphan "$1" "$2" > out 2>&1 || code=$?
-  [ "$code" = "${3-0}" ] || { echo "$2, beside an orphan, gave $code: $(cat out)"; exit 1; }
-  grep -q '^State:.[RSD]' "/proc/$(cat orphan.pid)/status" || { echo "$2 lost an orphan"; exit 1; }
+  [ "$code" = "${3-0}" ] || fail "$2, beside an orphan, gave $code: $(cat out)"
+  grep -q '^State:.[RSD]' "/proc/$(cat orphan.pid)/status" || fail "$2 lost an orphan"
   kill "$(cat orphan.pid)"
 }
 
@@ -202,8 +188,8 @@ for status in 0 9 137; do spares_orphan exits.ways "exit $status"; done
 code=0
 sh -c '(sleep 60 & echo $! > orphan.pid; sleep 0.3) & exec "$@"' sh \
   "$PROGRAM" -e test.ways --timeout 1s sleep 60 > out 2>&1 || code=$?
-[ "$code" = 1 ] || { echo "a timeout beside an orphan gave $code: $(cat out)"; exit 1; }
-grep -q '^State:.[RSD]' "/proc/$(cat orphan.pid)/status" || { echo "the orphan was killed"; exit 1; }
+[ "$code" = 1 ] || fail "a timeout beside an orphan gave $code: $(cat out)"
+grep -q '^State:.[RSD]' "/proc/$(cat orphan.pid)/status" || fail "the orphan was killed"
 kill "$(cat orphan.pid)"
 
 # No other signal kills the watcher, so it can't pass for the program's own.
@@ -219,7 +205,7 @@ sh -c 'echo $$ > tool.pid; exec "$@"' sh "$PROGRAM" -e all.ways --timeout 2s \
 eventually test -e ended
 sleep 2
 kill -CONT $!
-wait $! || { echo "a run that ended during a pause: $(cat out)"; exit 1; }
+wait $! || fail "a run that ended during a pause: $(cat out)"
 
 # Both streams are read in full, however they're mixed, and the run goes on after they're closed.
 lines=$(seq -f '"%.0f"' 50000)
@@ -233,7 +219,7 @@ judge 1 'still running' -e test.ways --timeout 300ms --max-output 1G sh -c 'whil
 
 # A program that pauses itself hasn't used a terminal, if there's none.
 setsid -w "$PROGRAM" -e test.ways sh -c '(sleep 0.3; kill -CONT $$) & kill -TTOU $$; wait' > out 2>&1 ||
-  { echo "a pause with no terminal: $(cat out)"; exit 1; }
+  fail "a pause with no terminal: $(cat out)"
 
 # With no terminal, no pause changes what the tool prints or how it exits, however the run goes on.
 without_terminal() {
@@ -249,7 +235,7 @@ for rest in 'echo b' 'echo b >&2; exit 3' 'kill -SEGV $$' 'seq 100000' yes 'slee
   done
   wait
   for report in paused.*; do
-    diff unpaused "$report" || { echo "$report differs, for $rest"; exit 1; }
+    diff unpaused "$report" || fail "$report differs, for $rest"
   done
 done
 
@@ -260,15 +246,14 @@ at_terminal() {
 }
 
 at_terminal '"$PROGRAM" -e test.ways --input /dev/stdin head -1'
-[ "$code" = 2 ] || { echo "a terminal as input gave $code: $(cat out)"; exit 1; }
+[ "$code" = 2 ] || fail "a terminal as input gave $code: $(cat out)"
 
 # A program that does use the terminal is stopped at once, even if none of the tool's streams is on it.
 for use in 'read line' 'stty -echo'; do
   at_terminal "\"\$PROGRAM\" -e test.ways env --default-signal sh -c '$use < /dev/tty; true' \
     < /dev/null > report 2>&1"
   [ "$code" = 1 ] && grep -q 'tried to use the terminal' report && continue
-  echo "$use at a terminal gave $code: $(cat report)"
-  exit 1
+  fail "$use at a terminal gave $code: $(cat report)"
 done
 
 # By whatever name, and whoever's it is, a terminal is refused before the program starts.
@@ -276,8 +261,7 @@ ln -s /dev/tty link
 for name in /dev/stdin /dev/stderr /dev/tty '"$(tty)"' link '/dev/fd/7 7< /dev/tty' /dev/ptmx; do
   at_terminal "\"\$PROGRAM\" -e test.ways --input $name touch ran"
   if [ "$code" != 2 ] || [ -e ran ] || ! grep -q "it's a terminal" out; then
-    echo "--input $name gave $code: $(cat out)"
-    exit 1
+    fail "--input $name gave $code: $(cat out)"
   fi
 done
 
@@ -288,8 +272,7 @@ echo named >&7
 while IFS='|' read -r name expected; do
   at_terminal "echo piped | \"\$PROGRAM\" -e test.ways --input $name head -c 2"
   [ "$code" = 0 ] && grep -qF -- "$expected" out && continue
-  echo "--input $name gave $code: $(cat out)"
-  exit 1
+  fail "--input $name gave $code: $(cat out)"
 done <<'EOF2'
 /dev/stdin|text = "pi"
 /dev/null|ending "silent"
@@ -305,4 +288,4 @@ judge 2 "can't run ./missing: no such file" -e test.ways ./missing
 judge 2 "it's a folder" -e test.ways --input . cat
 code=0
 "$PROGRAM" -e test.ways true > /dev/full 2> out || code=$?
-[ "$code" = 2 ] || { echo "a lost report gave exit code $code"; exit 1; }
+[ "$code" = 2 ] || fail "a lost report gave exit code $code"

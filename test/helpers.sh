@@ -1,0 +1,27 @@
+# The scripts beside this one share these helpers. Each script runs in an empty folder of its own,
+# and tests the built program, $PROGRAM. This file has no #!, so that it isn't run as one of them.
+
+fail() { printf '%s\n' "$*"; exit 1; }
+
+# judge CODE TEXT ARGUMENT... runs the tool. It checks the exit code, and that TEXT is in what was
+# printed, which it leaves in the file `out`.
+judge() {
+  expected_code=$1
+  expected_text=$2
+  shift 2
+  code=0
+  timeout 60 "$PROGRAM" "$@" > out 2>&1 || code=$?
+  [ "$code" = "$expected_code" ] && grep -qF -- "$expected_text" out && return
+  fail "$*: expected $expected_code and '$expected_text', but got $code: $(head -c 500 out)"
+}
+
+# judge_lines CODE SHAPES judges the file `lines` as the output of an ending with those shapes. Its
+# tighter limit is on processor time, so a busy machine doesn't reach it.
+judge_lines() {
+  printf 'ending "e" { exit 0 stdout { %s } }' "$2" > test.ways
+  (ulimit -t 20 && judge "$1" 'status: exit 0' -e test.ways --timeout 1m cat lines) ||
+    fail "the test began: $(head -c 100 test.ways)"
+}
+
+# repeated COUNT TEXT prints TEXT so many times, with nothing between.
+repeated() { yes "$2" | head -n "$1" | tr -d '\n'; }
