@@ -25,3 +25,20 @@ judge_lines() {
 
 # repeated COUNT TEXT prints TEXT so many times, with nothing between.
 repeated() { yes "$2" | head -n "$1" | tr -d '\n'; }
+
+# Writes test.ways, whose endings tell apart the usual ways for a run to finish.
+use_five_endings() {
+  cat > test.ways <<'END'
+ending "echoes" { exit 0 stdout "{text}" }
+ending "silent" { exit 0 }
+ending "crashes" { signal SEGV, KILL }
+ending "disk full" { signal XFSZ }
+ending "complains" { exit 1.. stderr repeat 1.. "{_}" }
+END
+}
+
+# at_terminal COMMAND runs a shell's line on a new terminal, and leaves its exit code in `code`.
+at_terminal() {
+  code=0
+  SHELL=/bin/sh script -qec "$1" /dev/null < /dev/null > out || code=$?
+}

@@ -3,10 +3,18 @@
 set -eu
 . "$(dirname "$0")/helpers.sh"
 
+use_five_endings
 echo 'ending "ok" { exit 0 }' > ok.ways
 echo 'ending "a" { exit 0 stdout "a" }' > a.ways
+echo 'ending "all" { exit 0 stdout { "h" "a" } }' > all.ways
 printf 'h\na\n' > file
-mkfifo fifo
+printf 'x\377\n' > odd_bytes
+mkfifo fifo filled_fifo
+
+# The input arrives unchanged, and without the option there is none.
+judge 0 'text = "x\xff"' -e test.ways --input odd_bytes cat
+printf 'piped\n' | judge 0 'text = "piped"' -e test.ways --input /dev/stdin cat
+printf 'not for the program\n' | judge 0 '"silent"' -e test.ways cat
 
 # Each of these runs a command with one kind of standard input.
 from_partly_read_file() { { read -r _; "$@"; } < file; }
@@ -51,7 +59,6 @@ do
 done
 
 # A file that's named in its own right is read from the top, even if it's standard input too.
-echo 'ending "all" { exit 0 stdout { "h" "a" } }' > all.ways
 mkdir dev
 ln file dev/stdin
 ln -s file file_link
@@ -62,13 +69,43 @@ done
 # So is one that's named by another descriptor.
 { cat file >&7; judge 0 conforms --input /dev/fd/7 -e all.ways cat; } 7<> written
 
-# A descriptor that's a folder, or that the tool wasn't given, is no input.
+# A folder is no input, and nor is a descriptor that the tool wasn't given.
+judge 2 "it's a folder" -e test.ways --input . cat
 judge 2 "it's a folder" --input /dev/stdin -e ok.ways touch ran < .
 for number in 3 4 5 6 7 8 9; do
   judge 2 "/dev/fd/$number" --input "/dev/fd/$number" -e ok.ways touch ran \
     3<&- 4<&- 5<&- 6<&- 7<&- 8<&- 9<&-
 done
 [ ! -e ran ] || fail "a program ran without its input"
+
+# By whatever name, and whoever's it is, a terminal is refused before the program starts.
+at_terminal '"$PROGRAM" -e test.ways --input /dev/stdin head -1'
+[ "$code" = 2 ] || fail "a terminal as input gave $code: $(cat out)"
+
+ln -s /dev/tty link
+for name in /dev/stdin /dev/stderr /dev/tty '"$(tty)"' link '/dev/fd/7 7< /dev/tty' /dev/ptmx; do
+  at_terminal "\"\$PROGRAM\" -e test.ways --input $name touch ran"
+  if [ "$code" != 2 ] || [ -e ran ] || ! grep -q "it's a terminal" out; then
+    fail "--input $name gave $code: $(cat out)"
+  fi
+done
+
+# Any other input reaches the program there, even a device or a named pipe.
+exec 7<> filled_fifo
+echo named >&7
+while IFS='|' read -r name expected; do
+  at_terminal "echo piped | \"\$PROGRAM\" -e test.ways --input $name head -c 2"
+  [ "$code" = 0 ] && grep -qF -- "$expected" out && continue
+  fail "--input $name gave $code: $(cat out)"
+done <<'END'
+/dev/stdin|text = "pi"
+/dev/null|ending "silent"
+/dev/zero|text = "\x00\x00"
+odd_bytes|text = "x\xff"
+/dev/stdin < odd_bytes|text = "x\xff"
+filled_fifo|text = "na"
+END
+exec 7>&-
 
 # A named pipe that nobody writes to gives no verdict.
 judge 2 --input --timeout 1s --input fifo -e ok.ways touch ran

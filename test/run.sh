@@ -14,23 +14,14 @@ eventually() {
 
 is_gone() { ! kill -0 "$(cat "$1")" 2> /dev/null; }
 
-cat > test.ways <<'EOF2'
-ending "echoes" { exit 0 stdout "{text}" }
-ending "silent" { exit 0 }
-ending "crashes" { signal SEGV, KILL }
-ending "disk full" { signal XFSZ }
-ending "complains" { exit 1.. stderr repeat 1.. "{_}" }
-EOF2
+use_five_endings
+printf 'x\377\n' > odd_bytes
 
-# Arguments, input and odd bytes arrive unchanged.
+# Arguments arrive unchanged.
 judge 0 'text = "--help a  b"' -e test.ways printf '%s %s' --help 'a  b'
-printf 'x\377\n' > input
-judge 0 'text = "x\xff"' -e test.ways --input input cat
-printf 'piped\n' | judge 0 'text = "piped"' -e test.ways --input /dev/stdin cat
-printf 'not for the program\n' | judge 0 '"silent"' -e test.ways cat
 
 # An argument can name an open descriptor, as it does after a shell's <(command).
-judge 0 'text = "x\xff"' -e test.ways cat /dev/fd/7 7< input
+judge 0 'text = "x\xff"' -e test.ways cat /dev/fd/7 7< odd_bytes
 
 # However the tool is started, the program finds what it would have found if it had been started
 # that way itself, and none of the tool's own descriptors.
@@ -43,13 +34,13 @@ nice
 grep -v core /proc/self/limits
 EOF2
 mkdir elsewhere
-for setup in : 'exec 3< input 9> log' 'exec 4<> log' 'cd elsewhere' 'umask 077' 'ulimit -Sn 99' \
-  'ulimit -Ss 4096' 'export SETTING=' 'export SETTING="$(cat input)"'
+for setup in : 'exec 3< odd_bytes 9> log' 'exec 4<> log' 'cd elsewhere' 'umask 077' 'ulimit -Sn 99' \
+  'ulimit -Ss 4096' 'export SETTING=' 'export SETTING="$(cat odd_bytes)"'
 do
   (
     top=$PWD
     eval "$setup"
-    set -- sh "$top/probe" '' -- -e 'a b' "$(cat "$top/input")"
+    set -- sh "$top/probe" '' -- -e 'a b' "$(cat "$top/odd_bytes")"
 
     # The ending permits just what the probe prints, with every byte escaped.
     lines=$("$@" < /dev/null | od -An -v -tx1 | tr -d '\n' | sed 's/ 0a/""/g; s/ /\\x/g; s/"$//')
@@ -239,15 +230,6 @@ for rest in 'echo b' 'echo b >&2; exit 3' 'kill -SEGV $$' 'seq 100000' yes 'slee
   done
 done
 
-# at_terminal COMMAND runs a shell's line on a new terminal, and leaves its exit code in `code`.
-at_terminal() {
-  code=0
-  SHELL=/bin/sh script -qec "$1" /dev/null < /dev/null > out || code=$?
-}
-
-at_terminal '"$PROGRAM" -e test.ways --input /dev/stdin head -1'
-[ "$code" = 2 ] || fail "a terminal as input gave $code: $(cat out)"
-
 # A program that does use the terminal is stopped at once, even if none of the tool's streams is on it.
 for use in 'read line' 'stty -echo'; do
   at_terminal "\"\$PROGRAM\" -e test.ways env --default-signal sh -c '$use < /dev/tty; true' \
@@ -256,36 +238,8 @@ for use in 'read line' 'stty -echo'; do
   fail "$use at a terminal gave $code: $(cat report)"
 done
 
-# By whatever name, and whoever's it is, a terminal is refused before the program starts.
-ln -s /dev/tty link
-for name in /dev/stdin /dev/stderr /dev/tty '"$(tty)"' link '/dev/fd/7 7< /dev/tty' /dev/ptmx; do
-  at_terminal "\"\$PROGRAM\" -e test.ways --input $name touch ran"
-  if [ "$code" != 2 ] || [ -e ran ] || ! grep -q "it's a terminal" out; then
-    fail "--input $name gave $code: $(cat out)"
-  fi
-done
-
-# Any other input reaches the program there, even a device or a named pipe.
-mkfifo fifo
-exec 7<> fifo
-echo named >&7
-while IFS='|' read -r name expected; do
-  at_terminal "echo piped | \"\$PROGRAM\" -e test.ways --input $name head -c 2"
-  [ "$code" = 0 ] && grep -qF -- "$expected" out && continue
-  fail "--input $name gave $code: $(cat out)"
-done <<'EOF2'
-/dev/stdin|text = "pi"
-/dev/null|ending "silent"
-/dev/zero|text = "\x00\x00"
-input|text = "x\xff"
-/dev/stdin < input|text = "x\xff"
-fifo|text = "na"
-EOF2
-exec 7>&-
-
 # With no run, or no report, there's no verdict.
 judge 2 "can't run ./missing: no such file" -e test.ways ./missing
-judge 2 "it's a folder" -e test.ways --input . cat
 code=0
 "$PROGRAM" -e test.ways true > /dev/full 2> out || code=$?
 [ "$code" = 2 ] || fail "a lost report gave exit code $code"
