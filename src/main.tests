@@ -1,4 +1,4 @@
-// These tests run the real main on a simulated machine. test/run.sh uses real processes.
+// These tests run the real main on a simulated machine. The scripts in test/ use real processes.
 import exec { Orphan, Script }
 import tasks
 import server/scenarios { CommandResult, run_command, start_command }

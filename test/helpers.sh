@@ -42,3 +42,12 @@ at_terminal() {
   code=0
   SHELL=/bin/sh script -qec "$1" /dev/null < /dev/null > out || code=$?
 }
+
+# Waits for up to 20 seconds until a command succeeds.
+eventually() {
+  for _ in $(seq 200); do
+    if "$@"; then return; fi
+    sleep 0.1
+  done
+  fail "still not true: $*"
+}
