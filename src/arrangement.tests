@@ -1,8 +1,8 @@
-import ./syntax
+import ./one_ending { output_of }
 
 // Checks a layout for a stream whose lines fit these patterns.
 fn accepts(source: Str, patterns: [Int], layout: Layout) -> Bool {
-  shape = syntax.parse(`ending "e" { exit 0 stdout ` + source + " }")[0].stdout.shape
+  shape = output_of(source).shape
   is_sound(layout, shape, patterns.map(pattern => Fit { pattern, cuts: [] }))
 }
 

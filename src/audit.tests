@@ -1,4 +1,5 @@
 import ./expectation { Recommendation }
+import ./one_ending { ending_with }
 import ./reading { Layout, Miss, Part }
 import ./syntax
 
@@ -106,7 +107,7 @@ fn accepts(shape: Str, stdout: Str, layout: Layout) -> Bool {
     misses: [],
   }
 
-  is_sound(reading, syntax.parse(`ending "e" { exit 0 stdout ` + shape + " }"), run)
+  is_sound(reading, syntax.parse(ending_with("stdout {shape}")), run)
 }
 
 test "a round's lines have its own values, and the ending's for other names" {

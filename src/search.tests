@@ -1,6 +1,7 @@
 import random
 import tasks
 import ./audit
+import ./one_ending { ending_with, printing }
 import ./run { Finish }
 import ./syntax
 
@@ -9,8 +10,6 @@ fn search(source: Str, stdout: Str, stderr: Str = "", finish: Finish = :exited(0
   observed = Run(stdout.replace(" ", "\n"), stderr.replace(" ", "\n"), finish)
   find_reading(syntax.parse(source), observed, 1_000_000)
 }
-
-fn printing(shapes: Str) -> Text { `ending "e" { exit 0 stdout { ` + shapes + " } }" }
 
 fn reading_of(outcome: Outcome) -> Reading {
   :matched(found) = outcome else panic("expected a match")
@@ -25,7 +24,7 @@ test "every line on both streams has to be accounted for" {
 }
 
 test "a later line can settle a name, even on the other stream" {
-  source = `ending "e" { exit 0 stdout unordered { "{a}" "{b}" } stderr "{a}" }`
+  source = ending_with(`stdout unordered { "{a}" "{b}" } stderr "{a}"`)
   expect reading_of(search(source, "1 2", "2")).values["b"] == "1".bytes
   expect search(source, "1 2", "3") is :no_match(_)
 }

@@ -1,6 +1,6 @@
-fn shape_of(source: Str) -> Shape {
-  parse(`ending "e" { exit 0 stdout ` + source + " }")[0].stdout.shape
-}
+import ./one_ending { ending_with, output_of }
+
+fn shape_of(source: Str) -> Shape { output_of(source).shape }
 
 fn error_in(text: Str) -> Text {
   _ = parse(text) catch e { return "{e.line}:{e.column}: {e.message}" }
@@ -61,7 +61,7 @@ test "`any-case` arranges lines as the shape inside it does" {
 
 // Returns the letters of the one-letter patterns that ignore case, on both streams.
 fn covered_in(clauses: Str) -> Text {
-  ending = parse(`ending "e" { exit 0 ` + clauses + " }")[0]
+  ending = parse(ending_with(clauses))[0]
   covered = (ending.stdout.patterns + ending.stderr.patterns).filter(line => line.ignores_case)
   covered.map(line => line.source[1..2]).join("")
 }

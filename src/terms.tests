@@ -1,9 +1,9 @@
-import ./syntax
+import ./one_ending { output_of }
 
 // Takes one line for each letter, and returns what the best reading misses, or none if there's no
 // reading. Each pattern in `source` is one letter.
 fn misses(source: Str, letters: Str) -> Text? {
-  output = syntax.parse(`ending "e" { exit 0 stdout {` + source + "} }")[0].stdout
+  output = output_of("\{ {source} }")
   var store = Terms(), allowance = Budget(100_000)
   var readings: List<(Term, Term)> = [(done, store.add_shape(output.shape))]
   for letter in letters.bytes {
