@@ -1,10 +1,11 @@
 import scan
+import ./one_ending { ending_with, printing }
 import ./pattern
 import ./run { Stream }
 import ./syntax
 import ./verdict
 
-const source = [
+const works_or_fails = [
   `ending "works" { exit 0 stdout {`,
   `  "open {id}"`,
   `  repeat discouraged ("don't retry") "retry"`,
@@ -12,16 +13,21 @@ const source = [
   `ending "fails" { exit 1..3 signal ABRT discouraged ("should work") stdout "sorry" }`,
 ].join("\n")
 
-fn report_on(stdout: Str, finish: Finish, steps: Int = 100_000) -> List<Text> {
+// Judges a run by the test in `source`, and returns the lines of the report.
+fn report_on(source: Str, observed: Run, steps: Int = 100_000) -> List<Text> {
   endings = syntax.parse(source)
-  observed = Run(stdout, "", finish)
   describe(verdict.judge(endings, observed, steps), endings, observed)
     .lines()
     .map(line => copy line)
 }
 
+// A run that prints these lines, which are written with commas between them, and exits with 0.
+fn printed(stdout: Str = "", stderr: Str = "") -> Run {
+  Run(stdout.replace(", ", "\n"), stderr.replace(", ", "\n"), :exited(0))
+}
+
 test "a match names its ending and its values" {
-  expect report_on("open 7", :exited(0)) == [
+  expect report_on(works_or_fails, Run("open 7", "", :exited(0))) == [
     `conforms: ending "works"`,
     "status: exit 0",
     "furthest point: the end of the run",
@@ -30,11 +36,11 @@ test "a match names its ending and its values" {
 }
 
 test "each missed recommendation is listed once" {
-  expect report_on("open 7\nretry", :exited(0)).last()
+  expect report_on(works_or_fails, Run("open 7\nretry", "", :exited(0))).last()
     == "missed: don't retry (line 3), at stdout line 2"
-  expect report_on("open 7\nretry\nretry", :exited(0))[4..]
+  expect report_on(works_or_fails, Run("open 7\nretry\nretry", "", :exited(0)))[4..]
     == ["missed: don't retry (line 3), 2 times, first at stdout line 2"]
-  expect report_on("sorry", :killed(6)) == [
+  expect report_on(works_or_fails, Run("sorry", "", :killed(6))) == [
     `missed recommendation: ending "fails"`,
     "status: signal ABRT",
     "furthest point: the end of the run",
@@ -43,7 +49,7 @@ test "each missed recommendation is listed once" {
 }
 
 test "a violation shows what was found and what was wanted" {
-  expect report_on("open 7\nclose 8", :exited(0)) == [
+  expect report_on(works_or_fails, Run("open 7\nclose 8", "", :exited(0))) == [
     "violation: no permitted ending matches",
     "status: exit 0",
     "furthest point: stdout line 2",
@@ -52,12 +58,12 @@ test "a violation shows what was found and what was wanted" {
     `  wanted: "close {id}" with id = "7" (line 4, ending "works")`,
     `  wanted: no more lines (ending "works")`,
   ]
-  expect report_on("", :exited(0))[2..] == [
+  expect report_on(works_or_fails, Run("", "", :exited(0)))[2..] == [
     "furthest point: the end of stdout",
     `  wanted: "open {id}" (line 2, ending "works")`,
     `  wanted: "sorry" (line 5, ending "fails", which needs exit 1..3 or signal ABRT)`,
   ]
-  expect report_on("open 7", :stopped(:time(2s))) == [
+  expect report_on(works_or_fails, Run("open 7", "", :stopped(:time(2s)))) == [
     "violation: the run had to be stopped",
     "status: stopped, since it or a process that it started was still running after 2s",
     "furthest point: the status, after all of the output",
@@ -66,7 +72,7 @@ test "a violation shows what was found and what was wanted" {
 }
 
 test "an undecided search shows how far it got" {
-  expect report_on("open 7", :killed(6), steps: 0) == [
+  expect report_on(works_or_fails, Run("open 7", "", :killed(6)), steps: 0) == [
     "undecided: the search budget ran out",
     "status: signal ABRT",
     "furthest point: stdout line 1",
@@ -76,9 +82,8 @@ test "an undecided search shows how far it got" {
 
 test "a violation whose explanation is cut short shows how far that got" {
   // This budget runs out among the many ways to read line 2.
-  endings = syntax.parse(`ending "e" { exit 0 stdout { "a" "{x}{y}" } }`)
   observed = Run("a\n{"b".repeat(400)}\n", "", :killed(32))
-  expect describe(verdict.judge(endings, observed, 1000), endings, observed).lines() == [
+  expect report_on(printing(`"a" "{x}{y}"`), observed, steps: 1000) == [
     "violation: no permitted ending matches",
     "status: signal 32",
     "furthest point: at least stdout line 2",
@@ -86,15 +91,9 @@ test "a violation whose explanation is cut short shows how far that got" {
   ]
 }
 
-// Returns the report on a run that should have printed nothing but "hello world".
-fn report_on_greetings(stdout: Str, finish: Finish) -> Text {
-  endings = syntax.parse(`ending "ok" { exit 0 stdout repeat "hello world" }`)
-  observed = Run(stdout, "", finish)
-  describe(verdict.judge(endings, observed, 100_000), endings, observed)
-}
-
 test "a line that was cut off isn't shown as the program's own" {
-  expect report_on_greetings("hello world\nhell", :stopped(:output(16))).lines() == [
+  source = `ending "ok" { exit 0 stdout repeat "hello world" }`
+  expect report_on(source, Run("hello world\nhell", "", :stopped(:output(16)))) == [
     "violation: the run had to be stopped",
     "status: stopped, since it wrote more than 16 bytes to one stream",
     "furthest point: stdout line 2",
@@ -102,9 +101,9 @@ test "a line that was cut off isn't shown as the program's own" {
     `  wanted: "hello world" (line 1, ending "ok", which needs exit 0)`,
     `  wanted: no more lines (ending "ok", which needs exit 0)`,
   ]
-  expect report_on_greetings("hello\nhello\nhell", :stopped(:output(16))).lines()[2..4]
+  expect report_on(source, Run("hello\nhello\nhell", "", :stopped(:output(16))))[2..4]
     == ["furthest point: stdout line 1", `  found:  "hello"`]
-  expect report_on_greetings("hell", :exited(0)).lines()[2..4]
+  expect report_on(source, Run("hell", "", :exited(0)))[2..4]
     == ["furthest point: stdout line 1", `  found:  "hell"`]
 }
 
@@ -120,7 +119,7 @@ test "a found line is called unfinished just when a stopped run's stream ends in
     :stderr => Run(other, written, finish)
   }
 
-  endings = syntax.parse(`ending "e" { exit 0 stdout repeat "ok" stderr repeat "ok" }`)
+  endings = syntax.parse(ending_with(`stdout repeat "ok" stderr repeat "ok"`))
   :violation(dead_end) = verdict.judge(endings, observed, 100_000) else panic("a line is wrong")
   shown = each(dead_end, DeadEnd { ..dead_end, wanted: none })
   is_cut_off = finish is :stopped(_) and after.is_empty()
@@ -149,18 +148,15 @@ test "a quoted line is the pattern for that line" (bytes: List<u8>) {
   expect if line.is_empty() { pieces.is_empty() } else { pieces == [:literal(line)] }
 }
 
-// Returns the size of the report on a run that prints `stdout` and exits with 0.
-fn report_size(expectation: Str, stdout: Str) -> Int {
-  endings = syntax.parse(expectation)
-  observed = Run(stdout, "", :exited(0))
-  describe(verdict.judge(endings, observed, 10_000_000), endings, observed).size
-}
+const ample_steps = 10_000_000
+
+fn size_in_bytes(report: [Text]) -> Int { report.sum(line => line.size + 1) }
 
 fn many_choices(count: Int, pattern: Str) -> Text { "one-of \{ {pattern.repeat(count)} }" }
 
 test "a long list of statuses isn't repeated for each wanted line" {
   expectation = "ending \"e\" \{ exit 1{",1".repeat(2000)} stdout {many_choices(2000, `"a"`)} }"
-  expect report_size(expectation, "?") < 2_000_000
+  expect size_in_bytes(report_on(expectation, printed("?"), ample_steps)) < 2_000_000
 }
 
 // Every part of the test and the run grows with `size`, so any two that multiply show up.
@@ -168,10 +164,9 @@ fn report_size_at(size: Int, code: Int, stdout_shape: Str, last_line: Str) -> In
   long = "x".repeat(size)
   shape = stdout_shape.replace("LONG", long).replace("CHOICES", many_choices(size, `"a{value}"`))
   statuses = "{code}" + ",1".repeat(size)
-  report_size(
-    "ending \"{long}\" \{ exit {statuses} stdout \{ \"\{value}\" {shape} } }",
-    "{long}\n" + "\n".repeat(size) + last_line,
-  )
+  source = "ending \"{long}\" \{ exit {statuses} stdout \{ \"\{value}\" {shape} } }"
+  observed = printed("{long}\n" + "\n".repeat(size) + last_line)
+  size_in_bytes(report_on(source, observed, ample_steps))
 }
 
 test "doubling a test and its run no more than doubles the report" {
@@ -184,20 +179,9 @@ test "doubling a test and its run no more than doubles the report" {
     <= 21 * report_size_at(1000, code, shape, last_line)
 }
 
-// Returns the report on a run whose lines are written with commas between them. The clause begins
-// on line 3 of its test.
-fn report_by(clause: [Text], lines: Str, stream: Stream = :stdout) -> List<Text> {
-  endings = syntax.parse("ending \"ok\" \{\nexit 0\n{clause.join("\n")}\n}")
-  printed = lines.replace(", ", "\n")
-  observed = match stream {
-    :stdout => Run(printed, "", :exited(0))
-    :stderr => Run("", printed, :exited(0))
-  }
-
-  describe(verdict.judge(endings, observed, 100_000), endings, observed)
-    .lines()
-    .map(line => copy line)
-}
+// Writes an ending over several lines, since a report gives line numbers. The clause is from
+// line 3.
+fn ending_in_lines(clause: [Str]) -> Text { "ending \"ok\" \{\nexit 0\n{clause.join("\n")}\n}" }
 
 const conforming: List<Text> = [
   `conforms: ending "ok"`,
@@ -206,17 +190,18 @@ const conforming: List<Text> = [
 ]
 
 test "a round's own names aren't listed as bound, but are shown beside what's wanted" {
-  clause: List<Text> = [
+  source = ending_in_lines([
     `stdout repeat each (h) {`,
     `  "open {h:digits} in {db:word}"`,
     `  "close {h} in {db}"`,
     `}`,
-  ]
-  expect report_by(
-    clause,
-    "open 1 in main, close 1 in main, open 2 in main, close 2 in main, open 1 in main, close 1 in main",
-  ) == conforming + [`bound: db = "main"`]
-  expect report_by(clause, "open 1 in main, close 1 in main, open 2 in main, close 1 in main") == [
+  ])
+  right = printed(
+    "open 1 in main, close 1 in main, open 2 in main, close 2 in main, open 1 in main, close 1 in main"
+  )
+  expect report_on(source, right) == conforming + [`bound: db = "main"`]
+  wrong = printed("open 1 in main, close 1 in main, open 2 in main, close 1 in main")
+  expect report_on(source, wrong) == [
     `violation: no permitted ending matches`,
     `status: exit 0`,
     `furthest point: stdout line 4`,
@@ -225,37 +210,33 @@ test "a round's own names aren't listed as bound, but are shown beside what's wa
   ]
 }
 
-fn report_on_requests(count: Str, lines: Str) -> List<Text> {
-  clause: List<Text> = [
+fn requests(count: Str) -> Text {
+  ending_in_lines([
     "stdout overlapping {count} each (distinct id, size) \{",
     `  "request {id:digits} for {size:digits}"`,
     `  "reply {id} with {size}"`,
     "}",
-  ]
-  report_by(clause, lines)
+  ])
 }
 
 test "replies may come in any order, and a reused id is told to be new" {
-  expect report_on_requests(
-    "1..",
+  shuffled = printed(
     "request 7 for 10, request 07 for 20, reply 07 with 20, request 8 for 10, "
-      + "reply 7 with 10, reply 8 with 10",
-  ) == conforming
-  expect report_on_requests(
-    "2..",
-    "request 1 for 10, reply 1 with 10, request 1 for 20, reply 1 with 20",
+      + "reply 7 with 10, reply 8 with 10"
   )
-    == [
-      `violation: no permitted ending matches`,
-      `status: exit 0`,
-      `furthest point: stdout line 3`,
-      `  found:  "request 1 for 20"`,
-      `  wanted: "request {id:digits} for {size:digits}" with id = a new value (line 4, ending "ok")`,
-    ]
+  expect report_on(requests("1.."), shuffled) == conforming
+  reused = printed("request 1 for 10, reply 1 with 10, request 1 for 20, reply 1 with 20")
+  expect report_on(requests("2.."), reused) == [
+    `violation: no permitted ending matches`,
+    `status: exit 0`,
+    `furthest point: stdout line 3`,
+    `  found:  "request 1 for 20"`,
+    `  wanted: "request {id:digits} for {size:digits}" with id = a new value (line 4, ending "ok")`,
+  ]
 }
 
 test "a recommendation is missed only if no dealing of the lines avoids it" {
-  clause: List<Text> = [
+  source = ending_in_lines([
     `stdout overlapping each (distinct id) {`,
     `  "begin {id:digits}"`,
     `  one-of {`,
@@ -263,21 +244,19 @@ test "a recommendation is missed only if no dealing of the lines avoids it" {
     `    "abort {id}"`,
     `  }`,
     `}`,
+  ])
+  observed =
+    printed("begin 1, begin 2, begin 3, lock, abort 1, commit 2, abort 3, begin 4, commit 4")
+  expect report_on(source, observed) == [
+    `missed recommendation: ending "ok"`,
+    `status: exit 0`,
+    `furthest point: the end of the run`,
+    `missed: should lock before it commits (line 6), at stdout line 9`,
   ]
-  expect report_by(
-    clause,
-    "begin 1, begin 2, begin 3, lock, abort 1, commit 2, abort 3, begin 4, commit 4",
-  )
-    == [
-      `missed recommendation: ending "ok"`,
-      `status: exit 0`,
-      `furthest point: the end of the run`,
-      `missed: should lock before it commits (line 6), at stdout line 9`,
-    ]
 }
 
 test "a handle may be reused once it's closed, and afresh in each outer round" {
-  clause: List<Text> = [
+  source = ending_in_lines([
     `stdout repeat each (distinct user) {`,
     `  "login {user:word}"`,
     `  overlapping each (distinct fd) repeat 1.. {`,
@@ -286,39 +265,39 @@ test "a handle may be reused once it's closed, and afresh in each outer round" {
     `  }`,
     `  "logout {user}"`,
     `}`,
-  ]
+  ])
   first = "login ann, ann opens 3, ann opens 4, ann closes 3, ann opens 3, ann closes 4, "
   second = "ann closes 3, logout ann, login bob, bob opens 3, bob closes 3, logout bob"
-  expect report_by(clause, first + second) == conforming
-  expect report_by(clause, first + "ann opens 3")[2] == "furthest point: stdout line 7"
+  expect report_on(source, printed(first + second)) == conforming
+  expect report_on(source, printed(first + "ann opens 3"))[2] == "furthest point: stdout line 7"
 }
 
-fn report_on_headers(lines: Str) -> List<Text> {
-  clause: List<Text> = [
-    `stdout {`,
-    `  "HTTP/1.1 200 OK"`,
-    `  any-case unordered {`,
-    `    "Content-Length: {length:digits}"`,
-    `    "Server: {server:word}"`,
-    `    any-case "Connection: close"`,
-    `  }`,
-    `  any-case "Sent {length} bytes"`,
-    `  "done"`,
-    `}`,
-  ]
-  report_by(clause, "HTTP/1.1 200 OK, " + lines)
-}
+const headers = ending_in_lines([
+  `stdout {`,
+  `  "HTTP/1.1 200 OK"`,
+  `  any-case unordered {`,
+  `    "Content-Length: {length:digits}"`,
+  `    "Server: {server:word}"`,
+  `    any-case "Connection: close"`,
+  `  }`,
+  `  any-case "Sent {length} bytes"`,
+  `  "done"`,
+  `}`,
+])
 
 const violating: List<Text> = ["violation: no permitted ending matches", "status: exit 0"]
 
 test "lines may be in any case inside `any-case`, and values are shown as they were printed" {
-  expect report_on_headers(
-    "SERVER: TinyWeb/1.2, connection: Close, content-LENGTH: 12, sent 12 BYTES, done"
-  ) == conforming + [`bound: length = "12"`, `bound: server = "TinyWeb/1.2"`]
+  observed = printed(
+    "HTTP/1.1 200 OK, SERVER: TinyWeb/1.2, connection: Close, content-LENGTH: 12, sent 12 BYTES, done"
+  )
+  expect report_on(headers, observed)
+    == conforming + [`bound: length = "12"`, `bound: server = "TinyWeb/1.2"`]
 }
 
 test "a wanted pattern that's covered has `any-case` before it, once" {
-  expect report_on_headers("server: TinyWeb/1.2, Content_Length: 12")
+  observed = printed("HTTP/1.1 200 OK, server: TinyWeb/1.2, Content_Length: 12")
+  expect report_on(headers, observed)
     == violating + [
       `furthest point: stdout line 3`,
       `  found:  "Content_Length: 12"`,
@@ -328,23 +307,19 @@ test "a wanted pattern that's covered has `any-case` before it, once" {
 }
 
 test "a pattern outside every `any-case` is exact, even if its text is inside one too" {
-  expect report_on_headers(
-    "server: TinyWeb/1.2, content-length: 12, CONNECTION: CLOSE, SENT 12 BYTES, Done"
+  observed = printed(
+    "HTTP/1.1 200 OK, server: TinyWeb/1.2, content-length: 12, CONNECTION: CLOSE, SENT 12 BYTES, Done"
   )
+  expect report_on(headers, observed)
     == violating + [
       `furthest point: stdout line 6`,
       `  found:  "Done"`,
       `  wanted: "done" (line 11, ending "ok")`,
     ]
 
-  clause: List<Text> = [
-    `stdout unordered {`,
-    `any-case "ready"`,
-    `"ready"`,
-    `any-case "ready"`,
-    `}`,
-  ]
-  expect report_by(clause, "READY, Ready, readY")
+  source =
+    ending_in_lines([`stdout unordered {`, `any-case "ready"`, `"ready"`, `any-case "ready"`, `}`])
+  expect report_on(source, printed("READY, Ready, readY"))
     == violating + [
       `furthest point: stdout line 3`,
       `  found:  "readY"`,
@@ -353,13 +328,13 @@ test "a pattern outside every `any-case` is exact, even if its text is inside on
 }
 
 test "an escaped letter has a case, and other bytes have none" {
-  clause: List<Text> = [
+  source = ending_in_lines([
     `stdout repeat one-of {`,
     `  any-case "é[\x41]"`,
     `  discouraged ("is another line") "{_}"`,
     `}`,
-  ]
-  expect report_by(clause, `é[a], é[A], É[a], é{a}, é[a]`) == [
+  ])
+  expect report_on(source, printed(`é[a], é[A], É[a], é{a}, é[a]`)) == [
     `missed recommendation: ending "ok"`,
     `status: exit 0`,
     `furthest point: the end of the run`,
@@ -368,13 +343,13 @@ test "an escaped letter has a case, and other bytes have none" {
 }
 
 test "any case can be permitted while one spelling is recommended" {
-  clause: List<Text> = [
+  source = ending_in_lines([
     `stdout repeat one-of {`,
     `  "Date: {_}"`,
     `  discouraged ("should be spelled Date") any-case "Date: {_}"`,
     `}`,
-  ]
-  expect report_by(clause, "Date: Monday, DATE: Tuesday, Date: Friday") == [
+  ])
+  expect report_on(source, printed("Date: Monday, DATE: Tuesday, Date: Friday")) == [
     `missed recommendation: ending "ok"`,
     `status: exit 0`,
     `furthest point: the end of the run`,
@@ -383,13 +358,14 @@ test "any case can be permitted while one spelling is recommended" {
 }
 
 test "`any-case` covers overlapping rounds, whose values are shown as before" {
-  clause: List<Text> = [
+  source = ending_in_lines([
     `stderr any-case overlapping 1.. each (distinct id) {`,
     `  "{_}request {id:digits}"`,
     `  "{_}reply {id} ok"`,
     `}`,
-  ]
-  expect report_by(clause, "[a] REQUEST 1, [b] Request 2, [b] Reply 2 OK, [a] REPLY 2 OK", :stderr)
+  ])
+  observed = printed(stderr: "[a] REQUEST 1, [b] Request 2, [b] Reply 2 OK, [a] REPLY 2 OK")
+  expect report_on(source, observed)
     == violating + [
       `furthest point: stderr line 4`,
       `  found:  "[a] REPLY 2 OK"`,
@@ -399,9 +375,9 @@ test "`any-case` covers overlapping rounds, whose values are shown as before" {
 }
 
 test "a name has one value inside `any-case` too" {
-  clause: List<Text> = [`stdout any-case { "open {id}" "close {id}" }`]
-  expect report_by(clause, "OPEN aB, Close aB") == conforming + [`bound: id = "aB"`]
-  expect report_by(clause, "open ab, close AB")
+  source = ending_in_lines([`stdout any-case { "open {id}" "close {id}" }`])
+  expect report_on(source, printed("OPEN aB, Close aB")) == conforming + [`bound: id = "aB"`]
+  expect report_on(source, printed("open ab, close AB"))
     == violating + [
       `furthest point: stdout line 2`,
       `  found:  "close AB"`,
@@ -410,10 +386,9 @@ test "a name has one value inside `any-case` too" {
 }
 
 test "values that differ only in case are distinct inside `any-case` too" {
-  clause: List<Text> = [
-    `stdout any-case overlapping each (distinct id) { "open {id}" "close {id}" }`,
-  ]
-  expect report_by(clause, "open a, OPEN A, Close a, close A") == conforming
-  expect report_by(clause, each("open a, OPEN a", "open a, close A"))[2]
+  source =
+    ending_in_lines([`stdout any-case overlapping each (distinct id) { "open {id}" "close {id}" }`])
+  expect report_on(source, printed("open a, OPEN A, Close a, close A")) == conforming
+  expect report_on(source, printed(each("open a, OPEN a", "open a, close A")))[2]
     == "furthest point: stdout line 2"
 }
