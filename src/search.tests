@@ -1,17 +1,16 @@
 import random
-import tasks
 import ./audit
 import ./one_ending { ending_with, printing }
 import ./run { Finish }
 import ./syntax
 
 // Lines are written with spaces between them.
-fn search(source: Str, stdout: Str, stderr: Str = "", finish: Finish = :exited(0)) -> Outcome {
+pub fn search(source: Str, stdout: Str, stderr: Str = "", finish: Finish = :exited(0)) -> Outcome {
   observed = Run(stdout.replace(" ", "\n"), stderr.replace(" ", "\n"), finish)
   find_reading(syntax.parse(source), observed, 1_000_000)
 }
 
-fn reading_of(outcome: Outcome) -> Reading {
+pub fn reading_of(outcome: Outcome) -> Reading {
   :matched(found) = outcome else panic("expected a match")
   found
 }
@@ -134,7 +133,7 @@ test "a search that's too large runs out of budget" {
 }
 
 // Returns the furthest point, and what each ending wanted there.
-fn dead_end_of(outcome: Outcome) -> (Point, List<Text>) {
+pub fn dead_end_of(outcome: Outcome) -> (Point, List<Text>) {
   :no_match(DeadEnd { point, wanted: some(wanted) }) = outcome else panic("expected a dead end")
   (
     point,
@@ -231,145 +230,4 @@ test "a budget that finds a match can write it out, however much is left out" (s
   }
 
   expect audit.is_sound(reading_of(find_reading(endings, observed, steps)), endings, observed)
-}
-
-// README.md gives about 1 GB for the default budget of a hundred million steps.
-const max_bytes_per_step = 12
-
-// The test fails if the search takes more memory than its budget has paid for.
-fn search_within_memory(shapes: Str, stdout: Str) {
-  steps = 2_000_000
-  endings = syntax.parse(printing(shapes))
-  observed = Run(stdout, "", :exited(0))
-  limits = tasks.Limits { memory: steps * max_bytes_per_step }
-  tasks.isolated(limits, () => { _ = find_reading(endings, observed, steps) })
-}
-
-// Returns 20 KB of random words of this size, with the separator after each.
-fn random_words(size: Int, separator: Str) -> Text {
-  var rng = random.new(1), text = ""
-  while text.size < 20_000 {
-    for _ in 0..size { text.add(rng.below(16).hex(1)) }
-    text.add(separator)
-  }
-
-  text
-}
-
-test "a name that could be any part of any word stays within the budget's memory" {
-  search_within_memory(`"{_}{x:word}{_}" "z"`, random_words(60, " "))
-}
-
-// Patterns that fit in many ways, in shapes that try them on many lines. Each @ is the pattern.
-test "no search takes more memory than its budget pays for" {
-  set_time_limit(120s)
-  pattern = each(
-    `"{_}"`,
-    `"{_}{_}{_}{_}{_}{_}"`,
-    `"{x}{_}"`,
-    `"{x}{y}{z}"`,
-    `"{_}{x}{_}"`,
-    `"{_}{x:word}{_}"`,
-    `"{_}{x:digits}{_}{y:digits}{_}"`,
-  )
-  shape = each(
-    `@`,
-    `repeat "{_}" @ repeat "{_}" @`,
-    `interleaved { repeat "{_}" repeat 9 @ repeat 0..99 @ }`,
-    `repeat 99 unordered { "{_}" recommended ("a") @ recommended ("b") @ }`,
-    `overlapping { "{_}" @ }`,
-    `repeat each (distinct v) { "{_}{v}{_}" optional @ }`,
-    `overlapping each (distinct v) { "{v}" overlapping each (w) { @ "{w}{_}" } }`,
-  )
-  stdout = random_words(each(1, 20, 150), each(" ", "\n"))
-  search_within_memory(shape.replace("@", pattern) + ` "never printed"`, stdout)
-}
-
-test "a line of many named columns is decided" {
-  columns = List.filled_by(21, number => "\{c{number}}").join(",")
-  line = List.filled_by(21, number => "{number}").join(",")
-  expect search(printing("\"{columns}\""), line) is :matched(_)
-}
-
-test "a later line can settle which of many columns took a separator" {
-  columns = List.filled_by(22, number => "\{c{number}}").join(",")
-  line = List.filled_by(22, number => if number == 5 { "Smith,Jo" } else { "{number}" }).join(",")
-  found = reading_of(search(printing("\"{columns}\" \"name=\{c5}\""), "{line} name=Smith,Jo"))
-  expect [found.values["c4"], found.values["c5"], found.values["c6"]].join("|")
-    == "4|Smith,Jo|6".bytes
-}
-
-type ColumnKind = text | word | digits | unnamed
-type Damage = intact | column_too_few | column_too_many
-
-// A separator is these bytes so many times over. It has no digit, and the values are all digits.
-data Column { kind: ColumnKind, separator: Separator, times: Times }
-
-type Separator = List<SeparatorByte> where 1 <= it.size <= 3
-type Times = Int where 1 <= it <= 5
-
-table SeparatorByte | written: Str {
-  comma             | ","
-  space             | " "
-  tab               | "\t"
-  letter            | "x"
-}
-
-fn Column.before(self) -> Text { @separator.map(byte => byte.written).join("").repeat(@times) }
-
-// These are used in turn, for as many columns as a table has.
-type Columns = List<Column> where 1 <= it.size <= 4
-
-fn table_shape(columns: Columns, width: Int, is_distinct: Bool) -> Text {
-  var source: Text = `{c0}`, names: List<Text> = ["c0"]
-  for at in 1..width {
-    column = columns[at % columns.size]
-    source.add(column.before())
-    if column.kind is :unnamed {
-      source.add(`{_}`)
-    } else {
-      source.add("\{c{at}:{column.kind.name}}")
-      names.push(if is_distinct { "distinct c{at}" } else { "c{at}" })
-    }
-  }
-
-  "repeat each ({names.join(", ")}) \"{source}\""
-}
-
-// The damage is at the start of the row, whose first hole can take any text.
-fn table_row(columns: Columns, width: Int, number: Int, damage: Damage) -> Text {
-  var row = "{number}"
-  if damage is :column_too_many { row.add("{columns[1 % columns.size].before()}0") }
-  for at in 1 + Int(damage is :column_too_few)..width {
-    row.add("{columns[at % columns.size].before()}{number + at}")
-  }
-
-  row
-}
-
-test "a table is decided, whatever its columns and separators" (
-  columns: Columns,
-  damage: Damage,
-  ignores_case: Bool,
-  is_distinct: Bool,
-) {
-  // These 50 rows get their share of what 5,000 have. test/large.sh tries the full size.
-  (width, height, steps) = each((100, 1, 100_000_000), (12, 50, 1_000_000))
-  damaged = height / 2
-  rows = List
-    .filled_by(
-      height,
-      at => table_row(columns, width, at, if at == damaged { damage } else { :intact }),
-    )
-    .join("\n")
-  shape = table_shape(columns, width, is_distinct)
-  endings = syntax.parse(printing(if ignores_case { "any-case {shape}" } else { shape }))
-  observed = Run(if ignores_case { rows.upper_ascii() } else { rows }, "", :exited(0))
-  outcome = find_reading(endings, observed, steps)
-  expect outcome is not :out_of_budget(_)
-  if damage is :column_too_few {
-    expect dead_end_of(outcome).0 == :line(:stdout, damaged)
-  } else {
-    expect audit.is_sound(reading_of(outcome), endings, observed)
-  }
 }
