@@ -261,8 +261,8 @@ src/round_harms.stet and src/case_harms.stet):
 **Only tested:**
 - That the search finds a match whenever there is one, and that no other reading misses fewer
   recommendations. Also which ones it names, the furthest point, and the lines and values that were
-  wanted there. These are compared with two slow models on random tests: src/verdict.tests tries every
-  short output, and src/model.tests up to eight lines on each stream, with kinds, own names, mixed case,
+  wanted there. These are compared with two slow models on random tests: src/slow_model_all_outputs.tests tries every
+  short output, and src/slow_model_one_run.tests up to eight lines on each stream, with kinds, own names, mixed case,
   signals and stopped runs. It tries at most four to six lines if rounds overlap. Fitting a line to a
   pattern has a model too. Where a miss was noticed only has examples.
 - That putting `any-case` before shapes of a random test never turns a permitted run into a violation, or

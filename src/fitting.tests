@@ -217,10 +217,16 @@ test "the ways to fit are those that trying every cut finds" (pieces: SamplePiec
   check_against_all_cuts(pieces, ["a", "1", " "], ignores_case: false)
 }
 
-test "so are those of a line in mixed case" (pieces: SamplePieces, ignores_case: Bool) {
+test "a line in mixed case fits in the ways that trying every cut finds" (
+  pieces: SamplePieces,
+  ignores_case: Bool,
+) {
   check_against_all_cuts(pieces, ["a", "A", "1"], ignores_case)
 }
 
-test "so are those beside a name that has a value" (pieces: SamplePieces, ignores_case: Bool) {
+test "a line with a known value fits in the ways that trying every cut finds" (
+  pieces: SamplePieces,
+  ignores_case: Bool,
+) {
   check_against_all_cuts(pieces, ["a", "A", "1"], ignores_case, each("", "a", "11"))
 }

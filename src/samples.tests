@@ -1,4 +1,5 @@
-// Random expectations, and runs that keep to them or nearly do. model.tests judges these.
+// Random expectations, and runs that keep to them or nearly do. slow_model_one_run.tests judges
+// these.
 import random
 import ./expectation { Ending }
 import ./run { Finish, Run }

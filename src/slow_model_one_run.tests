@@ -1,6 +1,6 @@
 // Compares all that a verdict says with a slow model. For each choice of values, the model works
-// out every set of lines that each shape could take. Unlike the one in verdict.tests, it only looks
-// at one run, so that run can be longer.
+// out every set of lines that each shape could take. Unlike slow_model_all_outputs.tests, it only
+// looks at one run, so that run can be longer.
 import random
 import ./reading { Reading }
 import ./samples {
@@ -317,13 +317,13 @@ test "a verdict's misses, values and wanted lines are the model's" (seed: u32) {
   for _ in 0..3 { check_against_model(samples.random_case(edit rng)) }
 }
 
-test "so are those of rounds that have their own names" (seed: u32) {
+test "a verdict on rounds that have their own names is the model's" (seed: u32) {
   set_time_limit(120s)
   var rng = random.new(seed)
   for _ in 0..3 { check_against_model(samples.random_rounds_case(edit rng)) }
 }
 
-test "so are those of lines in mixed case, with some shapes inside `any-case`" (seed: u32) {
+test "a verdict on mixed case, with some shapes inside `any-case`, is the model's" (seed: u32) {
   set_time_limit(120s)
   var rng = random.new(seed)
   for _ in 0..3 { check_against_model(samples.random_mixed_case(edit rng)) }

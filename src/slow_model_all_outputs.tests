@@ -1,8 +1,10 @@
 // Compares `judge` with a slow model, which writes out every sequence of patterns that a random
 // expectation permits, and tries every value for each name.
 import random
+import ./run { Run }
 import ./samples
 import ./syntax
+import ./verdict { judge }
 
 table Leaf | source: Str {
   a        | `"a"`
