@@ -1,9 +1,27 @@
 # everyway
 
-Runs an implementation once, under limits, and judges it against every ending that a test permits.
-It's for Linux. `stet build` writes the program to tmp/main.
+everyway is a Linux command that tests a program against a standard that allows more than one right answer.
+It's for a working group that writes conformance tests for its draft, and for the implementers who run those
+tests. Comparing with one expected output won't do for them, since a draft may let a line be left out,
+repeated or printed in any order.
 
-This test is examples/session.ways:
+A test lists the permitted *endings*. Each is a set of exit statuses, together with the output that may go
+with them. everyway runs the program once, under limits, and says whether the run conforms, misses a
+recommendation or is a violation. For a violation, it shows how far the output was right, and what was wanted
+next.
+
+A run only passes once a check that's proved correct has accepted it. That a permitted run is never called a
+violation is only tested. [What is proved and what is tested](#what-is-proved-and-what-is-tested) has the
+details.
+
+## Running a test
+Run `stet build` in this folder, which writes the tool to tmp/main. Then give it a test and a command:
+
+    tmp/main --expect TEST [OPTIONS] PROGRAM [ARGUMENT...]
+
+The test below is examples/session.ways. A program may open a session, load two things in either order and
+close the same session, and it should say how long that took. Or it may refuse, with an error message and an
+exit code to match.
 
     ending "completes" {
       exit 0
@@ -34,7 +52,7 @@ Here printf plays an implementation that closes the wrong session:
       wanted: "took {_:digits} ms" (line 11, ending "completes")
       wanted: "closed {session}" with session = "7f" (line 12, ending "completes")
 
-And one that closes the right one:
+This one closes the right session, but doesn't say how long it took:
 
     $ tmp/main --expect examples/session.ways printf 'opened 7f\nloaded groups\nloaded users\nclosed 7f\n'
     missed recommendation: ending "completes"
@@ -42,6 +60,12 @@ And one that closes the right one:
     furthest point: the end of the run
     bound: session = "7f"
     missed: should say how long it took (line 11), at stdout line 4
+
+## Verdicts
+A *reading* is one way to match a run's lines to the patterns of one ending. There can be several, since a
+line may fit more than one pattern, or one pattern in more than one way. The tool searches for a reading that
+accounts for every line and for the status. The *budget* limits how many steps that search may take. A
+separate check, the *audit*, then has to accept the reading that was found.
 
 | Exit code | Verdict |
 |-|-|
@@ -51,7 +75,8 @@ And one that closes the right one:
 | 4 | Undecided: the budget ran out in the search for a match, or in writing one out for the audit |
 | 2 | None: the command line or the test has a mistake, the input couldn't be opened, the program couldn't be run or watched, or the report was lost |
 
-A reading goes through stdout, then stderr, and then the status. The furthest point is in that order.
+A reading goes through stdout, then stderr, and then the status. The report's `furthest point` is the furthest
+that any reading got in that order, and its `wanted:` lines say what would have been permitted there.
 
 Only the endings that permit the run's status can match. If there are none, as for a stopped run, or
 the search rules them all out, it's a violation. If the budget then runs out while that's being
@@ -60,44 +85,9 @@ explained, the report says `furthest point: at least` and the furthest so far, w
 A stopped run's last line is searched as far as it was read. If it has no line feed and is the line
 that's shown, the `found:` line ends with `(unfinished when the run was stopped)`.
 
-## Options
-Options go before the program, and it's a mistake to give one twice. All that follows the program's name is
-passed to it.
-
-| Option | Default | |
-|-|-|-|
-| `-e`, `--expect FILE` | required | The test, of up to 64 MiB |
-| `--input FILE` | /dev/null | The program's standard input. It can be a pipe, but not a terminal |
-| `--timeout DURATION` | 10s | Stops the run. It lasts until every process that it started has ended |
-| `--max-output SIZE` | 1M | Stops the run if either stream has more |
-| `--max-memory SIZE` | none | Each process's RLIMIT_DATA |
-| `--max-file-size SIZE` | none | Each process's RLIMIT_FSIZE |
-| `--budget STEPS` | 100000000 | Limits the search. Using all of the default takes a few seconds, and up to about 1 GB |
-
-Explaining the search's answer gets a second budget of the same size, so the worst case is twice that.
-Reading the test and writing the report aren't counted, and take time in proportion to the test.
-
-With `--input /dev/stdin`, the program reads just what it would have read in the tool's place, be that the
-rest of a file, a pipe or a socket. If `--input` is a named pipe, the tool first waits for up to `--timeout`
-for something to open it for writing. That wait isn't part of the run. If no writer comes, the program isn't
-started, and there's no verdict.
-
-Stopping a run kills all of its processes. The kernel's two limits don't stop it: it's judged by what
-it does next, so a test can say how to run out of memory.
-
-A program may pause and resume, and the pause counts toward `--timeout`. But if the tool has a controlling
-terminal, a pause by TTIN or TTOU stops the run, since it can't be told from using that terminal. So run a
-test of job control without one, as in `setsid -w everyway ...`.
-
-This isn't a sandbox, and the program has all of your rights. Its parent is a watcher.
-If it kills that watcher, the tool kills the run and gives no verdict. But processes can be left
-running if the watcher and the tool are both killed, if they become another user, as under sudo, or if
-a service such as cron starts them. While the tool is paused, nothing enforces `--timeout`.
-
-If the tool is started with children of its own, as after `server & exec everyway ...`, it can't tell
-whose an orphan is, and kills none. In that setting, a program that kills its watcher can leave processes
-running. A run that seems to die of KILL beside an orphan gets no verdict, since it may have killed its
-watcher. A stopped run is a violation whatever orphans turn up.
+A report doesn't show every character well. A control character that's typed into a pattern, such as a tab,
+is reported as U+FFFD, and writing `\t` avoids that. A byte order mark or a zero-width joiner in the output is
+invisible in the report, so the line that was found can look just like one that was wanted.
 
 ## Writing a test
 A test is one ending or more, each with its own name. Layout is free, and `#` starts a comment. An
@@ -135,17 +125,8 @@ escapes are `\"`, `\\`, `\{`, `\}`, `\t`, `\r` and `\xff`.
 | `{name}` | The same, but with one value throughout the ending: on both streams, and in every round, unless an `each` lists it |
 | `{name:word}`, `{_:digits}`, `{_:hex}` | One byte or more, with no white space, only digits, or only hex digits |
 
-The search grows quickly when many members of an `unordered` or `interleaved` could take the same
-line, as beside `repeat "{_}"`. If a test is undecided, make its patterns narrower or raise the budget.
-
 A hole can take the text that separates it from the next, so `"{a},{b}"` fits `1,2,3` in two ways, and a
-later line can settle which. Tables are still cheap. The default budget decides a line of 100 short named
-columns, or 5,000 rows of 12, also inside `any-case` and if a row has a column too few or too many.
-
-**A line that fits in very many ways can be undecided,** since each way to give its names values is kept.
-That happens to `"{key} {rest}"` on 10,000 words, and to 100 named columns on a line of 103. It can also
-happen if only a name's second use in the same pattern rules most of those ways out. Give a hole a kind that
-can't take the separator, as in `"{key:word} {rest}"`, or write `{_}` where no value is needed.
+later line can settle which.
 
 ### Upper and lower case
 This permits `Content-Length`, `content-length`, `CONTENT-LENGTH` and every other mix:
@@ -203,14 +184,79 @@ It's a mistake if a list is empty, or has `_` or a name twice. So is a listed na
 shape uses, that an enclosing `each` lists too, or that the same ending uses where no `each` lists it.
 Shapes that aren't inside one another may list the same name, and are independent.
 
-Each line is tried on every open round, and a round stays open for as long as it could take another line.
-The 10,000 lines of 5,000 requests, with 100 open at a time, take under a fifth of the default budget. But
-they'd be undecided if each round ended with an `optional` line that never came, since none would close.
-The search also grows quickly when many open rounds could take the same line.
+## Options
+Options go before the program, and it's a mistake to give one twice. All that follows the program's name is
+passed to it.
 
-## How sure it is
-A run *passes* if it conforms or only misses a recommendation. A *reading* is one way to match its lines to
-the patterns of one ending.
+| Option | Default | |
+|-|-|-|
+| `-e`, `--expect FILE` | required | The test, of up to 64 MiB |
+| `--input FILE` | /dev/null | The program's standard input. It can be a pipe, but not a terminal |
+| `--timeout DURATION` | 10s | Stops the run. It lasts until every process that it started has ended |
+| `--max-output SIZE` | 1M | Stops the run if either stream has more |
+| `--max-memory SIZE` | none | Each process's RLIMIT_DATA |
+| `--max-file-size SIZE` | none | Each process's RLIMIT_FSIZE |
+| `--budget STEPS` | 100000000 | Limits the search. Using all of the default takes a few seconds, and up to about 1 GB |
+
+With `--input /dev/stdin`, the program reads just what it would have read in the tool's place, be that the
+rest of a file, a pipe or a socket. Even a closed standard input is passed on, and the run is judged.
+
+If `--input` is a named pipe, the tool first waits for up to `--timeout` for something to open it for writing.
+That wait isn't part of the run. If no writer comes, the program isn't started, and there's no verdict.
+
+Stopping a run kills all of its processes. The kernel's two limits, `--max-memory` and `--max-file-size`,
+don't stop it. It's judged by what it does next, so a test can say how to run out of memory. `--max-memory`
+doesn't count shared memory.
+
+Explaining the search's answer gets a second budget of the same size, so the worst case is twice what the
+table says. The tool's own memory for the output and the test is outside the budget. So is the time that it
+takes to read the test and to write the report. Both grow with the size of the test, and reading a test also
+takes longer the more deeply it's nested.
+
+## What can be undecided
+If a run is undecided, make the test's patterns narrower or raise `--budget`. These are the known causes, and
+the figures are for the default budget.
+
+- **Many members could take the same line.** The search grows quickly when that's so in an `unordered` or an
+  `interleaved`, as beside `repeat "{_}"`. It does too when many open rounds could take the same line.
+- **A line fits its pattern in very many ways.** Each way to give its names values is kept. So
+  `"{key} {rest}"` is undecided on 10,000 words, and so are 100 named columns on a line of 103. It can also
+  happen if only a name's second use in the same pattern rules most of those ways out. Give a hole a kind that
+  can't take the separator, as in `"{key:word} {rest}"`, or write `{_}` where no value is needed. Ordinary
+  tables are cheap: a line of 100 short named columns is decided, and so are 5,000 rows of 12, also inside
+  `any-case` and if a row has a column too few or too many.
+- **Rounds never close.** Each line is tried on every open round, and a round stays open for as long as it
+  could take another line. The 10,000 lines of 5,000 requests, with 100 open at a time, take under a fifth of
+  the budget. But they'd be undecided if each round ended with an `optional` line that never came. The test
+  of reused handles above is undecided on 5,000 different handles, though 3,000 conform.
+- **A list is very long.** An `unordered` of 8,000 lines is undecided, though one of 5,000 conforms. So are
+  5,000 lines that each bind a new name, though 2,000 conform.
+- **The reading is too large to write out for the audit.** That takes about eight million shapes that take a
+  line or miss a recommendation, counting each again in every round of a `repeat`.
+
+## Pauses, terminals and orphans
+A program may pause and resume, and the pause counts toward `--timeout`. While the tool itself is paused,
+nothing enforces `--timeout`.
+
+If the tool has a controlling terminal, a program that reads from it or changes its modes is paused by TTIN or
+TTOU, and the tool then stops the run. Any other pause by those signals stops the run too, since it looks the
+same. So run a test of job control without a terminal, as in `setsid -w tmp/main ...`. A program that ignores
+TTOU can change the terminal's modes without being stopped.
+
+This isn't a sandbox, and the program has all of your rights. Its parent is the *watcher*, a process that the
+tool starts to keep track of it. If the program kills its watcher, the tool kills the run and gives no
+verdict. But processes can be left running if the watcher and the tool are both killed, if they become another
+user, as under sudo, or if a service such as cron starts them.
+
+An *orphan* is a process that passes to the tool because its parent has died. If the tool is started with
+children of its own, as after `server & exec tmp/main ...`, it can't tell whose an orphan is, and kills none.
+In that setting, a program that kills its watcher can leave processes running. A run that seems to die of KILL
+beside an orphan gets no verdict, since it may have killed its watcher. A stopped run is a violation whatever
+orphans turn up.
+
+## What is proved and what is tested
+A run *passes* if it conforms or only misses a recommendation. `stet prove --thorough` checks the proofs, and
+`stet test --thorough --scripts` runs the tests.
 
 Every pass is checked. But it's only tested that the search overlooks no reading, which is what "no match"
 and "missed recommendation" rest on. The proofs start from the test as it was parsed, and say nothing of
@@ -261,20 +307,20 @@ src/round_harms.stet and src/case_harms.stet):
 **Only tested:**
 - That the search finds a match whenever there is one, and that no other reading misses fewer
   recommendations. Also which ones it names, the furthest point, and the lines and values that were
-  wanted there. These are compared with two slow models on random tests: src/slow_model_all_outputs.tests tries every
-  short output, and src/slow_model_one_run.tests up to eight lines on each stream, with kinds, own names, mixed case,
-  signals and stopped runs. It tries at most four to six lines if rounds overlap. Fitting a line to a
-  pattern has a model too. Where a miss was noticed only has examples.
+  wanted there. These are compared with two slow models on random tests. src/slow_model_all_outputs.tests
+  tries every short output. src/slow_model_one_run.tests tries up to eight lines on each stream, with kinds,
+  own names, mixed case, signals and stopped runs, but at most four to six lines if rounds overlap. Fitting a
+  line to a pattern has a model too. Where a miss was noticed only has examples.
 - That putting `any-case` before shapes of a random test never turns a permitted run into a violation, or
   makes it miss more recommendations.
 - That a smaller budget gives undecided or a shorter explanation, and never another verdict. Also that
   endings with other statuses never make a violation undecided.
 - That a budget which finds a match also pays for auditing the optional lines that it leaves out.
 - That the budget limits the time, which test/budget.sh tries on tests that are made to be slow, and
-  the memory, which src/search.tests tries with a small budget. The 1 GB was measured by hand.
+  the memory, which src/search_memory.tests tries with a small budget. The 1 GB was measured by hand.
 - Reading a test, which includes refusing the mistakes in an `each` and finding the patterns that an
   `any-case` covers. Also the report's wording and size.
 - That the program gets its arguments, input, descriptors and limits, refusing a terminal or a size above
   the hard limit, noticing that a limit was reached, following a run through a pause, finding the tool's own
-  children, and that a run's processes are killed, which test/run.sh and test/input.sh try on real ones.
+  children, and that a run's processes are killed, which the scripts in test/ try on real ones.
   test/large.sh tries the largest inputs and tables.
