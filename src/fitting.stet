@@ -90,9 +90,8 @@ fn least_size(piece: Piece, known: Known) -> Int {
   }
 }
 
-// Replaces the partials with all that they can become by taking the piece at this index. This is
-// inline because the search spends most of its time here.
-inline fn Fitter.take_piece(edit self, at: Int, edit partials: List<Partial>, edit budget: Budget) {
+// Replaces the partials with all that they can become by taking the piece at this index.
+fn Fitter.take_piece(edit self, at: Int, edit partials: List<Partial>, edit budget: Budget) {
   match @pieces[at] {
     :literal(text) => for edit partial in partials {
       partial.offsets = text_ends(@line, partial.offsets, text, @ignores_case, edit budget)
